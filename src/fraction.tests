@@ -1,0 +1,54 @@
+import ./helpers { number, ratio }
+
+test "reads decimals and fractions exactly" {
+  (text, numerator, denominator) = each(
+    ("12", 12, 1),
+    ("+0.1", 1, 10),
+    ("-.25", -1, 4),
+    ("5.", 5, 1),
+    ("-0", 0, 1),
+    ("1.5e-6", 3, 2_000_000),
+    ("1.25E+3", 1250, 1),
+    ("-6/8", -3, 4),
+  )
+
+  expect number(text).compare(ratio(numerator, denominator)) == 0
+}
+
+test "refuses anything else" {
+  text = each(
+    "",
+    ".",
+    "-",
+    ".-5",
+    "--1",
+    "1.2.3",
+    "1,5",
+    "1_000",
+    "e5",
+    "1e",
+    "1e1.5",
+    "1e2E3",
+    "nan",
+    "0x10",
+    "1/0",
+    "1/-2",
+    "1/",
+    "/2",
+    "1/2/3",
+    "1.5/2",
+    "1e2147483648",
+    "1e-99999999999999999999",
+  )
+
+  expect parse(text) is none
+}
+
+test "a number may be of any length" {
+  expect number("0.{"0".repeat(9999)}1").compare(number("1/1{"0".repeat(10_000)}")) == 0
+}
+
+test "compares by value" (a: i16, b: u8, c: i16, d: u8) {
+  expect ratio(a, Int(b) + 1).compare(ratio(c, Int(d) + 1))
+    == (Int(a) * (Int(d) + 1) - Int(c) * (Int(b) + 1)).sign()
+}
