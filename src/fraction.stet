@@ -26,6 +26,17 @@ pub fn scaled(n: Integer, base: Int, exponent: Int) -> Fraction {
 
 pub fn Fraction.sign(self) -> Int { @numerator.sign() }
 
+pub fn Fraction.abs(self) -> Fraction {
+  Fraction { numerator: @numerator.abs(), denominator: @denominator }
+}
+
+pub fn Fraction.mul(self, other: Fraction) -> Fraction {
+  Fraction {
+    numerator: @numerator.mul(other.numerator),
+    denominator: @denominator.mul(other.denominator),
+  }
+}
+
 // Returns -1, 0 or 1, as this is less than, equal to or greater than `other`.
 pub fn Fraction.compare(self, other: Fraction) -> Int {
   claim (result < 0) == is_below(self, other)
