@@ -7,3 +7,5 @@ pub fn ratio(numerator: Int, denominator: Int) -> Fraction {
 }
 
 pub fn number(text: Str) -> Fraction { fraction.parse(text) else panic("not a number") }
+
+pub fn integers(values: [Int]) -> List<Integer> { values.map(value => Integer.from_int(value)) }

@@ -1,0 +1,52 @@
+// Exact arithmetic on polynomials with whole coefficients. A polynomial is a list of them, with the
+// constant first.
+import big { Integer, power }
+import ./fraction { Fraction }
+
+// The polynomial's value at p/q, times q to the power of its degree. That's a whole number, and if
+// q is positive it has the value's sign.
+pub spec fn scaled_value(coefficients: [Integer], p: Int, q: Int) -> Int {
+  if coefficients.size == 0 { return 0 }
+  coefficients[0].value() * power(q, coefficients.size - 1)
+    + p * scaled_value(coefficients[1..], p, q)
+}
+
+pub spec fn sign_of_value(coefficients: [Integer], x: Fraction) -> Int {
+  value = scaled_value(coefficients, x.numerator.value(), x.denominator.value())
+  if value < 0 { -1 } else if value == 0 { 0 } else { 1 }
+}
+
+// Returns the exact sign of the polynomial at x: -1, 0 or 1.
+pub fn sign_at(coefficients: [Integer], x: Fraction) -> Int {
+  claim result == sign_of_value(coefficients, x)
+
+  evaluate(coefficients, x.numerator, x.denominator).sign()
+}
+
+// This works by halves, so that the long products have factors of like size, which multiply far
+// faster than the lopsided ones of Horner's rule.
+fn evaluate(coefficients: [Integer], p: Integer, q: Integer) -> Integer {
+  claim result.value() == scaled_value(coefficients, p.value(), q.value())
+
+  if coefficients.size == 0 { return Integer.from_int(0) }
+  if coefficients.size == 1 { return coefficients[0] }
+  half = coefficients.size / 2
+  low = evaluate(coefficients[..half], p, q).mul(q.pow(coefficients.size - half))
+  high = evaluate(coefficients[half..], p, q).mul(p.pow(half))
+  proof value_splits(coefficients, half, p.value(), q.value())
+  low.add(high)
+}
+
+proof fn value_splits(coefficients: [Integer], at: Int, p: Int, q: Int) {
+  require 0 <= at <= coefficients.size
+  claim scaled_value(coefficients, p, q)
+    == scaled_value(coefficients[..at], p, q) * power(q, coefficients.size - at)
+      + scaled_value(coefficients[at..], p, q) * power(p, at)
+
+  if at > 0 {
+    value_splits(coefficients[1..], at - 1, p, q)
+    big.exponents_add(q, at - 1, coefficients.size - at)
+    prove coefficients[1..][..at - 1] == coefficients[..at][1..]
+    prove coefficients[1..][at - 1..] == coefficients[at..]
+  }
+}
