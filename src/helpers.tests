@@ -9,3 +9,26 @@ pub fn ratio(numerator: Int, denominator: Int) -> Fraction {
 pub fn number(text: Str) -> Fraction { fraction.parse(text) else panic("not a number") }
 
 pub fn integers(values: [Int]) -> List<Integer> { values.map(value => Integer.from_int(value)) }
+
+pub fn numbers(text: Str) -> List<Fraction> { text.words().map(word => number(word)) }
+
+// The first moments of the uniform distribution on 0 to 1.
+pub fn uniform_moments(count: Size) -> List<Fraction> {
+  List.filled_by(count, order => ratio(1, order + 1))
+}
+
+// The moments of a distribution that has these weights at these points.
+pub fn moments_of(atoms: [(Fraction, Fraction)], count: Size) -> List<Fraction> {
+  var terms = atoms.map(atom => atom.1), moments = List<Fraction>()
+  for _ in 0..count {
+    var negated_sum = ratio(0, 1)
+    for i, atom in atoms {
+      negated_sum = negated_sum.sub(terms[i])
+      terms[i] = terms[i].mul(atom.0)
+    }
+
+    moments.push(ratio(0, 1).sub(negated_sum))
+  }
+
+  moments
+}

@@ -1,0 +1,144 @@
+// Derives the polynomials that are orthogonal under some moments, in exact arithmetic.
+//
+// L is the average that the moments define: L(x^k) is the moment of order k. P(k) is the polynomial
+// of degree k with L(x^j P(k)) = 0 for each j below k. It follows from P(k - 1) and P(k - 2), so
+// only those two rows of coefficients are kept.
+import big { Integer }
+import parallel
+import ./content
+import ./fraction { Fraction, is_positive }
+
+pub type PointCount = Int where it >= 1
+
+// The first moment that rules out the points that were asked for. Those before it support
+// `order / 2` points.
+pub data Unsupported { order: Size, reason: Reason }
+
+// A moment has to be above a bound that the moments before it set.
+pub type Reason = missing | at_bound(Fraction) | below_bound(Fraction)
+
+// Scaled to have a leading 1, P(k + 1) = (x - center) P(k) - coupling P(k - 1). The first coupling
+// is 0, and the others are positive.
+pub data Step { center: Fraction, coupling: Fraction }
+
+// What an n-point rule is made from. Its points are the roots of `last`, which is P(n), and the
+// weight at a root is `weight_scale / (previous(root) last'(root))`. Both polynomials have positive
+// leading coefficients.
+pub data Family {
+  last: List<Integer>,
+  previous: List<Integer>,
+  weight_scale: Fraction,
+  steps: List<Step>,
+}
+
+// P(k), with the first two of its averages that needn't be 0. These use the moments' numerators.
+type Row {
+  coefficients: List<Integer>,
+  pivot: Integer,         // L(x^k P(k))
+  beside_pivot: Integer,  // L(x^(k + 1) P(k))
+}
+
+// Moments from order 2 * points on aren't used.
+pub fn derive(moments: [Fraction], points: PointCount) -> Family {
+  used = moments.first_items(2 * min(points, moments.size))
+  common = content.over_common_denominator(used)
+  var previous = Row { coefficients: [], pivot: Integer.from_int(1), beside_pivot: zero() }
+  var last: List<Integer> = [Integer.from_int(1)], steps = List<Step>()
+  for _ in 0..points {
+    current = supported_row(last, used, common)
+    steps.push(step_between(previous, current))
+    last = next_polynomial(previous, current)
+    previous = current
+  }
+
+  weight_scale = Fraction {
+    numerator: previous.pivot.mul(leading(last)),
+    denominator: common.denominator,
+  }
+
+  Family { last, previous: previous.coefficients, weight_scale, steps }
+}
+
+// Returns P(k)'s row, if the moments of order 2k and 2k + 1 support one more point.
+fn supported_row(
+  take coefficients: List<Integer>,
+  moments: [Fraction],
+  common: content.Common,
+) -> Row {
+  degree = coefficients.size - 1
+  order = 2 * degree
+  if order >= moments.size { fail Unsupported { order, reason: :missing } }
+  pivot = average(coefficients, common.numerators, degree)
+  if not is_positive(pivot) {
+    // This is the ratio of two Hankel determinants, and rises one for one with the moment.
+    margin = Fraction {
+      numerator: pivot,
+      denominator: leading(coefficients).mul(common.denominator),
+    }
+
+    fail too_small(moments, order, margin)
+  }
+
+  if order + 1 >= moments.size { fail Unsupported { order: order + 1, reason: :missing } }
+  beside_pivot = average(coefficients, common.numerators, degree + 1)
+  Row { coefficients, pivot, beside_pivot }
+}
+
+// `margin` is the moment less its bound.
+fn too_small(moments: [Fraction], order: Size, margin: Fraction) -> Unsupported {
+  bound = moments[order].sub(margin)
+  Unsupported {
+    order,
+    reason: if margin.sign() == 0 { :at_bound(bound) } else { :below_bound(bound) },
+  }
+}
+
+// Returns L(x^shift P).
+fn average(coefficients: [Integer], moments: [Integer], shift: Size) -> Integer {
+  var sum = zero()
+  for j, coefficient in coefficients { sum = sum.add(coefficient.mul(moments[shift + j])) }
+  sum
+}
+
+// P(k + 1) is a multiple of (u x - v) P(k) - w P(k - 1). Returns u, v and w, which are chosen to
+// cancel the two averages that aren't already 0.
+fn multipliers(previous: Row, current: Row) -> List<Integer> {
+  v = current.beside_pivot.mul(previous.pivot).sub(current.pivot.mul(previous.beside_pivot))
+  [current.pivot.mul(previous.pivot), v, current.pivot.mul(current.pivot)]
+}
+
+fn step_between(previous: Row, current: Row) -> Step {
+  factors = multipliers(previous, current)
+  Step {
+    center: Fraction { numerator: factors[1], denominator: factors[0] },
+    coupling: Fraction {
+      numerator: current.pivot.mul(leading(previous.coefficients)),
+      denominator: previous.pivot.mul(leading(current.coefficients)),
+    },
+  }
+}
+
+// Taking out common factors keeps the numbers as short as they can be. Without that, they would
+// more than double in length at each step.
+fn next_polynomial(previous: Row, current: Row) -> List<Integer> {
+  factors = content.reduce(multipliers(previous, current)).quotients
+  combined = parallel.filled_by(current.coefficients.size + 1, j => {
+    times(factors[0], current.coefficients, j - 1)
+      .sub(times(factors[1], current.coefficients, j))
+      .sub(times(factors[2], previous.coefficients, j))
+  })
+
+  content.reduce(combined).quotients
+}
+
+// Returns `factor` times the coefficient of x^j.
+fn times(factor: Integer, coefficients: [Integer], j: Int) -> Integer {
+  if 0 <= j < coefficients.size { factor.mul(coefficients[j]) } else { zero() }
+}
+
+// P(-1) is 0, and has no coefficients.
+fn leading(coefficients: [Integer]) -> Integer {
+  if coefficients.is_empty() { zero() } else { coefficients[coefficients.size - 1] }
+}
+
+fn zero() -> Integer { Integer.from_int(0) }

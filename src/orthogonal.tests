@@ -1,0 +1,58 @@
+import ./helpers { integers, moments_of, number, numbers, ratio, uniform_moments }
+
+test "gives the polynomials of Legendre, Hermite and Laguerre" {
+  expect derive(uniform_moments(8), 4).last == integers([1, -20, 90, -140, 70])
+  expect derive(numbers("1 0 1 0 3 0 15 0"), 4).last == integers([3, 0, -6, 0, 1])
+  expect derive(numbers("1 1 2 6 24 120"), 3).last == integers([-6, 18, -9, 1])
+}
+
+test "gives Laguerre's recurrence" {
+  steps = derive(numbers("1 1 2 6 24 120 720 5040"), 4).steps
+  for k in 0..4 {
+    expect steps[k].center.compare(ratio(2 * k + 1, 1)) == 0
+    expect steps[k].coupling.compare(ratio(k * k, 1)) == 0
+  }
+}
+
+fn refusal(moments: [Fraction], points: PointCount) -> Unsupported? {
+  _ = derive(moments, points) catch unsupported { return unsupported }
+  none
+}
+
+test "names the first moment that fails, even if later ones are missing" {
+  expect derive([], 1) fails Unsupported { order: 0, reason: :missing }
+  expect derive(numbers("1 1 2"), Int.max_value()) fails Unsupported { order: 3, reason: :missing }
+  expect derive(numbers("0 1"), 1) fails Unsupported { order: 0, reason: :at_bound(_) }
+  expect refusal(numbers("2 3 4.4"), 9)
+      is some(Unsupported { order: 2, reason: :below_bound(bound) })
+    and bound.compare(number("4.5")) == 0
+}
+
+test "a distribution of k points supports k, and no more" (weights: List<u8>) {
+  count = min(weights.size, 8)
+  atoms = List.filled_by(count, i => (ratio(i * i - 5, 7), ratio(Int(weights[i]) + 1, 3)))
+  moments = moments_of(atoms, 2 * count + 2)
+  if count > 0 { expect refusal(moments, count) is none }
+  expect refusal(moments, count + 1) is some(Unsupported { order, reason: :at_bound(_) })
+    and order == 2 * count
+}
+
+// Expands by minors the determinant whose rows start at each of these orders.
+fn hankel_minor(moments: [Int], orders: [Int]) -> Int {
+  if orders.is_empty() { return 1 }
+  var total = 0
+  for i, order in orders {
+    minor = hankel_minor(moments, (orders[..i] + orders[i + 1..]).map(other => other + 1))
+    total += (if i % 2 == 0 { 1 } else { -1 }) * moments[order] * minor
+  }
+
+  total
+}
+
+test "refuses just where a Hankel determinant first isn't positive" (changes: [i8; 8]) {
+  normal = [2, 0, 2, 0, 6, 0, 30, 0]
+  moments = List.filled_by(8, order => normal[order] + changes[order] % (order + 3))
+  first_bad =
+    [1, 2, 3, 4].find_where(size => hankel_minor(moments, List.filled_by(size, i => i)) <= 0)
+  expect refusal(moments.map(moment => ratio(moment, 1)), 4)?.order == first_bad.map(k => 2 * k)
+}
