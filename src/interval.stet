@@ -15,6 +15,11 @@ pub fn Interval.width(self) -> Integer { @high.sub(@low) }
 pub fn Interval.is_exact(self) -> Bool { @low == @high }
 pub fn Interval.has_zero(self) -> Bool { @low.sign() <= 0 <= @high.sign() }
 
+// Returns the same numbers, in units that are 2^bits times smaller.
+pub fn Interval.on_finer_grid(self, bits: Size) -> Interval {
+  Interval { low: @low.shl(bits), high: @high.shl(bits), exponent: @exponent - bits }
+}
+
 // The length in bits of the longer end.
 pub fn Interval.length(self) -> Int { max(bit_length(@low), bit_length(@high)) }
 
