@@ -32,6 +32,12 @@ pub fn Interval.accuracy(self) -> Int {
   max(min(bit_length(@low), bit_length(@high)) - 1 - bit_length(@width()), 0)
 }
 
+// Returns how many more bits to work with, if `used` left the interval short of `wanted`. Until it
+// has a sign there's no telling how far short it is, so the answer is then to double.
+pub fn Interval.shortfall(self, wanted: Size, used: Size) -> Size {
+  if @has_zero() { used } else { wanted - @accuracy() + 16 }
+}
+
 pub fn bit_length(n: Integer) -> Int { n.magnitude.bit_length() }
 
 // Returns n * 2^bits, rounded down.
