@@ -7,6 +7,7 @@ import big { Integer }
 import parallel
 import ./content
 import ./fraction { Fraction, is_positive }
+import ./polynomial { leading, term }
 
 pub type PointCount = Int where it >= 1
 
@@ -123,22 +124,12 @@ fn step_between(previous: Row, current: Row) -> Step {
 fn next_polynomial(previous: Row, current: Row) -> List<Integer> {
   factors = content.reduce(multipliers(previous, current)).quotients
   combined = parallel.filled_by(current.coefficients.size + 1, j => {
-    times(factors[0], current.coefficients, j - 1)
-      .sub(times(factors[1], current.coefficients, j))
-      .sub(times(factors[2], previous.coefficients, j))
+    term(factors[0], current.coefficients, j - 1)
+      .sub(term(factors[1], current.coefficients, j))
+      .sub(term(factors[2], previous.coefficients, j))
   })
 
   content.reduce(combined).quotients
-}
-
-// Returns `factor` times the coefficient of x^j.
-fn times(factor: Integer, coefficients: [Integer], j: Int) -> Integer {
-  if 0 <= j < coefficients.size { factor.mul(coefficients[j]) } else { zero() }
-}
-
-// P(-1) is 0, and has no coefficients.
-fn leading(coefficients: [Integer]) -> Integer {
-  if coefficients.is_empty() { zero() } else { coefficients[coefficients.size - 1] }
 }
 
 fn zero() -> Integer { Integer.from_int(0) }

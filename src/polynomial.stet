@@ -1,6 +1,7 @@
 // Exact arithmetic on polynomials with whole coefficients. A polynomial is a list of them, with the
 // constant first.
 import big { Integer, power }
+import ./content
 import ./fraction { Fraction }
 
 // The polynomial's value at p/q, times q to the power of its degree. That's a whole number, and if
@@ -49,4 +50,43 @@ proof fn value_splits(coefficients: [Integer], at: Int, p: Int, q: Int) {
     prove coefficients[1..][..at - 1] == coefficients[..at][1..]
     prove coefficients[1..][at - 1..] == coefficients[at..]
   }
+}
+
+pub fn derivative(coefficients: [Integer]) -> List<Integer> {
+  List.filled_by(coefficients.size - 1, j => coefficients[j + 1].mul_int(j + 1))
+}
+
+// Returns `factor` times the coefficient of x^j, for any j.
+pub fn term(factor: Integer, coefficients: [Integer], j: Int) -> Integer {
+  if 0 <= j < coefficients.size { factor.mul(coefficients[j]) } else { Integer.from_int(0) }
+}
+
+// The zero polynomial has no coefficients, and gives 0.
+pub fn leading(coefficients: [Integer]) -> Integer {
+  if coefficients.is_empty() { Integer.from_int(0) } else { coefficients[coefficients.size - 1] }
+}
+
+// Returns a polynomial whose roots are those that the two have in common, by Euclid's algorithm.
+pub fn gcd(first: [Integer], second: [Integer]) -> List<Integer> {
+  var a = primitive(copy first), b = primitive(copy second)
+  while not b.is_empty() {
+    while a.size >= b.size { a = primitive(cancel_leading(a, b)) }
+    swap(edit a, edit b)
+  }
+
+  a
+}
+
+// Returns a multiple of `a`, less the multiple of `b` that cancels its leading term.
+fn cancel_leading(a: [Integer], b: [Integer]) -> List<Integer> {
+  a_leading = leading(a)
+  b_leading = leading(b)
+  gap = a.size - b.size
+  List.filled_by(a.size - 1, j => term(b_leading, a, j).sub(term(a_leading, b, j - gap)))
+}
+
+// Drops leading zeros and any common factor, which leaves the same roots.
+fn primitive(take coefficients: List<Integer>) -> List<Integer> {
+  while coefficients.last() is some(top) and top.is_zero() { _ = coefficients.pop() }
+  if coefficients.is_empty() { coefficients } else { content.reduce(coefficients).quotients }
 }

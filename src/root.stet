@@ -66,6 +66,23 @@ pub fn Root.compare(self, x: Fraction) -> Int {
   -polynomial.sign_at(@coefficients, x) * @sign_above
 }
 
+// Returns true if this is exactly a root of another polynomial too.
+pub fn Root.is_root_of(edit self, other: [Integer]) -> Bool {
+  // A histogram's roots are fractions, and testing one is far cheaper than a gcd of polynomials.
+  if @as_fraction() is some(x) { return polynomial.sign_at(other, x) == 0 }
+  common = polynomial.gcd(@coefficients, other)
+  polynomial.sign_at(common, @bounds.lower()) != polynomial.sign_at(common, @bounds.upper())
+}
+
+// Returns the root if it's rational. It's then a multiple of 1 / the leading coefficient.
+fn Root.as_fraction(edit self) -> Fraction? {
+  denominator = polynomial.leading(@coefficients)
+  @narrow(max(bit_length(denominator) + @bounds.length() + @bounds.exponent, 0))
+  numerator = shifted(@bounds.high.mul(denominator), @bounds.exponent)
+  candidate = Fraction { numerator, denominator }
+  if @compare(candidate) == 0 { candidate } else { none }
+}
+
 // Tries to narrow the bounds by about `bits` bits, and at least halves them.
 fn Root.step(edit self, bits: Size) {
   @bounds = @bounds.on_finer_grid(max(bits + 2 - bit_length(@bounds.width()), 0))

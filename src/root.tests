@@ -41,3 +41,14 @@ test "a root that's tiny, or a hair from a tie, is rounded correctly" {
   var root = Root(line, between(-1, 1), 0)
   expect printed(edit root, 2, :half_even) == text
 }
+
+test "knows exactly which other polynomials it's a root of" {
+  // (x^2 - 2)(3x - 7)
+  cubic = integers([14, -6, -7, 3])
+  var irrational = Root(cubic, between(0, 2), 1), rational = Root(cubic, between(2, 900), 2)
+  expect irrational.is_root_of(integers([-4, 0, 0, 0, 1]))
+  expect not irrational.is_root_of(integers([-7, 3]))
+  expect not irrational.is_root_of(integers([-2_000_000_000_001, 0, 1_000_000_000_000]))
+  expect rational.is_root_of(integers([-49, 0, 9]))
+  expect not rational.is_root_of(integers([-2, 0, 1]))
+}
