@@ -44,6 +44,19 @@ pub fn Fraction.mul(self, other: Fraction) -> Fraction {
   }
 }
 
+pub fn Fraction.over(self, divisor: Fraction) -> Fraction {
+  require is_positive(divisor.numerator)
+
+  @mul(Fraction { numerator: divisor.denominator, denominator: divisor.numerator })
+}
+
+pub fn Fraction.midpoint(self, other: Fraction) -> Fraction {
+  Fraction {
+    numerator: @numerator.mul(other.denominator).add(other.numerator.mul(@denominator)),
+    denominator: @denominator.mul(other.denominator).shl(1),
+  }
+}
+
 // Returns -1, 0 or 1, as this is less than, equal to or greater than `other`.
 pub fn Fraction.compare(self, other: Fraction) -> Int {
   claim (result < 0) == is_below(self, other)

@@ -20,6 +20,18 @@ pub fn Interval.on_finer_grid(self, bits: Size) -> Interval {
   Interval { low: @low.shl(bits), high: @high.shl(bits), exponent: @exponent - bits }
 }
 
+// Returns the interval of all the products of a number from each.
+pub fn Interval.mul(self, other: Interval) -> Interval {
+  var corners = [
+    @low.mul(other.low),
+    @low.mul(other.high),
+    @high.mul(other.low),
+    @high.mul(other.high),
+  ]
+  corners.sort_with((a, b) => a.compare(b) < 0)
+  Interval { low: corners[0], high: corners[3], exponent: @exponent + other.exponent }
+}
+
 // The length in bits of the longer end.
 pub fn Interval.length(self) -> Int { max(bit_length(@low), bit_length(@high)) }
 

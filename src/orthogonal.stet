@@ -30,6 +30,7 @@ pub data Family {
   previous: List<Integer>,
   weight_scale: Fraction,
   steps: List<Step>,
+  moments: content.Common,
 }
 
 // P(k), with the first two of its averages that needn't be 0. These use the moments' numerators.
@@ -57,7 +58,14 @@ pub fn derive(moments: [Fraction], points: PointCount) -> Family {
     denominator: common.denominator,
   }
 
-  Family { last, previous: previous.coefficients, weight_scale, steps }
+  Family { last, previous: previous.coefficients, weight_scale, steps, moments: common }
+}
+
+// Returns the coefficients of the associated polynomial, which at x is the average over t of
+// (last(t) - last(x)) / (t - x).
+pub fn Family.associated(self) -> content.Common {
+  numerators = List.filled_by(@last.size - 1, j => average(@last[j + 1..], @moments.numerators, 0))
+  content.Common { numerators, denominator: @moments.denominator }
 }
 
 // Returns P(k)'s row, if the moments of order 2k and 2k + 1 support one more point.
