@@ -24,6 +24,8 @@ pub type Root {
 // The polynomial's leading coefficient is positive, its roots are real and simple, and `bounds`
 // isolates the one that has `rank` others below it.
 pub fn Root.new(coefficients: [Integer], bounds: Interval, rank: Size) -> Root {
+  from coefficients
+
   roots_above = coefficients.size - 2 - rank
   var root = Root {
     coefficients,
@@ -109,6 +111,7 @@ fn Root.secant_root(edit self, bits: Size) -> Integer {
 }
 
 // If `place` is inside the bounds, keeps the side of it that has the root.
+// allow(slow-guard): comparing the new ends is nothing beside the sign test that moved one
 fn Root.cut(edit self, place: Integer) {
   if place.compare(@bounds.low) <= 0 or place.compare(@bounds.high) >= 0 { return }
   @bounds = match @value_at(place, 1).low.sign() * @sign_above {
