@@ -16,7 +16,7 @@ pub fn moment_errors(nodes: [Node], moments: [Fraction]) -> List<Fraction> {
   sums = power_sums(points.numerators, weights.numerators, moments.size)
   var errors = List<Fraction>(), denominator = weights.denominator
   for order, moment in moments {
-    errors.push(Fraction { numerator: sums[order], denominator }.sub(moment))
+    errors.push(Fraction { numerator: sums[order], denominator: copy denominator }.sub(moment))
     denominator = denominator.mul(points.denominator)
   }
 

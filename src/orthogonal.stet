@@ -15,8 +15,9 @@ pub type PointCount = Int where it >= 1
 // `order / 2` points.
 pub data Unsupported { order: Size, reason: Reason }
 
-// A moment has to be above a bound that the moments before it set.
-pub type Reason = missing | at_bound(Fraction) | below_bound(Fraction)
+// A moment has to be above a bound that the moments before it set. `short_by` holds how far below
+// that bound it is, which may be 0.
+pub type Reason = missing | short_by(Fraction)
 
 // Scaled to have a leading 1, P(k + 1) = (x - center) P(k) - coupling P(k - 1). The first coupling
 // is 0, and the others are positive.
@@ -47,7 +48,7 @@ pub fn derive(moments: [Fraction], points: PointCount) -> Family {
   var previous = Row { coefficients: [], pivot: Integer.from_int(1), beside_pivot: zero() }
   var last: List<Integer> = [Integer.from_int(1)], steps = List<Step>()
   for _ in 0..points {
-    current = supported_row(last, used, common)
+    current = supported_row(last, common)
     steps.push(step_between(previous, current))
     last = next_polynomial(previous, current)
     previous = current
@@ -69,37 +70,24 @@ pub fn Family.associated(self) -> content.Common {
 }
 
 // Returns P(k)'s row, if the moments of order 2k and 2k + 1 support one more point.
-fn supported_row(
-  take coefficients: List<Integer>,
-  moments: [Fraction],
-  common: content.Common,
-) -> Row {
+fn supported_row(take coefficients: List<Integer>, moments: content.Common) -> Row {
   degree = coefficients.size - 1
   order = 2 * degree
-  if order >= moments.size { fail Unsupported { order, reason: :missing } }
-  pivot = average(coefficients, common.numerators, degree)
+  if order >= moments.numerators.size { fail Unsupported { order, reason: :missing } }
+  pivot = average(coefficients, moments.numerators, degree)
   if not is_positive(pivot) {
-    // This is the ratio of two Hankel determinants, and rises one for one with the moment.
-    margin = Fraction {
-      numerator: pivot,
-      denominator: leading(coefficients).mul(common.denominator),
-    }
-
-    fail too_small(moments, order, margin)
+    // This is minus the ratio of two Hankel determinants, and falls one for one as the moment
+    // rises.
+    denominator = leading(coefficients).mul(moments.denominator)
+    fail Unsupported { order, reason: :short_by(Fraction { numerator: pivot.neg(), denominator }) }
   }
 
-  if order + 1 >= moments.size { fail Unsupported { order: order + 1, reason: :missing } }
-  beside_pivot = average(coefficients, common.numerators, degree + 1)
+  if order + 1 >= moments.numerators.size {
+    fail Unsupported { order: order + 1, reason: :missing }
+  }
+
+  beside_pivot = average(coefficients, moments.numerators, degree + 1)
   Row { coefficients, pivot, beside_pivot }
-}
-
-// `margin` is the moment less its bound.
-fn too_small(moments: [Fraction], order: Size, margin: Fraction) -> Unsupported {
-  bound = moments[order].sub(margin)
-  Unsupported {
-    order,
-    reason: if margin.sign() == 0 { :at_bound(bound) } else { :below_bound(bound) },
-  }
 }
 
 // Returns L(x^shift P).

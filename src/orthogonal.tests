@@ -19,13 +19,19 @@ fn refusal(moments: [Fraction], points: PointCount) -> Unsupported? {
   none
 }
 
+fn is_short(moments: [Fraction], points: PointCount, order: Size, amount: Str) -> Bool {
+  refusal(moments, points) is some(unsupported)
+    and unsupported.order == order
+    and unsupported.reason is :short_by(shortfall)
+    and shortfall.compare(number(amount)) == 0
+}
+
 test "names the first moment that fails, even if later ones are missing" {
   expect derive([], 1) fails Unsupported { order: 0, reason: :missing }
   expect derive(numbers("1 1 2"), Int.max_value()) fails Unsupported { order: 3, reason: :missing }
-  expect derive(numbers("0 1"), 1) fails Unsupported { order: 0, reason: :at_bound(_) }
-  expect refusal(numbers("2 3 4.4"), 9)
-      is some(Unsupported { order: 2, reason: :below_bound(bound) })
-    and bound.compare(number("4.5")) == 0
+  expect is_short(numbers("0 1"), 1, 0, "0")
+  expect is_short(numbers("2 3 4.4"), 9, 2, "0.1")
+  expect is_short(numbers("1 1 2 6 19.75 0"), 3, 4, "1/4")
 }
 
 test "a distribution of k points supports k, and no more" (weights: List<u8>) {
@@ -33,8 +39,7 @@ test "a distribution of k points supports k, and no more" (weights: List<u8>) {
   atoms = List.filled_by(count, i => (ratio(i * i - 5, 7), ratio(Int(weights[i]) + 1, 3)))
   moments = moments_of(atoms, 2 * count + 2)
   if count > 0 { expect refusal(moments, count) is none }
-  expect refusal(moments, count + 1) is some(Unsupported { order, reason: :at_bound(_) })
-    and order == 2 * count
+  expect is_short(moments, count + 1, 2 * count, "0")
 }
 
 // Expands by minors the determinant whose rows start at each of these orders.

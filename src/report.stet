@@ -1,0 +1,54 @@
+// Words the results: the rule, its errors, and why there's no rule.
+import unicode
+import ./fraction { Fraction }
+import ./numeral
+import ./orthogonal { Unsupported }
+import ./rule { Rule }
+
+const error_digits = 3
+
+pub fn rule_table(rule: Rule) -> Text {
+  var rows: List<List<Text>> = [["point", "weight", "bracket-low", "bracket-high"]]
+  for node in rule.nodes {
+    rows.push([node.point.text, node.weight.text, node.low.text, node.high.text])
+  }
+
+  unicode.format_table(rows, [])
+}
+
+// `errors` has an item for each of the moments.
+pub fn error_table(errors: [Fraction], moments: [Fraction]) -> Text {
+  var rows: List<List<Text>> = [["moment", "error", "relative-error"]]
+  for order, error in errors {
+    size = moments[order].abs()
+    relative = if size.sign() == 0 { "-" } else { error_text(error.over(size)) }
+    rows.push(["m{order}", error_text(error), relative])
+  }
+
+  unicode.format_table(rows, [])
+}
+
+// This rounds away from 0, so that an error is never understated.
+fn error_text(error: Fraction) -> Text { numeral.rounded(error, error_digits, :up).text }
+
+pub fn refusal(unsupported: Unsupported, points: Int) -> Text {
+  order = unsupported.order
+  condition = match unsupported.reason {
+    :missing => "m{order} is missing"
+    :short_by(amount) if amount.sign() == 0 => "{quantity(order)} must be positive, but is 0"
+    :short_by(amount) =>
+      "{quantity(order)} must be positive, but m{order} is about {error_text(amount)} too small"
+  }
+
+  asked = points.with_noun("point", "points")
+  "the moments support only {order / 2} of {asked}: {condition}"
+}
+
+// Names what's positive just when this moment is above its bound.
+fn quantity(order: Size) -> Text {
+  match order {
+    0 => "the total weight"
+    2 => "the variance"
+    else => "the Hankel determinant of m0 to m{order}"
+  }
+}
