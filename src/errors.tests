@@ -10,8 +10,8 @@ test "the errors are those of the printed digits" {
   }
 }
 
-test "matches a plain sum of fractions, with one group of nodes and with several" {
-  count = each(1, 5, group_size, group_size + 3)
+test "matches a plain sum of fractions" {
+  count = each(1, 5, 32, 35)
   moments = uniform_moments(2 * count)
   nodes = rule.gaussian(orthogonal.derive(moments, count), 4).nodes
   sums =

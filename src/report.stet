@@ -1,4 +1,5 @@
 // Words the results: the rule, its errors, and why there's no rule.
+import parallel
 import unicode
 import ./fraction { Fraction }
 import ./numeral
@@ -18,14 +19,14 @@ pub fn rule_table(rule: Rule) -> Text {
 
 // `errors` has an item for each of the moments.
 pub fn error_table(errors: [Fraction], moments: [Fraction]) -> Text {
-  var rows: List<List<Text>> = [["moment", "error", "relative-error"]]
-  for order, error in errors {
-    size = moments[order].abs()
-    relative = if size.sign() == 0 { "-" } else { error_text(error.over(size)) }
-    rows.push(["m{order}", error_text(error), relative])
-  }
+  heading: List<Text> = ["moment", "error", "relative-error"]
+  rows = parallel.filled_by(errors.size, order => error_row(order, errors[order], moments[order]))
+  unicode.format_table([heading] + rows, [])
+}
 
-  unicode.format_table(rows, [])
+fn error_row(order: Size, error: Fraction, moment: Fraction) -> List<Text> {
+  relative = if moment.sign() == 0 { "-" } else { error_text(error.over(moment.abs())) }
+  ["m{order}", error_text(error), relative]
 }
 
 // This rounds away from 0, so that an error is never understated.
