@@ -72,7 +72,7 @@ pub fn divide(dividend: Integer, divisor: Integer) -> big.Division {
   dividend.div_rem_floor(divisor) else panic("a divisor is never 0")
 }
 
-fn divide_exactly(dividend: Integer, divisor: Integer) -> Integer {
+pub fn divide_exactly(dividend: Integer, divisor: Integer) -> Integer {
   claim divisor.value() != 0 and result.value() * divisor.value() == dividend.value()
 
   division = divide(dividend, divisor)

@@ -1,6 +1,7 @@
 // Exact fractions of any length, and how to read them from text.
 import big { Integer }
 import system
+import ./content
 
 // A fraction isn't kept in lowest terms, since a gcd costs far more than a product. So use
 // `compare`, and not `==`, to ask whether two have the same value.
@@ -67,6 +68,14 @@ pub fn Fraction.compare(self, other: Fraction) -> Int {
 
 pub spec fn is_below(a: Fraction, b: Fraction) -> Bool {
   a.numerator.value() * b.denominator.value() < b.numerator.value() * a.denominator.value()
+}
+
+// Writes the fraction in lowest terms, in a form that `parse` reads.
+pub fn Fraction.exact_text(self) -> Text {
+  divisor = @numerator.magnitude.gcd(@denominator.magnitude).to_integer()
+  top = content.divide_exactly(@numerator, divisor)
+  if divisor == @denominator { return "{top}" }
+  "{top}/{content.divide_exactly(@denominator, divisor)}"
 }
 
 // Reads a fraction of whole numbers, such as -3/4, or a decimal, such as 12, .25 or 1.5e-6.

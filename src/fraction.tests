@@ -52,3 +52,8 @@ test "compares by value" (a: i16, b: u8, c: i16, d: u8) {
   expect ratio(a, Int(b) + 1).compare(ratio(c, Int(d) + 1))
     == (Int(a) * (Int(d) + 1) - Int(c) * (Int(b) + 1)).sign()
 }
+
+test "exact text is in lowest terms" {
+  (given, text) = each(("-6/8", "-3/4"), ("0/7", "0"), ("12/4", "3"), ("2.5e-2", "1/40"))
+  expect number(given).exact_text() == text
+}

@@ -15,6 +15,7 @@ data Options {
   file: cli.FileOrDash?,
   points: orthogonal.PointCount?,  // how many points, if not one for each two moments
   digits: DigitsOption = 15,       // significant digits in each point and weight
+  exact_errors: Bool,              // print the errors as exact fractions
 }
 
 Options is cli.Cli {
@@ -56,7 +57,8 @@ fn run(options: Options) {
   }
 
   matched = moments[..2 * points]
-  error_table = report.error_table(errors.moment_errors(gaussian.nodes, matched), matched)
+  style: report.ErrorStyle = if options.exact_errors { :exact } else { :short }
+  error_table = report.error_table(errors.moment_errors(gaussian.nodes, matched), matched, style)
   io.with_stdout(add => add("{report.rule_table(gaussian)}\n{error_table}")) catch e {
     fail Failure { outcome: :output_lost, message: "the output is incomplete: {e}" }
   }

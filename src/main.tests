@@ -41,6 +41,13 @@ test "moments beyond those that the points need are ignored" with scenarios {
   })
 }
 
+test "prints exact errors when asked" with scenarios {
+  with_tool(() => {
+    expect run_command("uniform -d 2 --exact-errors").stdout
+      .ends_with("m1      0         0\nm2      23/30000  23/10000\nm3      23/20000  23/5000\n")
+  })
+}
+
 test "a moment of 0 has no relative error" with scenarios {
   with_tool(() => {
     expect run_command("-d 1", input: "1 0").stdout.ends_with("m1      0      -\n")

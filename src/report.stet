@@ -17,20 +17,29 @@ pub fn rule_table(rule: Rule) -> Text {
   unicode.format_table(rows, [])
 }
 
+pub type ErrorStyle = short | exact
+
 // `errors` has an item for each of the moments.
-pub fn error_table(errors: [Fraction], moments: [Fraction]) -> Text {
+pub fn error_table(errors: [Fraction], moments: [Fraction], style: ErrorStyle) -> Text {
   heading: List<Text> = ["moment", "error", "relative-error"]
-  rows = parallel.filled_by(errors.size, order => error_row(order, errors[order], moments[order]))
+  rows = parallel.filled_by(errors.size, k => error_row(k, errors[k], moments[k], style))
   unicode.format_table([heading] + rows, [])
 }
 
-fn error_row(order: Size, error: Fraction, moment: Fraction) -> List<Text> {
-  relative = if moment.sign() == 0 { "-" } else { error_text(error.over(moment.abs())) }
-  ["m{order}", error_text(error), relative]
+fn error_row(order: Size, error: Fraction, moment: Fraction, style: ErrorStyle) -> List<Text> {
+  relative = if moment.sign() == 0 { "-" } else { error_text(error.over(moment.abs()), style) }
+  ["m{order}", error_text(error, style), relative]
+}
+
+fn error_text(error: Fraction, style: ErrorStyle) -> Text {
+  match style {
+    :short => short_text(error)
+    :exact => error.exact_text()
+  }
 }
 
 // This rounds away from 0, so that an error is never understated.
-fn error_text(error: Fraction) -> Text { numeral.rounded(error, error_digits, :up).text }
+fn short_text(error: Fraction) -> Text { numeral.rounded(error, error_digits, :up).text }
 
 pub fn refusal(unsupported: Unsupported, points: Int) -> Text {
   order = unsupported.order
@@ -38,7 +47,7 @@ pub fn refusal(unsupported: Unsupported, points: Int) -> Text {
     :missing => "m{order} is missing"
     :short_by(amount) if amount.sign() == 0 => "{quantity(order)} must be positive, but is 0"
     :short_by(amount) =>
-      "{quantity(order)} must be positive, but m{order} is about {error_text(amount)} too small"
+      "{quantity(order)} must be positive, but m{order} is about {short_text(amount)} too small"
   }
 
   asked = points.with_noun("point", "points")
