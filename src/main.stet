@@ -15,6 +15,7 @@ data Options {
   file: cli.FileOrDash?,
   points: orthogonal.PointCount?,  // how many points, if not one for each two moments
   digits: DigitsOption = 15,       // significant digits in each point and weight
+  positive: Bool,                  // require every point to be above 0, as sizes are
   exact_errors: Bool,              // print the errors as exact fractions
 }
 
@@ -47,7 +48,8 @@ fn read_moments(file: cli.FileOrDash?) -> List<Fraction> {
 fn run(options: Options) {
   moments = read_moments(options.file)
   points = options.points else max(moments.size / 2, 1)
-  family = orthogonal.derive(moments, points) catch e {
+  support: orthogonal.Support = if options.positive { :positive } else { :anywhere }
+  family = orthogonal.derive(moments, points, support) catch e {
     fail Failure { outcome: :unsupported, message: report.refusal(e, points) }
   }
 

@@ -28,6 +28,7 @@ test "prints the rule and its errors, from a file or standard input" with scenar
   printed = CommandResult { stdout: uniform_rule }
   with_tool(() => {
     expect run_command("uniform -d 2") == printed
+    expect run_command("uniform -d 2 --positive") == printed
     expect run_command("--digits 2", input: uniform) == printed
     expect run_command("- -d 2", input: "\u{feff}1\r\n.5\t1/3\r\n25e-2") == printed
   })
@@ -66,6 +67,12 @@ test "names the first condition that fails" with scenarios {
   (arguments, moments, message) = each(
     ("", "", "0 of 1 point: m0 is missing"),
     ("-n 3", uniform, "2 of 3 points: m4 is missing"),
+    ("--positive", "1 0 -1 0", "0 of 2 points: the mean must be positive, but is 0"),
+    (
+      "--positive",
+      "2 2 4 7.5",
+      "1 of 2 points: the Hankel determinant of m1 to m3 must be positive, but m3 is about 0.500 too small",
+    ),
     ("", "0 0", "0 of 1 point: the total weight must be positive, but is 0"),
     (
       "-n 9",

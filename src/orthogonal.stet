@@ -11,6 +11,9 @@ import ./polynomial { leading, term }
 
 pub type PointCount = Int where it >= 1
 
+// Where the points may lie.
+pub type Support = anywhere | positive
+
 // The first moment that rules out the points that were asked for. Those before it support
 // `order / 2` points.
 pub data Unsupported { order: Size, reason: Reason }
@@ -42,7 +45,7 @@ type Row {
 }
 
 // Moments from order 2 * points on aren't used.
-pub fn derive(moments: [Fraction], points: PointCount) -> Family {
+pub fn derive(moments: [Fraction], points: PointCount, support: Support = :anywhere) -> Family {
   used = moments.first_items(2 * min(points, moments.size))
   common = content.over_common_denominator(used)
   var previous = Row { coefficients: [], pivot: Integer.from_int(1), beside_pivot: zero() }
@@ -51,6 +54,7 @@ pub fn derive(moments: [Fraction], points: PointCount) -> Family {
     current = supported_row(last, common)
     steps.push(step_between(previous, current))
     last = next_polynomial(previous, current)
+    if support is :positive { check_roots_are_positive(current, last, common.denominator) }
     previous = current
   }
 
@@ -88,6 +92,19 @@ fn supported_row(take coefficients: List<Integer>, moments: content.Common) -> R
 
   beside_pivot = average(coefficients, moments.numerators, degree + 1)
   Row { coefficients, pivot, beside_pivot }
+}
+
+// Given that P(k)'s roots are positive, those of P(k + 1) are just when the two polynomials have
+// opposite signs at 0. That sets a bound on the moment of order 2k + 1.
+fn check_roots_are_positive(current: Row, next: [Integer], moment_denominator: Integer) {
+  at_zero = current.coefficients[0]
+  shortfall = Fraction {
+    numerator: current.pivot.mul(next[0]).mul_int(at_zero.sign()),
+    denominator: moment_denominator.mul(leading(next)).mul(at_zero.abs()),
+  }
+
+  order = 2 * current.coefficients.size - 1
+  if shortfall.sign() >= 0 { fail Unsupported { order, reason: :short_by(shortfall) } }
 }
 
 // Returns L(x^shift P).

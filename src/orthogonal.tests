@@ -14,8 +14,8 @@ test "gives Laguerre's recurrence" {
   }
 }
 
-fn refusal(moments: [Fraction], points: PointCount) -> Unsupported? {
-  _ = derive(moments, points) catch unsupported { return unsupported }
+fn refusal(moments: [Fraction], points: PointCount, support: Support = :anywhere) -> Unsupported? {
+  _ = derive(moments, points, support) catch unsupported { return unsupported }
   none
 }
 
@@ -60,4 +60,19 @@ test "refuses just where a Hankel determinant first isn't positive" (changes: [i
   first_bad =
     [1, 2, 3, 4].find_where(size => hankel_minor(moments, List.filled_by(size, i => i)) <= 0)
   expect refusal(moments.map(moment => ratio(moment, 1)), 4)?.order == first_bad.map(k => 2 * k)
+}
+
+test "for positive points, the determinants that start at m1 count too" (changes: [i8; 6]) {
+  exponential = [2, 2, 4, 12, 48, 240]
+  moments = List.filled_by(6, order => exponential[order] + changes[order] % (order * order + 3))
+  first_bad = [0, 1, 2, 3, 4, 5].find_where(order => {
+    hankel_minor(moments, List.filled_by(order / 2 + 1, i => i + order % 2)) <= 0
+  })
+
+  expect refusal(moments.map(moment => ratio(moment, 1)), 3, :positive)?.order == first_bad
+}
+
+test "positive points are refused just when the smallest isn't positive" (smallest: i8) {
+  atoms = [0, 3, 50, 51].map(gap => (ratio(Int(smallest) + gap, 7), ratio(gap + 1, 3)))
+  expect (refusal(moments_of(atoms, 8), 4, :positive) is none) == (smallest > 0)
 }

@@ -58,7 +58,8 @@ pub fn refusal(unsupported: Unsupported, points: Int) -> Text {
 fn quantity(order: Size) -> Text {
   match order {
     0 => "the total weight"
+    1 => "the mean"
     2 => "the variance"
-    else => "the Hankel determinant of m0 to m{order}"
+    else => "the Hankel determinant of m{order % 2} to m{order}"
   }
 }
