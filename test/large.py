@@ -1,0 +1,33 @@
+#!/usr/bin/env python3
+"""Runs the built program, $PROGRAM, on large cases whose answers are known in closed form."""
+import math
+import os
+import subprocess
+from decimal import Context, Decimal
+from fractions import Fraction
+
+
+def nodes(moments, digits):
+    command = [os.environ["PROGRAM"], f"--digits={digits}"]
+    text = "\n".join(map(str, moments))
+    ran = subprocess.run(command, input=text, capture_output=True, text=True, timeout=120, check=True)
+    return [line.split() for line in ran.stdout.split("\n\n")[0].splitlines()[1:]]
+
+
+def chebyshev_rule(n, digits, weight):
+    """Chebyshev's points are cosines, and every weight is 1/n."""
+    moments = [0 if k % 2 else Fraction(math.comb(k, k // 2), 2**k) for k in range(2 * n)]
+    rule = nodes(moments, digits)
+    assert len(rule) == n
+    for i, node in enumerate(rule):
+        cosine = -math.cos((2 * i + 1) * math.pi / (2 * n))
+        assert float(node[0]) == float(f"{cosine:.{digits}g}") and node[1] == weight
+
+
+chebyshev_rule(500, 8, "0.0020000000")
+
+# Every weight is 0.00390625, which is a tie at five digits.
+chebyshev_rule(256, 5, "0.0039062")
+
+# The normal distribution's largest point of three is the square root of 3.
+assert nodes([1, 0, 1, 0, 3, 0], 50_000)[2][0] == str(Context(prec=50_000).sqrt(Decimal(3)))
