@@ -5,9 +5,12 @@
 // only those two rows of coefficients are kept.
 import big { Integer }
 import parallel
+import ./average {
+  Combination, average, average_is_linear, average_of, is_combination, is_orthogonal,
+}
 import ./content
 import ./fraction { Fraction, is_positive }
-import ./polynomial { leading, term }
+import ./polynomial { coefficient_of, leading, term }
 
 pub type PointCount = Int where it >= 1
 
@@ -44,13 +47,42 @@ type Row {
   beside_pivot: Integer,  // L(x^(k + 1) P(k))
 }
 
+// An orthogonal polynomial of exactly this degree.
+pub spec fn is_member(coefficients: [Integer], moments: [Integer], degree: Int) -> Bool {
+  coefficients.size == degree + 1
+    and coefficient_of(coefficients, degree) > 0
+    and is_orthogonal(coefficients, moments)
+}
+
+// The row of P(-1) has no coefficients, and any positive pivot will do for it.
+spec fn is_row(row: Row, moments: [Integer], degree: Int) -> Bool {
+  row.pivot.value() > 0
+    and row.beside_pivot.value() == average_of(row.coefficients, moments, degree + 1)
+    and if degree == -1 {
+      row.coefficients.size == 0
+    } else {
+      is_member(row.coefficients, moments, degree)
+        and row.pivot.value() == average_of(row.coefficients, moments, degree)
+    }
+}
+
 // Moments from order 2 * points on aren't used.
 pub fn derive(moments: [Fraction], points: PointCount, support: Support = :anywhere) -> Family {
+  claim if succeeds {
+    2 * points <= moments.size
+      and content.has_values(result.moments, moments[..2 * points])
+      and is_member(result.last, result.moments.numerators, points)
+  }
+
   used = moments.first_items(2 * min(points, moments.size))
   common = content.over_common_denominator(used)
   var previous = Row { coefficients: [], pivot: Integer.from_int(1), beside_pivot: zero() }
   var last: List<Integer> = [Integer.from_int(1)], steps = List<Step>()
-  for _ in 0..points {
+  for degree in 0..points {
+    invariant 2 * degree <= used.size
+    invariant is_member(last, common.numerators, degree)
+    invariant is_row(previous, common.numerators, degree - 1)
+
     current = supported_row(last, common)
     steps.push(step_between(previous, current))
     last = next_polynomial(previous, current)
@@ -107,13 +139,6 @@ fn check_roots_are_positive(current: Row, next: [Integer], moment_denominator: I
   if shortfall.sign() >= 0 { fail Unsupported { order, reason: :short_by(shortfall) } }
 }
 
-// Returns L(x^shift P).
-fn average(coefficients: [Integer], moments: [Integer], shift: Size) -> Integer {
-  var sum = zero()
-  for j, coefficient in coefficients { sum = sum.add(coefficient.mul(moments[shift + j])) }
-  sum
-}
-
 // P(k + 1) is a multiple of (u x - v) P(k) - w P(k - 1). Returns u, v and w, which are chosen to
 // cancel the two averages that aren't already 0.
 fn multipliers(previous: Row, current: Row) -> List<Integer> {
@@ -135,14 +160,85 @@ fn step_between(previous: Row, current: Row) -> Step {
 // Taking out common factors keeps the numbers as short as they can be. Without that, they would
 // more than double in length at each step.
 fn next_polynomial(previous: Row, current: Row) -> List<Integer> {
-  factors = content.reduce(multipliers(previous, current)).quotients
-  combined = parallel.filled_by(current.coefficients.size + 1, j => {
-    term(factors[0], current.coefficients, j - 1)
-      .sub(term(factors[1], current.coefficients, j))
-      .sub(term(factors[2], previous.coefficients, j))
-  })
+  claim every moments: List<Integer>, degree: Size {
+    if is_row(previous, moments, degree - 1) and is_row(current, moments, degree) {
+      is_member(result, moments, degree + 1)
+    }
+  }
 
-  content.reduce(combined).quotients
+  factors = content.reduce(multipliers(previous, current))
+  next = content.reduce(combine(factors.quotients, current.coefficients, previous.coefficients))
+  spec combination = Combination {
+    scale: next.divisor.value(),
+    u: factors.quotients[0].value(),
+    v: factors.quotients[1].value(),
+    w: factors.quotients[2].value(),
+  }
+
+  prove every moments: List<Integer>, degree: Size {
+    if is_row(previous, moments, degree - 1) and is_row(current, moments, degree) {
+      is_member(next.quotients, moments, degree + 1)
+    }
+  } by {
+    next_is_member(
+      combination,
+      factors.divisor.value(),
+      next.quotients,
+      current,
+      previous,
+      moments,
+      degree,
+    )
+  }
+
+  next.quotients
+}
+
+// Returns (u x - v) * current - w * previous, where `factors` are u, v and w.
+fn combine(factors: [Integer], current: [Integer], previous: [Integer]) -> List<Integer> {
+  parallel.filled_by(current.size + 1, j => {
+    term(factors[0], current, j - 1)
+      .sub(term(factors[1], current, j))
+      .sub(term(factors[2], previous, j))
+  })
+}
+
+// `factors` are the multipliers, over `divisor`.
+proof fn next_is_member(
+  factors: Combination,
+  divisor: Int,
+  next: [Integer],
+  current: Row,
+  previous: Row,
+  moments: [Integer],
+  degree: Int,
+) {
+  require degree >= 0, is_row(previous, moments, degree - 1), is_row(current, moments, degree)
+  require is_combination(factors, next, current.coefficients, previous.coefficients)
+  require divisor > 0, factors.scale > 0
+  require factors.u * divisor == current.pivot.value() * previous.pivot.value()
+  require factors.v * divisor
+    == current.beside_pivot.value() * previous.pivot.value()
+      - current.pivot.value() * previous.beside_pivot.value()
+  require factors.w * divisor == current.pivot.value() * current.pivot.value()
+  claim is_member(next, moments, degree + 1)
+
+  prove factors.u > 0
+  prove coefficient_of(next, degree + 1) * factors.scale
+    == factors.u * coefficient_of(current.coefficients, degree)
+  prove coefficient_of(next, degree + 1) > 0
+  prove (factors.u * current.pivot.value() - factors.w * previous.pivot.value()) * divisor == 0
+  prove factors.u * current.pivot.value() == factors.w * previous.pivot.value()
+  prove (
+    factors.u * current.beside_pivot.value() - factors.v * current.pivot.value()
+      - factors.w * previous.beside_pivot.value()
+  ) * divisor == 0
+  prove factors.u * current.beside_pivot.value()
+    == factors.v * current.pivot.value() + factors.w * previous.beside_pivot.value()
+  prove every shift in 0..=degree { average_of(next, moments, shift) == 0 } by {
+    average_is_linear(factors, next, current.coefficients, previous.coefficients, moments, shift)
+    prove average_of(next, moments, shift) * factors.scale == 0
+  }
 }
 
 fn zero() -> Integer { Integer.from_int(0) }

@@ -56,8 +56,14 @@ pub fn derivative(coefficients: [Integer]) -> List<Integer> {
   List.filled_by(coefficients.size - 1, j => coefficients[j + 1].mul_int(j + 1))
 }
 
+pub spec fn coefficient_of(coefficients: [Integer], j: Int) -> Int {
+  if 0 <= j < coefficients.size { coefficients[j].value() } else { 0 }
+}
+
 // Returns `factor` times the coefficient of x^j, for any j.
 pub fn term(factor: Integer, coefficients: [Integer], j: Int) -> Integer {
+  claim result.value() == factor.value() * coefficient_of(coefficients, j)
+
   if 0 <= j < coefficients.size { factor.mul(coefficients[j]) } else { Integer.from_int(0) }
 }
 
