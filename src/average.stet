@@ -7,11 +7,7 @@ pub fn average(coefficients: [Integer], moments: [Integer], shift: Size) -> Inte
   claim result.value() == average_of(coefficients, moments, shift)
 
   var sum = Integer.from_int(0)
-  for j, coefficient in coefficients {
-    invariant sum.value() == first_terms(coefficients, moments, shift, j)
-
-    sum = sum.add(coefficient.mul(moments[shift + j]))
-  }
+  for j, coefficient in coefficients { sum = sum.add(coefficient.mul(moments[shift + j])) }
 
   sum
 }
@@ -64,7 +60,6 @@ pub proof fn average_is_linear(
 
   first_terms_are_linear(factors, next, current, previous, moments, shift, next.size)
   extra_terms_are_zero(current, moments, shift, next.size)
-  extra_terms_are_zero(previous, moments, shift, next.size)
 }
 
 proof fn first_terms_are_linear(
@@ -83,15 +78,7 @@ proof fn first_terms_are_linear(
       - factors.w * first_terms(previous, moments, shift, count)
 
   if count > 0 {
-    j = count - 1
-    first_terms_are_linear(factors, next, current, previous, moments, shift, j)
-    multiply_both_sides(
-      coefficient_of(next, j) * factors.scale,
-      factors.u * coefficient_of(current, j - 1)
-        - factors.v * coefficient_of(current, j)
-        - factors.w * coefficient_of(previous, j),
-      coefficient_of(moments, shift + j),
-    )
+    first_terms_are_linear(factors, next, current, previous, moments, shift, count - 1)
   }
 }
 

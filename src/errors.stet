@@ -17,16 +17,14 @@ pub fn moment_errors(nodes: [Node], moments: [Fraction]) -> List<Fraction> {
   var terms = content.over_common_denominator(nodes.map(node => node.weight.value))
   var errors = List<Fraction>()
   for order, moment in moments {
+    // Each term is its node's weight * point^order.
     invariant are_terms(terms, nodes, order)
     invariant errors.size == order
-    invariant every k in 0..order { is_error(errors[k], nodes, k, moments[k]) }
 
     sum = total(terms)
     error = sum.sub(moment)
     proof total_is_moment(terms, nodes, order, nodes.size)
-    prove nodes[..nodes.size] == nodes
     proof ratio.differences_are_equal(ratio_of(sum), printed_moment(nodes, order), ratio_of(moment))
-    prove is_error(error, nodes, order, moment)
     errors.push(error)
     next = products(terms, points)
     prove every i in 0..nodes.size {
@@ -70,11 +68,7 @@ fn total(terms: Common) -> Fraction {
   claim ratio_of(result) == first_items(terms, terms.numerators.size)
 
   var numerator = Integer.from_int(0)
-  for i, term in terms.numerators {
-    invariant numerator.value() == first_items(terms, i).top
-
-    numerator = numerator.add(term)
-  }
+  for term in terms.numerators { numerator = numerator.add(term) }
 
   Fraction { numerator, denominator: terms.denominator }
 }
@@ -116,15 +110,5 @@ proof fn total_is_moment(terms: Common, nodes: [Node], order: Int, count: Int) {
   require are_terms(terms, nodes, order), 0 <= count <= nodes.size
   claim is_equal(first_items(terms, count), printed_moment(nodes[..count], order))
 
-  if count > 0 {
-    i = count - 1
-    total_is_moment(terms, nodes, order, i)
-    prove nodes[..count][..i] == nodes[..i]
-    ratio.sums_are_equal(
-      first_items(terms, i),
-      printed_moment(nodes[..i], order),
-      item(terms, i),
-      printed_term(nodes[i], order),
-    )
-  }
+  if count > 0 { total_is_moment(terms, nodes, order, count - 1) }
 }

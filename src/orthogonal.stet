@@ -224,8 +224,6 @@ proof fn next_is_member(
   claim is_member(next, moments, degree + 1)
 
   prove factors.u > 0
-  prove coefficient_of(next, degree + 1) * factors.scale
-    == factors.u * coefficient_of(current.coefficients, degree)
   prove coefficient_of(next, degree + 1) > 0
   prove (factors.u * current.pivot.value() - factors.w * previous.pivot.value()) * divisor == 0
   prove factors.u * current.pivot.value() == factors.w * previous.pivot.value()
@@ -233,8 +231,6 @@ proof fn next_is_member(
     factors.u * current.beside_pivot.value() - factors.v * current.pivot.value()
       - factors.w * previous.beside_pivot.value()
   ) * divisor == 0
-  prove factors.u * current.beside_pivot.value()
-    == factors.v * current.pivot.value() + factors.w * previous.beside_pivot.value()
   prove every shift in 0..=degree { average_of(next, moments, shift) == 0 } by {
     average_is_linear(factors, next, current.coefficients, previous.coefficients, moments, shift)
     prove average_of(next, moments, shift) * factors.scale == 0

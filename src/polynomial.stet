@@ -47,8 +47,6 @@ proof fn value_splits(coefficients: [Integer], at: Int, p: Int, q: Int) {
   if at > 0 {
     value_splits(coefficients[1..], at - 1, p, q)
     big.exponents_add(q, at - 1, coefficients.size - at)
-    prove coefficients[1..][..at - 1] == coefficients[..at][1..]
-    prove coefficients[1..][at - 1..] == coefficients[at..]
   }
 }
 

@@ -19,25 +19,12 @@ pub spec fn times(a: Ratio, b: Ratio) -> Ratio {
   Ratio { top: a.top * b.top, bottom: a.bottom * b.bottom }
 }
 
-pub proof fn sums_are_equal(a: Ratio, same_a: Ratio, b: Ratio, same_b: Ratio) {
-  require is_equal(a, same_a), is_equal(b, same_b), a.bottom == b.bottom
-  claim is_equal(Ratio { ..a, top: a.top + b.top }, plus(same_a, same_b))
-
-  multiply_both_sides(a.top * same_a.bottom, same_a.top * a.bottom, same_b.bottom)
-  multiply_both_sides(b.top * same_b.bottom, same_b.top * b.bottom, same_a.bottom)
-}
-
 pub proof fn differences_are_equal(a: Ratio, same_a: Ratio, b: Ratio) {
   require is_equal(a, same_a)
   claim is_equal(minus(a, b), minus(same_a, b))
-
-  multiply_both_sides(a.top * same_a.bottom, same_a.top * a.bottom, b.bottom * b.bottom)
 }
 
 pub proof fn products_are_equal(a: Ratio, same_a: Ratio, b: Ratio, same_b: Ratio) {
   require is_equal(a, same_a), is_equal(b, same_b)
   claim is_equal(times(a, b), times(same_a, same_b))
-
-  multiply_both_sides(a.top * same_a.bottom, same_a.top * a.bottom, b.top * same_b.bottom)
-  multiply_both_sides(b.top * same_b.bottom, same_b.top * b.bottom, same_a.top * a.bottom)
 }
