@@ -3,7 +3,7 @@
 ## Open questions about the spec
 - **Does the list of moments begin with m0 or m1?** Here it begins with m0, the total weight. That's 1 for plain averages, and may be any positive number, such as droplets per cubic meter.
 - **Are "digits" significant digits or decimal places?** Significant digits, since sizes and weights span many powers of ten, and a small weight mustn't print as 0.
-- **What if two points look the same at the requested digits?** They couldn't lie in separate brackets, so all the points get more digits, and the output says so.
+- **What if two points look the same at the requested digits?** They couldn't lie in separate brackets, so all the points get more digits, and a message says so.
 
 ## Rules that must always hold
 1. The rule is the Gaussian one for my moments: before rounding, n points reproduce m0 to m(2n-1) exactly, however severe the cancellation.
@@ -12,3 +12,14 @@
 4. Every digit of a point or a weight is right: it's the exact value, rounded to nearest.
 5. If my moments can't support the points that I asked for, I get no rule, and I'm told the first condition that fails. If they can, I'm never refused.
 6. The reported errors are what I get if I use the printed digits in exact arithmetic.
+
+## Other rules
+- A value that's exactly halfway rounds to the even digit.
+- Trailing zeros are printed, as they're significant. Zero is `0`. A number gets an exponent if it's below 0.0001, or would need zeros that aren't significant.
+- A bracket is one unit of the last digit wide, or has equal ends if the point is exact. If two brackets would touch, they all get more digits, and each still reaches to its printed point.
+- Extra digits, for points or brackets, are the first of 1, 2, 4, 8, ... that's enough. Weights never get any. Extra digits in the points are announced on standard error, and the exit code is still 0.
+- A three-digit error is rounded away from 0, so it's never understated.
+- The relative error is the error over the moment's absolute value, and is `-` for a moment of 0.
+- Moments beyond the first 2n have to be numbers, but aren't otherwise checked or reported on.
+- Conditions are tried in the order of the moments, so a bad moment is named before a later one that's missing.
+- An exponent in the input has to fit in 32 bits, and `--digits` is at most a billion. Both only keep counts of bits from overflowing. Time and memory run out sooner.
