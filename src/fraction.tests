@@ -10,6 +10,8 @@ test "reads decimals and fractions exactly" {
     ("1.5e-6", 3, 2_000_000),
     ("1.25E+3", 1250, 1),
     ("-6/8", -3, 4),
+    ("+007/014", 1, 2),
+    ("-00.050e02", -5, 1),
   )
 
   expect number(text).compare(ratio(numerator, denominator)) == 0
@@ -22,6 +24,10 @@ test "refuses anything else" {
     "-",
     ".-5",
     "--1",
+    "+-1",
+    "-+1/2",
+    "1/+2",
+    "1.+5",
     "1.2.3",
     "1,5",
     "1_000",

@@ -1,5 +1,7 @@
 // Reads a list of moments. White space separates them, and # begins a comment.
 import ./fraction { Fraction }
+import ./notation { denotes }
+import ./ratio { Ratio, ratio_of }
 
 // How much of a bad word a message repeats.
 const excerpt_bytes = 40
@@ -7,10 +9,25 @@ const excerpt_bytes = 40
 pub data NotANumber { line_number: Int, order: Size, excerpt: Text }
 
 pub fn parse_moments(input: [u8]) -> List<Fraction> {
+  parse_lines(input.utf8_lossy().trim_prefix("\u{feff}").lines())
+}
+
+fn parse_lines(lines: [Str]) -> List<Fraction> {
+  // No moment is lost, added or moved, and input is refused only for a word that isn't a number.
+  claim if succeeds { are_denoted(words_of(lines), result) }
+  claim if fails {
+    any word in words_of(lines) { not is_number(word) }
+  }
+
   var moments = List<Fraction>()
-  for index, line in input.utf8_lossy().trim_prefix("\u{feff}").lines() {
+  for index, line in lines {
+    invariant are_denoted(words_of(lines[..index]), moments)
+
     (numbers, _) = line.cut('#')
-    for word in numbers.words() {
+    spec earlier = words_of(lines[..index])
+    for at, word in numbers.words().list() {
+      invariant are_denoted(earlier + numbers.bytes.word_list()[..at], moments)
+
       moment = fraction.parse(word)
         else fail NotANumber { line_number: index + 1, order: moments.size, excerpt: excerpt(word) }
 
@@ -19,6 +36,19 @@ pub fn parse_moments(input: [u8]) -> List<Fraction> {
   }
 
   moments
+}
+
+spec fn words_of(lines: [Str]) -> [List<u8>] {
+  lines.flat_map(line => line.bytes.cut('#').0.word_list())
+}
+
+spec fn are_denoted(words: [List<u8>], moments: [Fraction]) -> Bool {
+  words.size == moments.size
+    and every i in 0..words.size { denotes(words[i], ratio_of(moments[i])) }
+}
+
+spec fn is_number(word: [u8]) -> Bool {
+  any value: Ratio { denotes(word, value) }
 }
 
 fn excerpt(word: Str) -> Text {

@@ -1,6 +1,8 @@
 // Numbers as they're printed: rounded to some count of significant digits.
 import big { Integer }
 import ./fraction { Fraction }
+import ./notation { denotes }
+import ./ratio { ratio_of }
 
 // A count of significant digits.
 pub type Digits = Int where it >= 1
@@ -8,7 +10,7 @@ pub type Digits = Int where it >= 1
 // A printed number. Its value is read back from its text, so whatever is worked out from the value
 // holds for the digits that the user sees.
 pub type Numeral { pub readonly text: Text, pub readonly value: Fraction }
-  claim fraction.parse(@text) == some(@value)
+  claim denotes(@text, ratio_of(@value))
 
 pub fn rounded(exact: Fraction, digits: Digits, rounding: Round) -> Numeral {
   text = if exact.sign() == 0 { "0" } else { rounded_text(exact, digits, rounding) }

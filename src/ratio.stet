@@ -1,10 +1,18 @@
 // Fractions for claims, whose parts have no limit. None of this is in the built program.
+import big { power }
 import ./fraction { Fraction }
 
-pub spec data Ratio { top: Int, bottom: Int }
+pub spec data Ratio { top: Int, bottom: Int } where bottom > 0
 
 pub spec fn ratio_of(x: Fraction) -> Ratio {
   Ratio { top: x.numerator.value(), bottom: x.denominator.value() }
+}
+
+// n * base^exponent. One of the two powers is 1.
+pub spec fn scaled(n: Int, base: Int, exponent: Int) -> Ratio {
+  require base > 0
+
+  Ratio { top: n * power(base, exponent), bottom: power(base, -exponent) }
 }
 
 pub spec fn is_equal(a: Ratio, b: Ratio) -> Bool { a.top * b.bottom == b.top * a.bottom }
