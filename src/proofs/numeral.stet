@@ -1,0 +1,68 @@
+part of numeral
+
+proof fn leading_digit_sets_units(x: Ratio, exponent: Int, digits: Int) {
+  require digits >= 1
+  require is_at_most(scaled(1, 10, exponent + digits - 1), magnitude(x))
+  require is_less(magnitude(x), scaled(1, 10, exponent + digits))
+  claim has_whole_digits(in_units(x, exponent), digits)
+
+  ratio.same_in_smaller_units(1, 10, exponent + digits - 1, digits - 1)
+  ratio.same_in_smaller_units(1, 10, exponent + digits, digits)
+  ratio.order_is_transitive(
+    scaled(power(10, digits - 1), 10, exponent),
+    scaled(1, 10, exponent + digits - 1),
+    magnitude(x),
+  )
+  ratio.order_is_transitive(
+    magnitude(x),
+    scaled(1, 10, exponent + digits),
+    scaled(power(10, digits), 10, exponent),
+  )
+}
+
+proof fn significand_is_in_range(significand: Int, units: Ratio, digits: Int, rounding: Round) {
+  require has_whole_digits(units, digits)
+  require big.is_rounded_quotient(significand, units.top, units.bottom, rounding)
+  claim power(10, digits - 1) <= max(significand, -significand) <= power(10, digits)
+}
+
+proof fn decimal_size(n: Int) {
+  require n > 0
+  claim power(10, decimal(n).size - 1) <= n < power(10, decimal(n).size)
+
+  if n >= 10 { decimal_size(n / 10) }
+}
+
+proof fn powers_grow(a: Int, b: Int) {
+  require 0 <= a < b
+  claim 10 * power(10, a) <= power(10, b)
+}
+
+proof fn only_a_zero_is_dropped(n: Int, digits: Int) {
+  require digits >= 1, power(10, digits - 1) <= n <= power(10, digits)
+  claim digits <= decimal(n).size
+    and value_of_digits(decimal(n)[..digits], 10) * power(10, decimal(n).size - digits) == n
+
+  size = decimal(n).size
+  decimal_size(n)
+  decimal_back(n)
+  if size < digits - 1 { powers_grow(size, digits - 1) }
+  if size > digits + 1 { powers_grow(digits, size - 1) }
+  if size == digits + 1 {
+    prove n == 10 * power(10, digits - 1)
+    prove decimal(n)[..digits] == decimal(n / 10)
+    decimal_back(n / 10)
+  }
+}
+
+proof fn zeros_add_nothing(zeros: [u8], figures: [u8]) {
+  require every c in zeros { c == '0' }
+  claim value_of_digits(zeros + figures, 10) == value_of_digits(figures, 10)
+  decreases zeros.size + figures.size
+
+  if figures.size > 0 {
+    zeros_add_nothing(zeros, figures[..figures.size - 1])
+  } else if zeros.size > 0 {
+    zeros_add_nothing(zeros[..zeros.size - 1], figures)
+  }
+}
