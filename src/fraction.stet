@@ -75,10 +75,17 @@ pub spec fn is_below(a: Fraction, b: Fraction) -> Bool {
 
 // Writes the fraction in lowest terms, in a form that `parse` reads.
 pub fn Fraction.exact_text(self) -> Text {
+  claim any value: Ratio {
+    denotes(result, value) and ratio.is_equal(value, ratio_of(self))
+  }
+
   divisor = @numerator.magnitude.gcd(@denominator.magnitude).to_integer()
   top = content.divide_exactly(@numerator, divisor)
-  if divisor == @denominator { return "{top}" }
-  "{top}/{content.divide_exactly(@denominator, divisor)}"
+  bottom = content.divide_exactly(@denominator, divisor)
+  spec lowest = Ratio { top: top.value(), bottom: bottom.value() }
+  prove ratio.is_equal(lowest, ratio_of(self))
+  proof notation.printed_ratio_is_denoted(lowest)
+  if bottom == Integer.from_int(1) { top.decimal() } else { "{top.decimal()}/{bottom.decimal()}" }
 }
 
 // Reads a fraction of whole numbers, such as -3/4, or a decimal, such as 12, .25 or 1.5e-6.

@@ -70,3 +70,25 @@ pub spec fn signed(sign: [u8], size: Int) -> Int {
 pub spec fn are_digits(text: [u8]) -> Bool {
   every c in text { '0' <= c <= '9' }
 }
+
+pub proof fn printed_ratio_is_denoted(x: Ratio) {
+  claim denotes(signed_decimal(x.top) + ['/'] + decimal(x.bottom), x)
+  claim if x.bottom == 1 { denotes(signed_decimal(x.top), x) }
+
+  sign: List<u8> = if x.top < 0 { ['-'] } else { [] }
+  size = max(x.top, -x.top)
+  decimal_back(size)
+  decimal_back(x.bottom)
+  quotient = Quotient { sign, top: decimal(size), bottom: decimal(x.bottom) }
+  prove quotient.spells(signed_decimal(x.top) + ['/'] + decimal(x.bottom)) and quotient.value() == x
+  whole = DecimalNumber {
+    sign,
+    whole: decimal(size),
+    point: [],
+    places: [],
+    mark: [],
+    exponent: [],
+  }
+
+  prove whole.spells(signed_decimal(x.top)) and whole.value() == Ratio { ..x, bottom: 1 }
+}

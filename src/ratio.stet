@@ -27,6 +27,12 @@ pub spec fn times(a: Ratio, b: Ratio) -> Ratio {
   Ratio { top: a.top * b.top, bottom: a.bottom * b.bottom }
 }
 
+pub spec fn over(a: Ratio, b: Ratio) -> Ratio {
+  require b.top > 0
+
+  Ratio { top: a.top * b.bottom, bottom: a.bottom * b.top }
+}
+
 pub proof fn differences_are_equal(a: Ratio, same_a: Ratio, b: Ratio) {
   require is_equal(a, same_a)
   claim is_equal(minus(a, b), minus(same_a, b))

@@ -2,7 +2,10 @@
 import parallel
 import unicode
 import ./fraction { Fraction }
+import ./notation { denotes }
 import ./numeral
+import ./ratio { Ratio, is_at_most, is_equal, magnitude, ratio_of }
+import ./significant { is_rounded }
 import ./orthogonal { Unsupported }
 import ./rule { Rule }
 
@@ -27,11 +30,29 @@ pub fn error_table(errors: [Fraction], moments: [Fraction], style: ErrorStyle) -
 }
 
 fn error_row(order: Size, error: Fraction, moment: Fraction, style: ErrorStyle) -> List<Text> {
+  claim result.size == 3 and result[0] == "m{order}" and reports(result[1], ratio_of(error), style)
+  claim if moment.numerator.value() == 0 {
+    result[2] == "-"
+  } else {
+    reports(result[2], ratio.over(ratio_of(error), magnitude(ratio_of(moment))), style)
+  }
+
   relative = if moment.sign() == 0 { "-" } else { error_text(error.over(moment.abs()), style) }
   ["m{order}", error_text(error, style), relative]
 }
 
+spec fn reports(text: [u8], error: Ratio, style: ErrorStyle) -> Bool {
+  any shown: Ratio {
+    denotes(text, shown) and match style {
+      :short => is_rounded(shown, error, 3, :up) and is_at_most(magnitude(error), magnitude(shown))
+      :exact => is_equal(shown, error)
+    }
+  }
+}
+
 fn error_text(error: Fraction, style: ErrorStyle) -> Text {
+  claim reports(result, ratio_of(error), style)
+
   match style {
     :short => short_text(error)
     :exact => error.exact_text()
@@ -39,7 +60,13 @@ fn error_text(error: Fraction, style: ErrorStyle) -> Text {
 }
 
 // This rounds away from 0, so that an error is never understated.
-fn short_text(error: Fraction) -> Text { numeral.rounded(error, error_digits, :up).text }
+fn short_text(error: Fraction) -> Text {
+  claim reports(result, ratio_of(error), :short)
+
+  shown = numeral.rounded(error, error_digits, :up)
+  proof significant.is_never_understated(ratio_of(shown.value), ratio_of(error), error_digits)
+  shown.text
+}
 
 pub fn refusal(unsupported: Unsupported, points: Int) -> Text {
   order = unsupported.order
