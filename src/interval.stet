@@ -1,10 +1,20 @@
 // Bounds on a polynomial's values, worked out with only as many bits as are asked for. An exact
 // value is about as many times longer as the degree, so this is what makes sign tests cheap.
-import big { Integer }
+import big { Integer, power }
 import ./fraction { Fraction }
+import ./polynomial { value_at }
+import ./ratio {
+  Ratio, is_at_most, is_between, is_equal, is_within, minus, plus, ratio_of, scaled, times, whole,
+}
+
+part proofs/interval
 
 // The numbers from low * 2^exponent to high * 2^exponent, with both ends.
 pub data Interval { low: Integer, high: Integer, exponent: Int } where low.compare(high) <= 0
+
+pub spec fn Interval.least(self) -> Ratio { scaled(@low.value(), 2, @exponent) }
+pub spec fn Interval.greatest(self) -> Ratio { scaled(@high.value(), 2, @exponent) }
+pub spec fn Interval.has(self, x: Ratio) -> Bool { is_between(x, @least(), @greatest()) }
 
 // The interval that has only n * 2^exponent.
 pub fn exactly(n: Integer, exponent: Int) -> Interval { Interval { low: n, high: n, exponent } }
@@ -22,6 +32,10 @@ pub fn Interval.on_finer_grid(self, bits: Size) -> Interval {
 
 // Returns the interval of all the products of a number from each.
 pub fn Interval.mul(self, other: Interval) -> Interval {
+  claim every a: Ratio, b: Ratio {
+    if @has(a) and other.has(b) { result.has(times(a, b)) }
+  }
+
   var corners = [
     @low.mul(other.low),
     @low.mul(other.high),
@@ -29,7 +43,15 @@ pub fn Interval.mul(self, other: Interval) -> Interval {
     @high.mul(other.high),
   ]
   corners.sort_with((a, b) => a.compare(b) < 0)
-  Interval { low: corners[0], high: corners[3], exponent: @exponent + other.exponent }
+  product = Interval { low: corners[0], high: corners[3], exponent: @exponent + other.exponent }
+  prove has_corners(product, self, other)
+  prove every a: Ratio, b: Ratio {
+    if @has(a) and other.has(b) { product.has(times(a, b)) }
+  } by {
+    corners_bound_products(product, self, other, a, b)
+  }
+
+  product
 }
 
 // The length in bits of the longer end.
@@ -50,10 +72,19 @@ pub fn Interval.shortfall(self, wanted: Size, used: Size) -> Size {
   if @has_zero() { used } else { wanted - @accuracy() + 16 }
 }
 
-pub fn bit_length(n: Integer) -> Int { n.magnitude.bit_length() }
+pub fn bit_length(n: Integer) -> Int {
+  claim result >= 0 and -power(2, result) < n.value() < power(2, result)
+  claim result == 0 or power(2, result - 1) <= max(n.value(), -n.value())
+
+  n.magnitude.bit_length()
+}
+
+spec fn is_floor(n: Int, x: Ratio) -> Bool { n * x.bottom <= x.top < (n + 1) * x.bottom }
 
 // Returns n * 2^bits, rounded down.
 pub fn shifted(n: Integer, bits: Int) -> Integer {
+  claim is_floor(result.value(), scaled(n.value(), 2, bits))
+
   if bits >= 0 { n.shl(bits) } else { n.shr(-bits) }
 }
 
@@ -61,6 +92,9 @@ pub fn shifted(n: Integer, bits: Int) -> Integer {
 // point, with `precision` bits for the largest term, so cancellation takes from those bits.
 pub fn enclose(coefficients: [Integer], x: Interval, precision: Size) -> Interval {
   require coefficients.any(coefficient => not coefficient.is_zero())
+  claim every point: Ratio {
+    if x.has(point) { result.has(value_at(coefficients, point)) }
+  }
 
   length = x.length()
   if length == 0 { return exactly(coefficients[0], 0) }
@@ -69,9 +103,19 @@ pub fn enclose(coefficients: [Integer], x: Interval, precision: Size) -> Interva
   // coefficient is then below 2^precision.
   scale = length + x.exponent
   unit = largest_term_length(coefficients, scale) - precision
+  spec grid = Grid { low: x.low.value(), high: x.high.value(), length, scale, unit, precision }
+  proof big.power_of_two_is_monotonic(bit_length(x.low), length)
+  proof big.power_of_two_is_monotonic(bit_length(x.high), length)
+  prove grid.is_valid()
   var sum = Integer.from_int(0)
   for j, coefficient in reverse coefficients {
-    sum = sum.mul(x.low).shr(length).add(shifted(coefficient, scale * j - unit))
+    invariant tracks(sum.value(), coefficients, j, grid)
+
+    carried = sum.mul(x.low).shr(length)
+    added = shifted(coefficient, scale * j - unit)
+    proof term_is_small(coefficient.value(), bit_length(coefficient), scale * j - unit, precision)
+    proof step_keeps_track(sum.value(), carried.value(), added.value(), coefficients, j, grid)
+    sum = carried.add(added)
   }
 
   // Each step rounded twice, by less than a unit, and multiplying by y never enlarges an error.
@@ -79,11 +123,23 @@ pub fn enclose(coefficients: [Integer], x: Interval, precision: Size) -> Interva
   size = coefficients.size
   drift = shifted(x.width().mul_int(size).mul_int(size), precision - length)
   radius = drift.add_int(2 * size + 1)
-  Interval { low: sum.sub(radius), high: sum.add(radius), exponent: unit }
+  proof radius_is_enough(drift.value(), size, grid)
+  bounds = Interval { low: sum.sub(radius), high: sum.add(radius), exponent: unit }
+  prove every point: Ratio {
+    if x.has(point) { bounds.has(value_at(coefficients, point)) }
+  } by {
+    sum_is_near_value(sum.value(), radius.value(), coefficients, grid, point)
+  }
+
+  bounds
 }
 
 // Returns the length in bits of the largest term at 2^scale.
 fn largest_term_length(coefficients: [Integer], scale: Int) -> Int {
+  claim every j, coefficient in coefficients {
+    coefficient.value() == 0 or bit_length(coefficient) + scale * j <= result
+  }
+
   var largest = Int.min_value()
   for j, coefficient in coefficients {
     if not coefficient.is_zero() { largest = max(largest, bit_length(coefficient) + scale * j) }

@@ -3,6 +3,7 @@
 import big { Integer, power }
 import ./content
 import ./fraction { Fraction }
+import ./ratio { Ratio, is_equal, plus, times, whole }
 
 // The polynomial's value at p/q, times q to the power of its degree. That's a whole number, and if
 // q is positive it has the value's sign.
@@ -10,6 +11,21 @@ pub spec fn scaled_value(coefficients: [Integer], p: Int, q: Int) -> Int {
   if coefficients.size == 0 { return 0 }
   coefficients[0].value() * power(q, coefficients.size - 1)
     + p * scaled_value(coefficients[1..], p, q)
+}
+
+pub spec fn value_at(coefficients: [Integer], x: Ratio) -> Ratio {
+  Ratio {
+    top: scaled_value(coefficients, x.top, x.bottom),
+    bottom: power(x.bottom, coefficients.size - 1),
+  }
+}
+
+pub proof fn horners_rule(coefficients: [Integer], x: Ratio) {
+  require coefficients.size > 0
+  claim is_equal(
+    value_at(coefficients, x),
+    plus(whole(coefficients[0].value()), times(x, value_at(coefficients[1..], x))),
+  )
 }
 
 pub spec fn sign_of_value(coefficients: [Integer], x: Fraction) -> Int {

@@ -8,6 +8,8 @@ pub spec fn ratio_of(x: Fraction) -> Ratio {
   Ratio { top: x.numerator.value(), bottom: x.denominator.value() }
 }
 
+pub spec fn whole(n: Int) -> Ratio { Ratio { top: n, bottom: 1 } }
+
 // n * base^exponent. One of the two powers is 1.
 pub spec fn scaled(n: Int, base: Int, exponent: Int) -> Ratio {
   require base > 0
@@ -91,4 +93,93 @@ pub proof fn scaling_keeps_order(a: Ratio, b: Ratio, factor: Ratio) {
 pub proof fn magnitudes_are_equal(a: Ratio, b: Ratio) {
   require is_equal(a, b)
   claim is_equal(magnitude(a), magnitude(b))
+}
+
+// x is no further from 0 than `limit`.
+pub spec fn is_within(x: Ratio, limit: Ratio) -> Bool {
+  -limit.top * x.bottom <= x.top * limit.bottom <= limit.top * x.bottom
+}
+
+pub proof fn sum_is_within(a: Ratio, a_limit: Ratio, b: Ratio, b_limit: Ratio) {
+  require is_within(a, a_limit), is_within(b, b_limit)
+  claim is_within(plus(a, b), plus(a_limit, b_limit))
+}
+
+pub proof fn product_is_within(a: Ratio, a_limit: Ratio, b: Ratio, b_limit: Ratio) {
+  require is_within(a, a_limit), is_within(b, b_limit)
+  claim is_within(times(a, b), times(a_limit, b_limit))
+
+  product_grows(
+    magnitude(a).top * a_limit.bottom,
+    magnitude(b).top * b_limit.bottom,
+    a_limit.top * a.bottom,
+    b_limit.top * b.bottom,
+  )
+}
+
+pub proof fn is_within_more(x: Ratio, limit: Ratio, same_x: Ratio, larger: Ratio) {
+  require is_within(x, limit), is_equal(x, same_x), is_at_most(limit, larger)
+  claim is_within(same_x, larger)
+
+  magnitudes_are_equal(x, same_x)
+  order_is_transitive(magnitude(same_x), magnitude(x), limit)
+  order_is_transitive(magnitude(same_x), limit, larger)
+}
+
+pub proof fn sums_are_equal(a: Ratio, same_a: Ratio, b: Ratio, same_b: Ratio) {
+  require is_equal(a, same_a), is_equal(b, same_b)
+  claim is_equal(plus(a, b), plus(same_a, same_b))
+}
+
+pub proof fn scaled_numbers_multiply(a: Int, a_exponent: Int, b: Int, b_exponent: Int, base: Int) {
+  require base > 0
+  claim is_equal(
+    times(scaled(a, base, a_exponent), scaled(b, base, b_exponent)),
+    scaled(a * b, base, a_exponent + b_exponent),
+  )
+
+  exponents_add(base, a_exponent, b_exponent)
+}
+
+pub spec fn is_between(x: Ratio, low: Ratio, high: Ratio) -> Bool {
+  is_at_most(low, x) and is_at_most(x, high)
+}
+
+pub proof fn is_between_wider(x: Ratio, low: Ratio, high: Ratio, lower: Ratio, higher: Ratio) {
+  require is_between(x, low, high), is_at_most(lower, low), is_at_most(high, higher)
+  claim is_between(x, lower, higher)
+
+  order_is_transitive(lower, low, x)
+  order_is_transitive(x, high, higher)
+}
+
+// A product is between the products of the ends.
+pub proof fn product_is_between(
+  x: Ratio,
+  first: Ratio,
+  last: Ratio,
+  factor: Ratio,
+  low: Ratio,
+  high: Ratio,
+) {
+  require is_between(x, first, last)
+  require is_between(times(first, factor), low, high), is_between(times(last, factor), low, high)
+  claim is_between(times(x, factor), low, high)
+
+  if factor.top > 0 {
+    scaling_keeps_order(first, x, factor)
+    scaling_keeps_order(x, last, factor)
+    is_between_wider(times(x, factor), times(first, factor), times(last, factor), low, high)
+  } else if factor.top < 0 {
+    scaling_keeps_order(first, x, magnitude(factor))
+    scaling_keeps_order(x, last, magnitude(factor))
+    is_between_wider(times(x, factor), times(last, factor), times(first, factor), low, high)
+  } else {
+    is_between_wider(times(x, factor), times(first, factor), times(first, factor), low, high)
+  }
+}
+
+pub proof fn common_factor_cancels(a: Ratio, b: Ratio, factor: Int) {
+  require a.top == b.top * factor, a.bottom == b.bottom * factor
+  claim is_equal(a, b)
 }
