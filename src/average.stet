@@ -86,3 +86,17 @@ proof fn extra_terms_are_zero(coefficients: [Integer], moments: [Integer], shift
   require count >= coefficients.size
   claim first_terms(coefficients, moments, shift, count) == average_of(coefficients, moments, shift)
 }
+
+pub proof fn constant_splits_off(
+  coefficients: [Integer],
+  moments: [Integer],
+  shift: Int,
+  count: Int,
+) {
+  require 0 < count <= coefficients.size
+  claim first_terms(coefficients, moments, shift, count)
+    == coefficients[0].value() * coefficient_of(moments, shift)
+      + first_terms(coefficients[1..], moments, shift + 1, count - 1)
+
+  if count > 1 { constant_splits_off(coefficients, moments, shift, count - 1) }
+}

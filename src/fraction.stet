@@ -28,7 +28,11 @@ pub fn scaled(n: Integer, base: Int, exponent: Int) -> Fraction {
   if exponent >= 0 { whole(n.mul(factor)) } else { Fraction { numerator: n, denominator: factor } }
 }
 
-pub fn Fraction.sign(self) -> Int { @numerator.sign() }
+pub fn Fraction.sign(self) -> Int {
+  claim (result < 0) == (@numerator.value() < 0) and (result > 0) == (@numerator.value() > 0)
+
+  @numerator.sign()
+}
 
 pub fn Fraction.abs(self) -> Fraction {
   Fraction { numerator: @numerator.abs(), denominator: @denominator }

@@ -8,9 +8,14 @@ import parallel
 import ./average {
   Combination, average, average_is_linear, average_of, is_combination, is_orthogonal,
 }
-import ./content
+import ./conditions { Polynomial, has_earlier_squares, has_positive_squares, is_margin }
+import ./content { Common }
 import ./fraction { Fraction, is_positive }
 import ./polynomial { coefficient_of, leading, term }
+import ./products { mixed, plain_average, values_of }
+import ./ratio { Ratio }
+
+part proofs/orthogonal
 
 pub type PointCount = Int where it >= 1
 
@@ -37,7 +42,7 @@ pub data Family {
   previous: List<Integer>,
   weight_scale: Fraction,
   steps: List<Step>,
-  moments: content.Common,
+  moments: Common,
 }
 
 // P(k), with the first two of its averages that needn't be 0. These use the moments' numerators.
@@ -66,6 +71,38 @@ spec fn is_row(row: Row, moments: [Integer], degree: Int) -> Bool {
     }
 }
 
+// The first `count` moments are there, and each meets its condition.
+pub spec fn meet_conditions(moments: [Integer], count: Int, support: Support) -> Bool {
+  count <= moments.size and every order in 0..count {
+    if order % 2 == 0 or support is :positive { has_positive_squares(moments, order) }
+  }
+}
+
+// The reason that's given is true, and so is the amount.
+spec fn Unsupported.is_true_of(self, moments: Common) -> Bool {
+  match @reason {
+    :missing => @order == moments.numerators.size
+    :short_by(amount) => @order < moments.numerators.size
+      and amount.numerator.value() >= 0
+      and not has_positive_squares(moments.numerators, @order)
+      and is_margin(margin_for(amount, moments.denominator), moments.numerators, @order)
+  }
+}
+
+// A shortfall as a margin of the moments' numerators.
+spec fn margin_for(shortfall: Fraction, denominator: Integer) -> Ratio {
+  Ratio {
+    top: -shortfall.numerator.value() * denominator.value(),
+    bottom: shortfall.denominator.value(),
+  }
+}
+
+spec fn Unsupported.is_first_failure(self, moments: Common, support: Support) -> Bool {
+  meet_conditions(moments.numerators, @order, support)
+    and not meet_conditions(moments.numerators, @order + 1, support)
+    and @is_true_of(moments)
+}
+
 // Moments from order 2 * points on aren't used.
 pub fn derive(moments: [Fraction], points: PointCount, support: Support = :anywhere) -> Family {
   claim if succeeds {
@@ -74,19 +111,45 @@ pub fn derive(moments: [Fraction], points: PointCount, support: Support = :anywh
       and is_member(result.last, result.moments.numerators, points)
   }
 
+  // The moments are refused just when a condition fails, and the first that fails is named.
+  claim if succeeds {
+    meet_conditions(result.moments.numerators, 2 * points, support)
+  }
+
+  claim if fails refusal {
+    refusal.order < 2 * points and any common: Common {
+      content.has_values(common, moments[..min(2 * points, moments.size)])
+        and refusal.is_first_failure(common, support)
+    }
+  }
+
   used = moments.first_items(2 * min(points, moments.size))
-  common = content.over_common_denominator(used)
+  family_of(content.over_common_denominator(used), points, support)
+}
+
+fn family_of(take common: Common, points: PointCount, support: Support) -> Family {
+  claim if succeeds {
+    result.moments == common
+      and is_member(result.last, common.numerators, points)
+      and meet_conditions(common.numerators, 2 * points, support)
+  }
+
+  claim if fails refusal {
+    refusal.order < 2 * points and refusal.is_first_failure(common, support)
+  }
+
   var previous = Row { coefficients: [], pivot: Integer.from_int(1), beside_pivot: zero() }
   var last: List<Integer> = [Integer.from_int(1)], steps = List<Step>()
   for degree in 0..points {
-    invariant 2 * degree <= used.size
+    invariant meet_conditions(common.numerators, 2 * degree, support)
     invariant is_member(last, common.numerators, degree)
     invariant is_row(previous, common.numerators, degree - 1)
+    invariant support is :anywhere or coefficient_of(last, 0) != 0
 
     current = supported_row(last, common)
     steps.push(step_between(previous, current))
     last = next_polynomial(previous, current)
-    if support is :positive { check_roots_are_positive(current, last, common.denominator) }
+    if support is :positive { check_roots_are_positive(current, last, common) }
     previous = current
   }
 
@@ -100,17 +163,31 @@ pub fn derive(moments: [Fraction], points: PointCount, support: Support = :anywh
 
 // Returns the coefficients of the associated polynomial, which at x is the average over t of
 // (last(t) - last(x)) / (t - x).
-pub fn Family.associated(self) -> content.Common {
+pub fn Family.associated(self) -> Common {
   numerators = List.filled_by(@last.size - 1, j => average(@last[j + 1..], @moments.numerators, 0))
-  content.Common { numerators, denominator: @moments.denominator }
+  Common { numerators, denominator: @moments.denominator }
 }
 
 // Returns P(k)'s row, if the moments of order 2k and 2k + 1 support one more point.
-fn supported_row(take coefficients: List<Integer>, moments: content.Common) -> Row {
+fn supported_row(take coefficients: List<Integer>, moments: Common) -> Row {
+  spec even = 2 * ((old coefficients).size - 1)
+  proved require is_member(coefficients, moments.numerators, coefficients.size - 1)
+  proved require meet_conditions(moments.numerators, even, :anywhere)
+  claim if succeeds {
+    result.coefficients == coefficients
+      and is_row(result, moments.numerators, coefficients.size - 1)
+      and meet_conditions(moments.numerators, even + 2, :anywhere)
+  }
+
+  claim if fails refusal {
+    even <= refusal.order <= even + 1 and refusal.is_first_failure(moments, :anywhere)
+  }
+
   degree = coefficients.size - 1
   order = 2 * degree
   if order >= moments.numerators.size { fail Unsupported { order, reason: :missing } }
   pivot = average(coefficients, moments.numerators, degree)
+  proof even_margin(coefficients, moments)
   if not is_positive(pivot) {
     // This is minus the ratio of two Hankel determinants, and falls one for one as the moment
     // rises.
@@ -128,14 +205,35 @@ fn supported_row(take coefficients: List<Integer>, moments: content.Common) -> R
 
 // Given that P(k)'s roots are positive, those of P(k + 1) are just when the two polynomials have
 // opposite signs at 0. That sets a bound on the moment of order 2k + 1.
-fn check_roots_are_positive(current: Row, next: [Integer], moment_denominator: Integer) {
+fn check_roots_are_positive(current: Row, next: [Integer], moments: Common) {
+  spec degree = current.coefficients.size - 1
+  proved require degree >= 0,
+    is_row(current, moments.numerators, degree),
+    is_member(next, moments.numerators, degree + 1)
+  proved require coefficient_of(current.coefficients, 0) != 0,
+    2 * degree + 1 < moments.numerators.size
+  proved require meet_conditions(moments.numerators, 2 * degree + 1, :positive)
+  claim if succeeds {
+    has_positive_squares(moments.numerators, 2 * degree + 1)
+      and coefficient_of(current.coefficients, 0) * coefficient_of(next, 0) < 0
+  }
+
+  claim if fails refusal {
+    refusal.order == 2 * degree + 1 and refusal.is_first_failure(moments, :positive)
+  }
+
   at_zero = current.coefficients[0]
   shortfall = Fraction {
     numerator: current.pivot.mul(next[0]).mul_int(at_zero.sign()),
-    denominator: moment_denominator.mul(leading(next)).mul(at_zero.abs()),
+    denominator: moments.denominator.mul(leading(next)).mul(at_zero.abs()),
   }
 
   order = 2 * current.coefficients.size - 1
+  spec margin = margin_for(shortfall, moments.denominator)
+  proof odd_margin(current, next, moments.numerators, margin)
+  prove has_positive_squares(moments.numerators, 2 * degree + 1) == (margin.top > 0)
+  prove (margin.top > 0) == (shortfall.numerator.value() < 0)
+  prove (shortfall.numerator.value() < 0) == (at_zero.value() * next[0].value() < 0)
   if shortfall.sign() >= 0 { fail Unsupported { order, reason: :short_by(shortfall) } }
 }
 
@@ -201,40 +299,6 @@ fn combine(factors: [Integer], current: [Integer], previous: [Integer]) -> List<
       .sub(term(factors[1], current, j))
       .sub(term(factors[2], previous, j))
   })
-}
-
-// `factors` are the multipliers, over `divisor`.
-proof fn next_is_member(
-  factors: Combination,
-  divisor: Int,
-  next: [Integer],
-  current: Row,
-  previous: Row,
-  moments: [Integer],
-  degree: Int,
-) {
-  require degree >= 0, is_row(previous, moments, degree - 1), is_row(current, moments, degree)
-  require is_combination(factors, next, current.coefficients, previous.coefficients)
-  require divisor > 0, factors.scale > 0
-  require factors.u * divisor == current.pivot.value() * previous.pivot.value()
-  require factors.v * divisor
-    == current.beside_pivot.value() * previous.pivot.value()
-      - current.pivot.value() * previous.beside_pivot.value()
-  require factors.w * divisor == current.pivot.value() * current.pivot.value()
-  claim is_member(next, moments, degree + 1)
-
-  prove factors.u > 0
-  prove coefficient_of(next, degree + 1) > 0
-  prove (factors.u * current.pivot.value() - factors.w * previous.pivot.value()) * divisor == 0
-  prove factors.u * current.pivot.value() == factors.w * previous.pivot.value()
-  prove (
-    factors.u * current.beside_pivot.value() - factors.v * current.pivot.value()
-      - factors.w * previous.beside_pivot.value()
-  ) * divisor == 0
-  prove every shift in 0..=degree { average_of(next, moments, shift) == 0 } by {
-    average_is_linear(factors, next, current.coefficients, previous.coefficients, moments, shift)
-    prove average_of(next, moments, shift) * factors.scale == 0
-  }
 }
 
 fn zero() -> Integer { Integer.from_int(0) }
