@@ -11,7 +11,7 @@ import ./average {
 import ./conditions { Polynomial, has_earlier_squares, has_positive_squares, is_margin }
 import ./content { Common }
 import ./fraction { Fraction, is_positive }
-import ./polynomial { coefficient_of, leading, term }
+import ./polynomial { coefficient_of, has_only_positive_roots, leading, reflected, term }
 import ./products { mixed, plain_average, values_of }
 import ./ratio { Ratio }
 
@@ -111,6 +111,8 @@ pub fn derive(moments: [Fraction], points: PointCount, support: Support = :anywh
       and is_member(result.last, result.moments.numerators, points)
   }
 
+  claim if succeeds and support is :positive { has_only_positive_roots(result.last) }
+
   // The moments are refused just when a condition fails, and the first that fails is named.
   claim if succeeds {
     meet_conditions(result.moments.numerators, 2 * points, support)
@@ -134,6 +136,7 @@ fn family_of(take common: Common, points: PointCount, support: Support) -> Famil
       and meet_conditions(common.numerators, 2 * points, support)
   }
 
+  claim if succeeds and support is :positive { has_only_positive_roots(result.last) }
   claim if fails refusal {
     refusal.order < 2 * points and refusal.is_first_failure(common, support)
   }
@@ -144,12 +147,17 @@ fn family_of(take common: Common, points: PointCount, support: Support) -> Famil
     invariant meet_conditions(common.numerators, 2 * degree, support)
     invariant is_member(last, common.numerators, degree)
     invariant is_row(previous, common.numerators, degree - 1)
-    invariant support is :anywhere or coefficient_of(last, 0) != 0
+    invariant support is :anywhere
+      or has_only_positive_roots(last) and outgrows(last, previous.coefficients)
 
     current = supported_row(last, common)
     steps.push(step_between(previous, current))
     last = next_polynomial(previous, current)
-    if support is :positive { check_roots_are_positive(current, last, common) }
+    if support is :positive {
+      check_roots_are_positive(current, last, common)
+      proof signs_still_alternate(last, current.coefficients, previous.coefficients)
+    }
+
     previous = current
   }
 
@@ -264,6 +272,14 @@ fn next_polynomial(previous: Row, current: Row) -> List<Integer> {
     }
   }
 
+  claim if previous.pivot.value() > 0
+      and current.pivot.value() > 0
+      and previous.coefficients.size < current.coefficients.size {
+    any factors: Combination {
+      is_recurrence(factors, result, current.coefficients, previous.coefficients)
+    }
+  }
+
   factors = content.reduce(multipliers(previous, current))
   next = content.reduce(combine(factors.quotients, current.coefficients, previous.coefficients))
   spec combination = Combination {
@@ -287,6 +303,12 @@ fn next_polynomial(previous: Row, current: Row) -> List<Integer> {
       moments,
       degree,
     )
+  }
+
+  prove if previous.pivot.value() > 0
+      and current.pivot.value() > 0
+      and previous.coefficients.size < current.coefficients.size {
+    is_recurrence(combination, next.quotients, current.coefficients, previous.coefficients)
   }
 
   next.quotients

@@ -110,3 +110,38 @@ fn primitive(take coefficients: List<Integer>) -> List<Integer> {
   while coefficients.last() is some(top) and top.is_zero() { _ = coefficients.pop() }
   if coefficients.is_empty() { coefficients } else { content.reduce(coefficients).quotients }
 }
+
+// The coefficient of x^j in P(-x), negated if need be to keep the leading one's sign.
+pub spec fn reflected(coefficients: [Integer], j: Int) -> Int {
+  if (coefficients.size - 1 - j) % 2 == 0 {
+    coefficient_of(coefficients, j)
+  } else {
+    -coefficient_of(coefficients, j)
+  }
+}
+
+// The coefficients alternate in sign. So at 0 or below, no term cancels another, and no root is
+// there, whether it's rational or not.
+pub spec fn has_only_positive_roots(coefficients: [Integer]) -> Bool {
+  reflected(coefficients, 0) > 0
+    and every j in 0..coefficients.size { reflected(coefficients, j) >= 0 }
+}
+
+pub proof fn keeps_sign_up_to_zero(coefficients: [Integer], x: Ratio) {
+  require x.top <= 0, every j in 0..coefficients.size { reflected(coefficients, j) >= 0 }
+
+  spec value = scaled_value(coefficients, x.top, x.bottom)
+  spec size = if coefficients.size % 2 == 1 { value } else { -value }
+  claim size >= 0 and (reflected(coefficients, 0) == 0 or size > 0)
+
+  decreases coefficients.size
+
+  if coefficients.size > 0 {
+    prove every j in 0..coefficients.size - 1 {
+      reflected(coefficients[1..], j) == reflected(coefficients, j + 1)
+    }
+
+    keeps_sign_up_to_zero(coefficients[1..], x)
+    prove reflected(coefficients, 0) >= 0
+  }
+}

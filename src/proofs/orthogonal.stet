@@ -95,3 +95,82 @@ proof fn odd_margin(current: Row, next: [Integer], moments: [Integer], margin: R
 
   conditions.pivot_sets_margin(best, margin, moments, 2 * degree + 1)
 }
+
+spec fn is_recurrence(
+  factors: Combination,
+  next: [Integer],
+  current: [Integer],
+  previous: [Integer],
+) -> Bool {
+  factors.scale > 0
+    and factors.u > 0
+    and factors.w > 0
+    and is_combination(factors, next, current, previous)
+}
+
+// Compared with its constant, each of the later polynomial's coefficients is at least as large.
+spec fn outgrows(later: [Integer], earlier: [Integer]) -> Bool {
+  every j in 0..later.size { growth(later, earlier, j) >= 0 }
+}
+
+spec fn growth(later: [Integer], earlier: [Integer], j: Int) -> Int {
+  reflected(earlier, 0) * reflected(later, j) - reflected(later, 0) * reflected(earlier, j)
+}
+
+proof fn signs_still_alternate(next: [Integer], current: [Integer], previous: [Integer]) {
+  require any factors: Combination { is_recurrence(factors, next, current, previous) }
+  require previous.size == current.size - 1,
+    has_only_positive_roots(current),
+    outgrows(current, previous)
+  require coefficient_of(current, 0) * coefficient_of(next, 0) < 0
+  claim has_only_positive_roots(next) and outgrows(next, current)
+
+  prove next.size == current.size + 1
+  prove reflected(next, 0) > 0
+  prove every factors: Combination {
+    if is_recurrence(factors, next, current, previous) { outgrows(next, current) }
+  } by {
+    next_outgrows(factors, next, current, previous)
+  }
+
+  prove outgrows(next, current)
+  prove every j in 0..next.size { reflected(next, j) >= 0 } by {
+    prove growth(next, current, j) >= 0 and reflected(current, j) >= 0
+  }
+}
+
+proof fn next_outgrows(
+  factors: Combination,
+  next: [Integer],
+  current: [Integer],
+  previous: [Integer],
+) {
+  require is_recurrence(factors, next, current, previous), previous.size == current.size - 1
+  require has_only_positive_roots(current), outgrows(current, previous)
+  claim outgrows(next, current)
+
+  reflected_recurrence(factors, next, current, previous, 0)
+  prove every j in 0..next.size { growth(next, current, j) >= 0 } by {
+    reflected_recurrence(factors, next, current, previous, j)
+    prove reflected(current, j - 1) >= 0 and growth(current, previous, j) >= 0
+    prove growth(next, current, j) * factors.scale
+      == factors.u * reflected(current, 0) * reflected(current, j - 1)
+        + factors.w * growth(current, previous, j)
+  }
+}
+
+proof fn reflected_recurrence(
+  factors: Combination,
+  next: [Integer],
+  current: [Integer],
+  previous: [Integer],
+  j: Int,
+) {
+  require is_combination(factors, next, current, previous),
+    previous.size == current.size - 1,
+    0 <= j < next.size
+  claim reflected(next, j) * factors.scale
+    == factors.u * reflected(current, j - 1)
+      + factors.v * reflected(current, j)
+      - factors.w * reflected(previous, j)
+}
