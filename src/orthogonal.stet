@@ -11,9 +11,12 @@ import ./average {
 import ./conditions { Polynomial, has_earlier_squares, has_positive_squares, is_margin }
 import ./content { Common }
 import ./fraction { Fraction, is_positive }
-import ./polynomial { coefficient_of, has_only_positive_roots, leading, reflected, term }
+import ./polynomial {
+  coefficient_of, has_only_positive_roots, is_derivative, leading, reflected, term,
+}
 import ./products { mixed, plain_average, values_of }
-import ./ratio { Ratio }
+import ./ratio { Ratio, ratio_of }
+import ./lagrange { associated_at, value_of }
 
 part proofs/orthogonal
 
@@ -35,14 +38,43 @@ pub type Reason = missing | short_by(Fraction)
 pub data Step { center: Fraction, coupling: Fraction }
 
 // What an n-point rule is made from. Its points are the roots of `last`, which is P(n), and the
-// weight at a root is `weight_scale / (previous(root) last'(root))`. Both polynomials have positive
-// leading coefficients.
-pub data Family {
-  last: List<Integer>,
-  previous: List<Integer>,
-  weight_scale: Fraction,
-  steps: List<Step>,
-  moments: Common,
+// weight at a root is `weight_scale / (previous(root) slope(root))`.
+pub type Family {
+  pub readonly last: List<Integer>,
+  pub readonly slope: List<Integer>,
+  pub readonly previous: List<Integer>,
+  pub readonly weight_scale: Fraction,
+  pub readonly steps: List<Step>,
+  pub readonly moments: Common,
+}
+  claim @last.size >= 2 and is_member(@last, @moments.numerators, @last.size - 1)
+  claim is_derivative(@slope, @last)
+  claim is_member(@previous, @moments.numerators, @last.size - 2)
+  claim ratio_of(@weight_scale) == Ratio {
+    top: average_of(@previous, @moments.numerators, @last.size - 2)
+      * coefficient_of(@last, @last.size - 1),
+    bottom: @moments.denominator.value(),
+  }
+
+// The formula gives the Gaussian weight, since associated * previous is `weight_scale` plus a
+// multiple of `last`. Polynomials that are equal at every whole x are equal at the roots too.
+pub proof fn Family.formula_is_gaussian(self, x: Int) {
+  spec (last, previous) = (values_of(@last), values_of(@previous))
+  claim @weight_scale.denominator.value() == @moments.denominator.value()
+  claim associated_at(last, @moments.numerators, 0, x) * value_of(previous, x)
+    == @weight_scale.numerator.value()
+      + value_of(last, x) * associated_at(previous, @moments.numerators, 0, x)
+
+  prove every shift in 0..@last.size {
+    plain_average(last, @moments.numerators, shift) == average_of(@last, @moments.numerators, shift)
+      and plain_average(previous, @moments.numerators, shift)
+        == average_of(@previous, @moments.numerators, shift)
+  } by {
+    products.averages_agree(@last, @moments.numerators, shift)
+    products.averages_agree(@previous, @moments.numerators, shift)
+  }
+
+  lagrange.cross_product_is_constant(last, previous, @moments.numerators, x)
 }
 
 // P(k), with the first two of its averages that needn't be 0. These use the moments' numerators.
@@ -166,7 +198,8 @@ fn family_of(take common: Common, points: PointCount, support: Support) -> Famil
     denominator: common.denominator,
   }
 
-  Family { last, previous: previous.coefficients, weight_scale, steps, moments: common }
+  slope = polynomial.derivative(last)
+  Family { last, slope, previous: previous.coefficients, weight_scale, steps, moments: common }
 }
 
 // Returns the coefficients of the associated polynomial, which at x is the average over t of

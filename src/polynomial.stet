@@ -66,7 +66,14 @@ proof fn value_splits(coefficients: [Integer], at: Int, p: Int, q: Int) {
   }
 }
 
+pub spec fn is_derivative(slope: [Integer], coefficients: [Integer]) -> Bool {
+  slope.size == coefficients.size - 1
+    and every j in 0..slope.size { slope[j].value() == (j + 1) * coefficients[j + 1].value() }
+}
+
 pub fn derivative(coefficients: [Integer]) -> List<Integer> {
+  claim is_derivative(result, coefficients)
+
   List.filled_by(coefficients.size - 1, j => coefficients[j + 1].mul_int(j + 1))
 }
 

@@ -56,11 +56,10 @@ pub fn gaussian(family: Family, digits: Digits) -> Rule {
 }
 
 fn weighted_roots(family: Family, digits: Digits) -> List<WeightedRoot> {
-  slope = polynomial.derivative(family.last)
   intervals = isolation.isolate(family.steps)
   parallel.filled_by(intervals.size, rank => {
     var found = Root(family.last, intervals[rank], rank)
-    rounded = weight.rounded(family, slope, edit found, digits)
+    rounded = weight.rounded(family, edit found, digits)
     WeightedRoot { root: found, weight: rounded }
   })
 }

@@ -10,13 +10,13 @@ import ./root { Root }
 // With this many bits beyond the printed ones, a weight's bounds nearly always round alike.
 const guard_bits = 32
 
-// Narrows bounds on the weight until both round to the same digits. `slope` is the derivative of
-// `family.last`, and `root` is one of that polynomial's roots.
-pub fn rounded(family: Family, slope: [Integer], edit root: Root, digits: Digits) -> Numeral {
+// Narrows bounds on the weight until both round to the same digits. `root` is one of the roots of
+// `family.last`.
+pub fn rounded(family: Family, edit root: Root, digits: Digits) -> Numeral {
   var wanted = numeral.bits_for(digits) + guard_bits, may_be_tie = true
   var precision = wanted + 2 * family.last.size
   loop {
-    divisor = enclose_divisor(family, slope, edit root, wanted, edit precision)
+    divisor = enclose_divisor(family, edit root, wanted, edit precision)
     low = numeral.rounded(family.weight_scale.over(divisor.upper()), digits, :half_even)
     high = numeral.rounded(family.weight_scale.over(divisor.lower()), digits, :half_even)
     if low.text == high.text { return low }
@@ -25,7 +25,7 @@ pub fn rounded(family: Family, slope: [Integer], edit root: Root, digits: Digits
     // it waits until the weight looks that way to more bits than the polynomial has.
     if may_be_tie and family.last.all(coefficient => bit_length(coefficient) < wanted) {
       tie = low.value.midpoint(high.value)
-      if root.is_root_of(zero_where_weight_is(tie, family, slope)) {
+      if root.is_root_of(zero_where_weight_is(tie, family)) {
         return numeral.rounded(tie, digits, :half_even)
       }
 
@@ -39,17 +39,11 @@ pub fn rounded(family: Family, slope: [Integer], edit root: Root, digits: Digits
 
 // Returns bounds on previous(root) * slope(root), to `wanted` bits. That they're positive is what
 // proves the exact weight positive.
-fn enclose_divisor(
-  family: Family,
-  slope: [Integer],
-  edit root: Root,
-  wanted: Size,
-  edit precision: Int,
-) -> Interval {
+fn enclose_divisor(family: Family, edit root: Root, wanted: Size, edit precision: Int) -> Interval {
   loop {
     root.narrow(precision)
-    divisor =
-      enclose(family.previous, root.bounds, precision).mul(enclose(slope, root.bounds, precision))
+    divisor = enclose(family.previous, root.bounds, precision)
+      .mul(enclose(family.slope, root.bounds, precision))
 
     if divisor.is_within(wanted) {
       if not is_positive(divisor.low) { panic("a weight isn't positive") }
@@ -62,10 +56,10 @@ fn enclose_divisor(
 
 // Returns a polynomial that's 0 at just those roots that have this weight. The weight at a root is
 // also associated(root) / slope(root), which gives a lower degree than the formula above.
-fn zero_where_weight_is(weight: Fraction, family: Family, slope: [Integer]) -> List<Integer> {
+fn zero_where_weight_is(weight: Fraction, family: Family) -> List<Integer> {
   associated = family.associated()
   slope_factor = weight.numerator.mul(associated.denominator)
-  List.filled_by(slope.size, j => {
-    term(weight.denominator, associated.numerators, j).sub(term(slope_factor, slope, j))
+  List.filled_by(family.slope.size, j => {
+    term(weight.denominator, associated.numerators, j).sub(term(slope_factor, family.slope, j))
   })
 }

@@ -3,11 +3,10 @@ import ./isolation
 
 fn weights(moments: [Fraction], digits: Digits) -> Text {
   family = orthogonal.derive(moments, moments.size / 2)
-  slope = polynomial.derivative(family.last)
   var texts = List<Text>()
   for rank, bounds in isolation.isolate(family.steps) {
     var found = Root(family.last, bounds, rank)
-    texts.push(rounded(family, slope, edit found, digits).text)
+    texts.push(rounded(family, edit found, digits).text)
   }
 
   texts.join(" ")
