@@ -16,17 +16,36 @@ pub spec fn Interval.least(self) -> Ratio { scaled(@low.value(), 2, @exponent) }
 pub spec fn Interval.greatest(self) -> Ratio { scaled(@high.value(), 2, @exponent) }
 pub spec fn Interval.has(self, x: Ratio) -> Bool { is_between(x, @least(), @greatest()) }
 
+pub spec fn Interval.is_inside(self, other: Interval) -> Bool {
+  is_at_most(other.least(), @least()) and is_at_most(@greatest(), other.greatest())
+}
+
 // The interval that has only n * 2^exponent.
 pub fn exactly(n: Integer, exponent: Int) -> Interval { Interval { low: n, high: n, exponent } }
 
 pub fn Interval.lower(self) -> Fraction { fraction.scaled(@low, 2, @exponent) }
 pub fn Interval.upper(self) -> Fraction { fraction.scaled(@high, 2, @exponent) }
 pub fn Interval.width(self) -> Integer { @high.sub(@low) }
-pub fn Interval.is_exact(self) -> Bool { @low == @high }
-pub fn Interval.has_zero(self) -> Bool { @low.sign() <= 0 <= @high.sign() }
+
+pub fn Interval.is_exact(self) -> Bool {
+  claim result == (@low.value() == @high.value())
+
+  proof @low.equals_by_value(@high)
+  @low == @high
+}
+
+pub fn Interval.has_zero(self) -> Bool {
+  claim result == (@low.value() <= 0 <= @high.value())
+
+  @low.sign() <= 0 <= @high.sign()
+}
 
 // Returns the same numbers, in units that are 2^bits times smaller.
 pub fn Interval.on_finer_grid(self, bits: Size) -> Interval {
+  claim is_equal(result.least(), @least()) and is_equal(result.greatest(), @greatest())
+
+  proof ratio.same_in_smaller_units(@low.value(), 2, @exponent, bits)
+  proof ratio.same_in_smaller_units(@high.value(), 2, @exponent, bits)
   Interval { low: @low.shl(bits), high: @high.shl(bits), exponent: @exponent - bits }
 }
 

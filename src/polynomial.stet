@@ -3,7 +3,7 @@
 import big { Integer, power }
 import ./content
 import ./fraction { Fraction }
-import ./ratio { Ratio, is_equal, plus, times, whole }
+import ./ratio { Ratio, is_equal, plus, ratio_of, times, whole }
 
 // The polynomial's value at p/q, times q to the power of its degree. That's a whole number, and if
 // q is positive it has the value's sign.
@@ -28,14 +28,43 @@ pub proof fn horners_rule(coefficients: [Integer], x: Ratio) {
   )
 }
 
-pub spec fn sign_of_value(coefficients: [Integer], x: Fraction) -> Int {
-  value = scaled_value(coefficients, x.numerator.value(), x.denominator.value())
-  if value < 0 { -1 } else if value == 0 { 0 } else { 1 }
+pub spec fn sign_of_value(coefficients: [Integer], x: Ratio) -> Int {
+  ratio.sign_of(value_at(coefficients, x))
+}
+
+pub proof fn values_are_equal(coefficients: [Integer], x: Ratio, same_x: Ratio) {
+  require is_equal(x, same_x)
+  claim is_equal(value_at(coefficients, x), value_at(coefficients, same_x))
+  claim sign_of_value(coefficients, x) == sign_of_value(coefficients, same_x)
+  decreases coefficients.size
+
+  if coefficients.size > 0 {
+    constant = whole(coefficients[0].value())
+    (rest, same_rest) = (value_at(coefficients[1..], x), value_at(coefficients[1..], same_x))
+    values_are_equal(coefficients[1..], x, same_x)
+    horners_rule(coefficients, x)
+    horners_rule(coefficients, same_x)
+    ratio.products_are_equal(x, same_x, rest, same_rest)
+    ratio.sums_are_equal(constant, constant, times(x, rest), times(same_x, same_rest))
+    ratio.equality_is_transitive(
+      value_at(coefficients, x),
+      plus(constant, times(x, rest)),
+      plus(constant, times(same_x, same_rest)),
+    )
+    ratio.equality_is_transitive(
+      value_at(coefficients, x),
+      plus(constant, times(same_x, same_rest)),
+      value_at(coefficients, same_x),
+    )
+  }
+
+  ratio.signs_are_ordered(value_at(coefficients, x), value_at(coefficients, same_x))
+  ratio.signs_are_ordered(value_at(coefficients, same_x), value_at(coefficients, x))
 }
 
 // Returns the exact sign of the polynomial at x: -1, 0 or 1.
 pub fn sign_at(coefficients: [Integer], x: Fraction) -> Int {
-  claim result == sign_of_value(coefficients, x)
+  claim result == sign_of_value(coefficients, ratio_of(x))
 
   evaluate(coefficients, x.numerator, x.denominator).sign()
 }

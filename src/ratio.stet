@@ -183,3 +183,12 @@ pub proof fn common_factor_cancels(a: Ratio, b: Ratio, factor: Int) {
   require a.top == b.top * factor, a.bottom == b.bottom * factor
   claim is_equal(a, b)
 }
+
+pub spec fn sign_of(x: Ratio) -> Int {
+  if x.top < 0 { -1 } else if x.top == 0 { 0 } else { 1 }
+}
+
+pub proof fn signs_are_ordered(a: Ratio, b: Ratio) {
+  require is_at_most(a, b)
+  claim sign_of(a) <= sign_of(b)
+}

@@ -8,7 +8,8 @@ import ./content { divide }
 import ./fraction { Fraction }
 import ./interval { Interval, bit_length, shifted }
 import ./numeral { Digits }
-import ./polynomial
+import ./polynomial { sign_of_value, value_at }
+import ./ratio { Ratio, is_at_most, is_equal, is_less, ratio_of, scaled }
 
 const least_jump = 3
 
@@ -20,20 +21,58 @@ pub type Root {
   jump: Size,        // The bits that the next step will try to gain.
   spare_bits: Size,  // The bits that a sign test sets aside for cancellation.
 }
+  // The root is never lost, and the bounds never widen.
+  claim has_root(@coefficients, @bounds.least(), @bounds.greatest(), @sign_above)
+  claim every method {
+    @coefficients == old @coefficients and @bounds.is_inside(old @bounds)
+  }
+
+// The polynomial changes sign from `low` to `high`, or they're both a root.
+pub spec fn has_root(coefficients: [Integer], low: Ratio, high: Ratio, sign_above: Int) -> Bool {
+  (sign_above == 1 or sign_above == -1)
+    and if is_equal(low, high) {
+      sign_of_value(coefficients, low) == 0
+    } else {
+      is_less(low, high)
+        and sign_of_value(coefficients, low) == -sign_above
+        and sign_of_value(coefficients, high) == sign_above
+    }
+}
+
+proof fn same_ends_have_root(
+  coefficients: [Integer],
+  before: Interval,
+  after: Interval,
+  sign_above: Int,
+) {
+  require has_root(coefficients, before.least(), before.greatest(), sign_above)
+  require is_equal(after.least(), before.least()), is_equal(after.greatest(), before.greatest())
+  claim has_root(coefficients, after.least(), after.greatest(), sign_above)
+
+  polynomial.values_are_equal(coefficients, after.least(), before.least())
+  polynomial.values_are_equal(coefficients, after.greatest(), before.greatest())
+  if is_equal(before.least(), before.greatest()) {
+    ratio.equality_is_transitive(after.least(), before.least(), before.greatest())
+    ratio.equality_is_transitive(after.least(), before.greatest(), after.greatest())
+  } else {
+    ratio.order_is_transitive(after.least(), before.least(), before.greatest())
+    ratio.order_is_transitive(after.least(), before.greatest(), after.greatest())
+  }
+}
 
 // The polynomial's leading coefficient is positive, its roots are real and simple, and `bounds`
 // isolates the one that has `rank` others below it.
 pub fn Root.new(coefficients: [Integer], bounds: Interval, rank: Size) -> Root {
   from coefficients
+  claim result.coefficients == coefficients
 
   roots_above = coefficients.size - 2 - rank
-  var root = Root {
-    coefficients,
-    bounds,
-    sign_above: if roots_above % 2 == 0 { 1 } else { -1 },
-    jump: least_jump,
-    spare_bits: 64 + 2 * coefficients.size,
-  }
+  sign_above = if roots_above % 2 == 0 { 1 } else { -1 }
+  var spare_bits: Size = 64 + 2 * coefficients.size
+  at_low = sign_on_grid(coefficients, bounds.low, bounds.exponent, edit spare_bits)
+  at_high = sign_on_grid(coefficients, bounds.high, bounds.exponent, edit spare_bits)
+  if at_low != -sign_above or at_high != sign_above { panic("a root wasn't isolated") }
+  var root = Root { coefficients, bounds, sign_above, jump: least_jump, spare_bits }
 
   // No amount of narrowing would give a root at 0 any significant digits.
   root.cut(Integer.from_int(0))
@@ -43,8 +82,12 @@ pub fn Root.new(coefficients: [Integer], bounds: Interval, rank: Size) -> Root {
 // Narrows the bounds until their width is at most 2^-bits of the root's size.
 pub fn Root.narrow(edit self, bits: Size) {
   while not @bounds.is_within(bits) {
+    invariant @coefficients == old @coefficients and @bounds.is_inside(old @bounds)
+
     missing = if @bounds.has_zero() { @jump } else { bits - @bounds.accuracy() + least_jump }
+    spec before = @bounds
     @step(min(@jump, missing))
+    proof interval.inside_is_transitive(@bounds, before, old @bounds)
   }
 }
 
@@ -88,6 +131,8 @@ fn Root.as_fraction(edit self) -> Fraction? {
 // Tries to narrow the bounds by about `bits` bits, and at least halves them.
 fn Root.step(edit self, bits: Size) {
   @bounds = @bounds.on_finer_grid(max(bits + 2 - bit_length(@bounds.width()), 0))
+  spec finer = @bounds
+  proof same_ends_have_root(@coefficients, old @bounds, finer, @sign_above)
   reach = @bounds.width().shr(bits)
   guess = @secant_root(bits + 2)
   @cut(guess.sub(reach))
@@ -98,12 +143,16 @@ fn Root.step(edit self, bits: Size) {
     @jump = max(bits / 2, least_jump)
     @cut(@bounds.low.add(@bounds.high).shr(1))
   }
+
+  proof interval.inside_is_transitive(@bounds, finer, old @bounds)
 }
 
 // Returns where the line through the polynomial's values at the two ends crosses 0.
 fn Root.secant_root(edit self, bits: Size) -> Integer {
-  at_low = @value_at(@bounds.low, bits)
-  at_high = @value_at(@bounds.high, bits)
+  claim @bounds == old @bounds
+
+  at_low = value_on_grid(@coefficients, @bounds.low, @bounds.exponent, bits, edit @spare_bits)
+  at_high = value_on_grid(@coefficients, @bounds.high, @bounds.exponent, bits, edit @spare_bits)
   unit = max(at_low.exponent + at_low.length(), at_high.exponent + at_high.length()) - bits - 2
   low_size = shifted(at_low.low.abs(), at_low.exponent - unit)
   high_size = shifted(at_high.low.abs(), at_high.exponent - unit)
@@ -113,26 +162,54 @@ fn Root.secant_root(edit self, bits: Size) -> Integer {
 // If `place` is inside the bounds, keeps the side of it that has the root.
 // allow(slow-guard): comparing the new ends is nothing beside the sign test that moved one
 fn Root.cut(edit self, place: Integer) {
+  claim @bounds.exponent == old @bounds.exponent
+  claim old @bounds.low.value() <= @bounds.low.value()
+    and @bounds.high.value() <= old @bounds.high.value()
+
   if place.compare(@bounds.low) <= 0 or place.compare(@bounds.high) >= 0 { return }
-  @bounds = match @value_at(place, 1).low.sign() * @sign_above {
+  @bounds = match sign_on_grid(@coefficients, place, @bounds.exponent, edit @spare_bits)
+      * @sign_above {
     0 => interval.exactly(place, @bounds.exponent)
     1 => Interval { ..@bounds, high: place }
     else => Interval { ..@bounds, low: place }
   }
 }
 
-// Returns the polynomial's value at a place on the bounds' grid, to at least `bits` bits.
-fn Root.value_at(edit self, place: Integer, bits: Size) -> Interval {
-  require bits > 0
+fn sign_on_grid(
+  coefficients: [Integer],
+  place: Integer,
+  exponent: Int,
+  edit spare_bits: Size,
+) -> Int {
+  claim result == sign_of_value(coefficients, scaled(place.value(), 2, exponent))
 
-  x = interval.exactly(place, @bounds.exponent)
+  value_on_grid(coefficients, place, exponent, 1, edit spare_bits).low.sign()
+}
+
+// Returns the polynomial's value at place * 2^exponent, to at least `bits` bits.
+fn value_on_grid(
+  coefficients: [Integer],
+  place: Integer,
+  exponent: Int,
+  bits: Size,
+  edit spare_bits: Size,
+) -> Interval {
+  require bits > 0
+  claim ratio.sign_of(ratio.whole(result.low.value()))
+    == sign_of_value(coefficients, scaled(place.value(), 2, exponent))
+
+  x = interval.exactly(place, exponent)
+  prove x.has(x.least())
   loop {
-    value = interval.enclose(@coefficients, x, x.length() + bits + @spare_bits)
+    value = interval.enclose(coefficients, x, x.length() + bits + spare_bits)
+    prove value.has(value_at(coefficients, x.least()))
+    proof ratio.signs_are_ordered(value.least(), value_at(coefficients, x.least()))
+    proof ratio.signs_are_ordered(value_at(coefficients, x.least()), value.greatest())
     if value.is_within(bits) { return value }
-    if value.has_zero() and polynomial.sign_at(@coefficients, x.lower()) == 0 {
+    if value.has_zero() and polynomial.sign_at(coefficients, x.lower()) == 0 {
       return interval.exactly(Integer.from_int(0), 0)
     }
 
-    @spare_bits += value.shortfall(bits, @spare_bits)
+    spare_bits += value.shortfall(bits, spare_bits)
   }
 }

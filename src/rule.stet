@@ -6,6 +6,7 @@ import ./isolation
 import ./numeral { Digits, Numeral }
 import ./orthogonal { Family }
 import ./polynomial { sign_of_value }
+import ./ratio { ratio_of }
 import ./root { Root }
 import ./weight
 
@@ -28,7 +29,9 @@ pub type Rule {
 
 // The polynomial changes sign across the bracket, or is 0 at an end.
 spec fn brackets_a_root(node: Node, coefficients: [Integer]) -> Bool {
-  sign_of_value(coefficients, node.low.value) * sign_of_value(coefficients, node.high.value) <= 0
+  sign_of_value(coefficients, ratio_of(node.low.value))
+      * sign_of_value(coefficients, ratio_of(node.high.value))
+    <= 0
 }
 
 spec fn brackets_its_point(node: Node) -> Bool {

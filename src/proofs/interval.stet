@@ -416,3 +416,11 @@ proof fn corner_is_inside(product: Interval, a: Int, a_exponent: Int, b: Int, b_
     product.greatest(),
   )
 }
+
+pub proof fn inside_is_transitive(a: Interval, b: Interval, c: Interval) {
+  require a.is_inside(b), b.is_inside(c)
+  claim a.is_inside(c)
+
+  ratio.order_is_transitive(c.least(), b.least(), a.least())
+  ratio.order_is_transitive(a.greatest(), b.greatest(), c.greatest())
+}
