@@ -77,12 +77,37 @@ pub fn Interval.mul(self, other: Interval) -> Interval {
 pub fn Interval.length(self) -> Int { max(bit_length(@low), bit_length(@high)) }
 
 // Returns true if the width is at most 2^-bits times the size of every number in the interval.
-pub fn Interval.is_within(self, bits: Int) -> Bool { @is_exact() or @accuracy() >= bits }
+pub fn Interval.is_within(self, bits: Int) -> Bool {
+  claim if result and bits > 0 { @is_narrow(power(2, bits)) }
+
+  if @is_exact() { return true }
+  accuracy = @accuracy()
+  proof if 0 < bits <= accuracy {
+    big.power_of_two_is_monotonic(bits, accuracy)
+    mul_monotonic(power(2, bits), power(2, accuracy), @high.value() - @low.value())
+  }
+
+  accuracy >= bits
+}
+
+pub spec fn Interval.is_narrow(self, factor: Int) -> Bool {
+  spread = (@high.value() - @low.value()) * factor
+  spread == 0 or spread < @low.value() or spread < -@high.value()
+}
 
 // Returns how many leading bits the interval pins down, which is 0 if it doesn't even give a sign.
 pub fn Interval.accuracy(self) -> Int {
+  claim result == 0 or @is_narrow(power(2, result))
+
   if @has_zero() { return 0 }
-  max(min(bit_length(@low), bit_length(@high)) - 1 - bit_length(@width()), 0)
+  (shorter, lost) = (min(bit_length(@low), bit_length(@high)), bit_length(@width()))
+  proof if shorter - 1 > lost {
+    big.exponents_add(2, lost, shorter - 1 - lost)
+    big.power_of_two_is_monotonic(shorter - 1, bit_length(@low) - 1)
+    big.power_of_two_is_monotonic(shorter - 1, bit_length(@high) - 1)
+  }
+
+  max(shorter - 1 - lost, 0)
 }
 
 // Returns how many more bits to work with, if `used` left the interval short of `wanted`. Until it

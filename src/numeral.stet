@@ -54,9 +54,14 @@ fn read_back(take text: Text) -> Numeral {
   Numeral { text, value }
 }
 
-// Returns a number of bits that's as precise as `digits` decimal digits. log2(10) is just below
-// 3.322.
-pub fn bits_for(digits: Digits) -> Int { (digits * 3322).ceil_div(1000) }
+// Returns a number of bits that's as precise as `digits` decimal digits. 2^10 is just above 10^3.
+pub fn bits_for(digits: Digits) -> Int {
+  claim result > 0 and power(2, result) >= power(10, digits)
+
+  bits = (digits * 10).ceil_div(3)
+  proof bits_are_enough(bits, digits)
+  bits
+}
 
 // Writes significand * 10^exponent.
 fn spelled(significand: Integer, exponent: Int, digits: Digits) -> Text {

@@ -192,3 +192,10 @@ pub proof fn signs_are_ordered(a: Ratio, b: Ratio) {
   require is_at_most(a, b)
   claim sign_of(a) <= sign_of(b)
 }
+
+pub proof fn differences_keep_order(a: Ratio, b: Ratio, c: Ratio) {
+  require is_at_most(a, b)
+  claim is_at_most(minus(a, c), minus(b, c)) and is_at_most(minus(c, b), minus(c, a))
+
+  mul_monotonic(a.top * b.bottom, b.top * a.bottom, c.bottom * c.bottom)
+}

@@ -3,13 +3,17 @@
 // The secant through the interval's ends proposes a much smaller interval, and sign tests decide.
 // Each success doubles the bits that the next step tries to gain, and each failure bisects. This is
 // Abbott's quadratic interval refinement.
-import big { Integer }
+import big { Integer, power }
+import ./alike { are_alike, is_tight }
 import ./content { divide }
 import ./fraction { Fraction }
 import ./interval { Interval, bit_length, shifted }
+import ./significant
 import ./numeral { Digits }
 import ./polynomial { sign_of_value, value_at }
-import ./ratio { Ratio, is_at_most, is_equal, is_less, ratio_of, scaled }
+import ./ratio { Ratio, is_at_most, is_between, is_equal, is_less, ratio_of, scaled }
+
+part proofs/root
 
 const least_jump = 3
 
@@ -39,24 +43,26 @@ pub spec fn has_root(coefficients: [Integer], low: Ratio, high: Ratio, sign_abov
     }
 }
 
-proof fn same_ends_have_root(
-  coefficients: [Integer],
-  before: Interval,
-  after: Interval,
-  sign_above: Int,
-) {
-  require has_root(coefficients, before.least(), before.greatest(), sign_above)
-  require is_equal(after.least(), before.least()), is_equal(after.greatest(), before.greatest())
-  claim has_root(coefficients, after.least(), after.greatest(), sign_above)
+// A root may be irrational, so claims name it by two fractions that it's between.
+pub spec data Span { low: Ratio, high: Ratio }
 
-  polynomial.values_are_equal(coefficients, after.least(), before.least())
-  polynomial.values_are_equal(coefficients, after.greatest(), before.greatest())
-  if is_equal(before.least(), before.greatest()) {
-    ratio.equality_is_transitive(after.least(), before.least(), before.greatest())
-    ratio.equality_is_transitive(after.least(), before.greatest(), after.greatest())
-  } else {
-    ratio.order_is_transitive(after.least(), before.least(), before.greatest())
-    ratio.order_is_transitive(after.least(), before.greatest(), after.greatest())
+pub spec fn Span.has_root_of(self, coefficients: [Integer]) -> Bool {
+  has_root(coefficients, @low, @high, 1) or has_root(coefficients, @low, @high, -1)
+}
+
+// The root isn't at an end, unless that's all there is.
+pub spec fn Span.allows(self, x: Ratio) -> Bool {
+  if is_equal(@low, @high) { is_equal(@low, x) } else { is_less(@low, x) and is_less(x, @high) }
+}
+
+pub spec fn Span.is_inside(self, bounds: Interval) -> Bool {
+  is_at_most(bounds.least(), @low) and is_at_most(@high, bounds.greatest())
+}
+
+// Wherever in the span the root is, no number with this many digits tells it from `stand_in`.
+pub spec fn Span.is_like(self, stand_in: Ratio, digits: Int) -> Bool {
+  every x: Ratio {
+    if @allows(x) { are_alike(stand_in, x, digits) }
   }
 }
 
@@ -81,6 +87,8 @@ pub fn Root.new(coefficients: [Integer], bounds: Interval, rank: Size) -> Root {
 
 // Narrows the bounds until their width is at most 2^-bits of the root's size.
 pub fn Root.narrow(edit self, bits: Size) {
+  claim if bits > 0 { @bounds.is_narrow(power(2, bits)) }
+
   while not @bounds.is_within(bits) {
     invariant @coefficients == old @coefficients and @bounds.is_inside(old @bounds)
 
@@ -93,11 +101,27 @@ pub fn Root.narrow(edit self, bits: Size) {
 
 // Returns a fraction that rounds as the root does, to `digits` digits, in every way of rounding.
 pub fn Root.stand_in(edit self, digits: Digits) -> Fraction {
+  claim any span: Span {
+    span.has_root_of(@coefficients)
+      and span.is_inside(@bounds)
+      and span.is_like(ratio_of(result), digits + 1)
+  }
+
   // Each value where a rounding changes has at most one more digit, and after this the bounds have
   // room for at most one such value.
   @narrow(numeral.bits_for(digits + 2))
   boundary = numeral.rounded(@bounds.upper(), digits + 1, :floor).value
-  match @compare(boundary) {
+  proof still_narrow(@bounds, power(2, numeral.bits_for(digits + 2)), power(10, digits + 1))
+  side = @compare(boundary)
+  proof boundary_picks_side(
+    @coefficients,
+    @bounds,
+    @sign_above,
+    ratio_of(boundary),
+    side,
+    digits + 1,
+  )
+  match side {
     0 => boundary
     1 => @bounds.upper()
     else => @bounds.lower()
@@ -106,9 +130,17 @@ pub fn Root.stand_in(edit self, digits: Digits) -> Fraction {
 
 // Returns -1, 0 or 1, as the root is less than, equal to or greater than x.
 pub fn Root.compare(self, x: Fraction) -> Int {
+  claim result == side_of(@coefficients, @bounds, @sign_above, ratio_of(x))
+
   if x.compare(@bounds.lower()) < 0 { return 1 }
   if x.compare(@bounds.upper()) > 0 { return -1 }
   -polynomial.sign_at(@coefficients, x) * @sign_above
+}
+
+spec fn side_of(coefficients: [Integer], bounds: Interval, sign_above: Int, x: Ratio) -> Int {
+  if is_less(x, bounds.least()) { return 1 }
+  if is_less(bounds.greatest(), x) { return -1 }
+  -sign_of_value(coefficients, x) * sign_above
 }
 
 // Returns true if this is exactly a root of another polynomial too.

@@ -82,3 +82,8 @@ pub proof fn keeps_sign(value: Ratio, exact: Ratio, digits: Int, rounding: Round
 
   unfold is_rounded(value, exact, digits, rounding)
 }
+
+pub proof fn powers_grow(a: Int, b: Int) {
+  require 0 <= a < b
+  claim 10 * power(10, a) <= power(10, b)
+}

@@ -33,11 +33,6 @@ proof fn decimal_size(n: Int) {
   if n >= 10 { decimal_size(n / 10) }
 }
 
-proof fn powers_grow(a: Int, b: Int) {
-  require 0 <= a < b
-  claim 10 * power(10, a) <= power(10, b)
-}
-
 proof fn only_a_zero_is_dropped(n: Int, digits: Int) {
   require digits >= 1, power(10, digits - 1) <= n <= power(10, digits)
   claim digits <= decimal(n).size
@@ -46,8 +41,8 @@ proof fn only_a_zero_is_dropped(n: Int, digits: Int) {
   size = decimal(n).size
   decimal_size(n)
   decimal_back(n)
-  if size < digits - 1 { powers_grow(size, digits - 1) }
-  if size > digits + 1 { powers_grow(digits, size - 1) }
+  if size < digits - 1 { significant.powers_grow(size, digits - 1) }
+  if size > digits + 1 { significant.powers_grow(digits, size - 1) }
   if size == digits + 1 {
     prove n == 10 * power(10, digits - 1)
     prove decimal(n)[..digits] == decimal(n / 10)
@@ -64,5 +59,21 @@ proof fn zeros_add_nothing(zeros: [u8], figures: [u8]) {
     zeros_add_nothing(zeros, figures[..figures.size - 1])
   } else if zeros.size > 0 {
     zeros_add_nothing(zeros[..zeros.size - 1], figures)
+  }
+}
+
+proof fn bits_are_enough(bits: Int, digits: Int) {
+  require digits >= 0, 3 * bits >= 10 * digits
+  claim power(2, bits) >= power(10, digits)
+  decreases digits
+
+  if digits >= 3 {
+    bits_are_enough(bits - 10, digits - 3)
+    big.exponents_add(2, bits - 10, 10)
+    big.exponents_add(10, digits - 3, 3)
+    prove power(2, 10) == 1024 and power(10, 3) == 1000
+  } else {
+    prove power(2, 4) == 16 and power(2, 7) == 128 and power(10, 2) == 100
+    if digits > 0 { big.power_of_two_is_monotonic(3 * digits + 1, bits) }
   }
 }
