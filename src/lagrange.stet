@@ -5,11 +5,7 @@
 // other roots. That's P(t) / ((t - x) P'(x)), so the weight is associated(x) / P'(x).
 import big { Integer }
 import ./polynomial { coefficient_of }
-import ./products { plain_average, product_average }
-
-pub spec fn value_of(a: [Int], x: Int) -> Int {
-  if a.size == 0 { 0 } else { a[0] + x * value_of(a[1..], x) }
-}
+import ./products { plain_average, product_average, value_of }
 
 // The average over t of t^shift (A(t) - A(x)) / (t - x).
 pub spec fn associated_at(a: [Int], moments: [Integer], shift: Int, x: Int) -> Int {

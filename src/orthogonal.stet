@@ -14,9 +14,9 @@ import ./fraction { Fraction, is_positive }
 import ./polynomial {
   coefficient_of, has_only_positive_roots, is_derivative, leading, reflected, term,
 }
-import ./products { mixed, plain_average, values_of }
+import ./products { mixed, plain_average, value_of, values_of }
 import ./ratio { Ratio, ratio_of }
-import ./lagrange { associated_at, value_of }
+import ./lagrange { associated_at }
 
 part proofs/orthogonal
 

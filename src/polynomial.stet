@@ -2,6 +2,8 @@
 // constant first.
 import big { Integer, power }
 import ./content
+import ./factors { Terms, divides }
+import ./products { values_of }
 import ./fraction { Fraction }
 import ./ratio { Ratio, is_equal, plus, ratio_of, times, whole }
 
@@ -124,27 +126,95 @@ pub fn leading(coefficients: [Integer]) -> Integer {
 
 // Returns a polynomial whose roots are those that the two have in common, by Euclid's algorithm.
 pub fn gcd(first: [Integer], second: [Integer]) -> List<Integer> {
+  claim divides(result, first) and divides(result, second)
+
   var a = primitive(copy first), b = primitive(copy second)
   while not b.is_empty() {
-    while a.size >= b.size { a = primitive(cancel_leading(a, b)) }
+    invariant keep_factors(a, b, first, second) and is_trimmed(a) and is_trimmed(b)
+
+    while a.size >= b.size {
+      invariant keep_factors(a, b, first, second) and is_trimmed(a)
+
+      a = primitive(cancel_leading(a, b))
+    }
+
     swap(edit a, edit b)
   }
 
+  proof factors.divides_itself_and_zero(a, b)
   a
+}
+
+// Whatever divides both `a` and `b` divides both of the others.
+spec fn keep_factors(a: [Integer], b: [Integer], first: [Integer], second: [Integer]) -> Bool {
+  every factor: List<Integer> {
+    if divides(factor, a) and divides(factor, b) {
+      divides(factor, first) and divides(factor, second)
+    }
+  }
+}
+
+spec fn is_trimmed(coefficients: [Integer]) -> Bool {
+  coefficients.size == 0 or coefficient_of(coefficients, coefficients.size - 1) != 0
 }
 
 // Returns a multiple of `a`, less the multiple of `b` that cancels its leading term.
 fn cancel_leading(a: [Integer], b: [Integer]) -> List<Integer> {
+  proved require a.size >= b.size > 0, is_trimmed(b)
+  claim every factor: List<Integer> {
+    if divides(factor, result) and divides(factor, b) { divides(factor, a) }
+  }
+
   a_leading = leading(a)
   b_leading = leading(b)
   gap = a.size - b.size
-  List.filled_by(a.size - 1, j => term(b_leading, a, j).sub(term(a_leading, b, j - gap)))
+  rest = List.filled_by(a.size - 1, j => term(b_leading, a, j).sub(term(a_leading, b, j - gap)))
+  spec terms = Terms { scale: b_leading.value(), p: 1, q: a_leading.value(), gap }
+  prove terms.relate(values_of(a), values_of(rest), values_of(b))
+  prove every factor: List<Integer> {
+    if divides(factor, rest) and divides(factor, b) { divides(factor, a) }
+  } by {
+    factors.divides_sum(factor, terms, a, rest, b)
+  }
+
+  rest
 }
 
 // Drops leading zeros and any common factor, which leaves the same roots.
 fn primitive(take coefficients: List<Integer>) -> List<Integer> {
-  while coefficients.last() is some(top) and top.is_zero() { _ = coefficients.pop() }
-  if coefficients.is_empty() { coefficients } else { content.reduce(coefficients).quotients }
+  claim is_trimmed(result)
+  claim every factor: List<Integer> {
+    if divides(factor, result) { divides(factor, coefficients) }
+  }
+
+  while coefficients.last() is some(top) and top.is_zero() {
+    invariant coefficients.size <= (old coefficients).size
+    invariant every j in 0..(old coefficients).size {
+      coefficient_of(coefficients, j) == coefficient_of(old coefficients, j)
+    }
+
+    _ = coefficients.pop()
+  }
+
+  reduced = if coefficients.is_empty() {
+    content.Reduced { quotients: [], divisor: Integer.from_int(1) }
+  } else {
+    content.reduce(coefficients)
+  }
+
+  spec terms = Terms { scale: 1, p: reduced.divisor.value(), q: 0, gap: 0 }
+  prove terms.relate(
+    values_of(old coefficients),
+    values_of(reduced.quotients),
+    values_of(reduced.quotients),
+  )
+  prove every factor: List<Integer> {
+    if divides(factor, reduced.quotients) { divides(factor, old coefficients) }
+  } by {
+    factors.divides_sum(factor, terms, old coefficients, reduced.quotients, reduced.quotients)
+  }
+
+  reduced.quotients
 }
 
 // The coefficient of x^j in P(-x), negated if need be to keep the leading one's sign.

@@ -11,6 +11,10 @@ pub spec fn values_of(coefficients: [Integer]) -> [Int] {
   coefficients.map(coefficient => coefficient.value())
 }
 
+pub spec fn value_of(a: [Int], x: Int) -> Int {
+  if a.size == 0 { 0 } else { a[0] + x * value_of(a[1..], x) }
+}
+
 // L(x^shift A).
 pub spec fn plain_average(a: [Int], moments: [Integer], shift: Int) -> Int {
   if a.size == 0 { return 0 }

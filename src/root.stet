@@ -6,6 +6,7 @@
 import big { Integer, power }
 import ./alike { are_alike, is_tight }
 import ./content { divide }
+import ./factors { divides }
 import ./fraction { Fraction }
 import ./interval { Interval, bit_length, shifted }
 import ./significant
@@ -145,14 +146,32 @@ spec fn side_of(coefficients: [Integer], bounds: Interval, sign_above: Int, x: R
 
 // Returns true if this is exactly a root of another polynomial too.
 pub fn Root.is_root_of(edit self, other: [Integer]) -> Bool {
+  claim if result { share_root(@coefficients, other, @bounds) }
+
   // A histogram's roots are fractions, and testing one is far cheaper than a gcd of polynomials.
   if @as_fraction() is some(x) { return polynomial.sign_at(other, x) == 0 }
   common = polynomial.gcd(@coefficients, other)
   polynomial.sign_at(common, @bounds.lower()) != polynomial.sign_at(common, @bounds.upper())
 }
 
+// A root of both is in the bounds: either a fraction, or where a common factor changes sign.
+pub spec fn share_root(a: [Integer], b: [Integer], bounds: Interval) -> Bool {
+  (any x: Ratio {
+    bounds.has(x) and sign_of_value(a, x) == 0 and sign_of_value(b, x) == 0
+  })
+    or (any factor: List<Integer> {
+      divides(factor, a)
+        and divides(factor, b)
+        and sign_of_value(factor, bounds.least()) != sign_of_value(factor, bounds.greatest())
+    })
+}
+
 // Returns the root if it's rational. It's then a multiple of 1 / the leading coefficient.
 fn Root.as_fraction(edit self) -> Fraction? {
+  claim if result is some(x) {
+    @bounds.has(ratio_of(x)) and sign_of_value(@coefficients, ratio_of(x)) == 0
+  }
+
   denominator = polynomial.leading(@coefficients)
   @narrow(max(bit_length(denominator) + @bounds.length() + @bounds.exponent, 0))
   numerator = shifted(@bounds.high.mul(denominator), @bounds.exponent)
