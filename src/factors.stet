@@ -101,7 +101,7 @@ spec fn rest(a: [Int]) -> [Int] {
   if a.size == 0 { a } else { a[1..] }
 }
 
-proof fn values_add(terms: Terms, sum: [Int], a: [Int], b: [Int], x: Int) {
+pub proof fn values_add(terms: Terms, sum: [Int], a: [Int], b: [Int], x: Int) {
   require terms.relate(sum, a, b)
   claim terms.scale * value_of(sum, x)
     == terms.p * value_of(a, x) + terms.q * power(x, terms.gap) * value_of(b, x)

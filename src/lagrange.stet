@@ -4,8 +4,9 @@
 // The weight at a root x of P is the average over t of the polynomial that's 1 at x and 0 at the
 // other roots. That's P(t) / ((t - x) P'(x)), so the weight is associated(x) / P'(x).
 import big { Integer }
+import ./average { average_of }
 import ./polynomial { coefficient_of }
-import ./products { plain_average, product_average, value_of }
+import ./products { plain_average, product_average, value_of, values_of }
 
 // The average over t of t^shift (A(t) - A(x)) / (t - x).
 pub spec fn associated_at(a: [Int], moments: [Integer], shift: Int, x: Int) -> Int {
@@ -19,6 +20,36 @@ pub proof fn division_is_exact(a: [Int], moments: [Integer], shift: Int, x: Int)
     == plain_average(a, moments, shift) - value_of(a, x) * coefficient_of(moments, shift)
 
   if a.size > 0 { division_is_exact(a[1..], moments, shift, x) }
+}
+
+pub spec fn is_associated(associated: [Integer], a: [Integer], moments: [Integer]) -> Bool {
+  associated.size == a.size - 1 and every j in 0..associated.size {
+    associated[j].value() == average_of(a[j + 1..], moments, 0)
+  }
+}
+
+pub proof fn associated_has_its_values(
+  associated: [Integer],
+  a: [Integer],
+  moments: [Integer],
+  x: Int,
+) {
+  require is_associated(associated, a, moments)
+  claim value_of(values_of(associated), x) == associated_at(values_of(a), moments, 0, x)
+  decreases a.size
+
+  products.averages_agree(a[1..], moments, 0)
+  prove values_of(a)[1..] == values_of(a[1..])
+  if associated.size > 0 {
+    prove every j in 0..associated.size - 1 {
+      associated[1..][j].value() == average_of(a[1..][j + 1..], moments, 0)
+    } by {
+      prove a[1..][j + 1..] == a[j + 2..]
+    }
+
+    associated_has_its_values(associated[1..], a[1..], moments, x)
+    prove values_of(associated)[1..] == values_of(associated[1..])
+  }
 }
 
 // For two orthogonal polynomials in a row, this combination is the same for every x.

@@ -49,6 +49,7 @@ pub type Family {
 }
   claim @last.size >= 2 and is_member(@last, @moments.numerators, @last.size - 1)
   claim is_derivative(@slope, @last)
+  claim @weight_scale.numerator.value() > 0
   claim is_member(@previous, @moments.numerators, @last.size - 2)
   claim ratio_of(@weight_scale) == Ratio {
     top: average_of(@previous, @moments.numerators, @last.size - 2)
@@ -205,6 +206,9 @@ fn family_of(take common: Common, points: PointCount, support: Support) -> Famil
 // Returns the coefficients of the associated polynomial, which at x is the average over t of
 // (last(t) - last(x)) / (t - x).
 pub fn Family.associated(self) -> Common {
+  claim result.denominator == @moments.denominator
+    and lagrange.is_associated(result.numerators, @last, @moments.numerators)
+
   numerators = List.filled_by(@last.size - 1, j => average(@last[j + 1..], @moments.numerators, 0))
   Common { numerators, denominator: @moments.denominator }
 }

@@ -199,3 +199,10 @@ pub proof fn differences_keep_order(a: Ratio, b: Ratio, c: Ratio) {
 
   mul_monotonic(a.top * b.bottom, b.top * a.bottom, c.bottom * c.bottom)
 }
+
+pub proof fn dividing_reverses_order(dividend: Ratio, a: Ratio, b: Ratio) {
+  require dividend.top > 0, a.top > 0, is_at_most(a, b)
+  claim b.top > 0 and is_at_most(over(dividend, b), over(dividend, a))
+
+  mul_monotonic(a.top * b.bottom, b.top * a.bottom, dividend.top * dividend.bottom)
+}
