@@ -1,14 +1,19 @@
 // Builds the Gaussian rule as it will be printed, and checks it in exact arithmetic.
 import big { Integer }
 import parallel
+import ./alike
 import ./fraction { Fraction, is_below }
 import ./isolation
 import ./numeral { Digits, Numeral }
 import ./orthogonal { Family }
-import ./polynomial { sign_of_value }
-import ./ratio { ratio_of }
-import ./root { Root }
-import ./weight
+import ./interval { Interval }
+import ./polynomial { has_only_positive_roots, sign_of_value }
+import ./ratio { Ratio, is_equal, is_less, ratio_of }
+import ./root { Root, Span }
+import ./significant { is_rounded }
+import ./weight { is_weight }
+
+part proofs/rule
 
 // A sample point and its weight. The bracket from `low` to `high` has both the printed point and
 // the exact one.
@@ -17,15 +22,34 @@ pub data Node { point: Numeral, weight: Numeral, low: Numeral, high: Numeral }
 pub type Rule {
   pub readonly nodes: List<Node>,
   pub readonly point_digits: Digits,
-  pub readonly polynomial: List<Integer>,
+  pub readonly weight_digits: Digits,
+  pub readonly family: ProofOnly<Family>,
 }
   // There are as many brackets as the polynomial's degree, and none touches another. So if each has
   // a root, each has exactly one.
-  claim @nodes.size == @polynomial.size - 1
+  claim @nodes.size == @family.last.size - 1
   claim every i in 1..@nodes.size { is_below(@nodes[i - 1].high.value, @nodes[i].low.value) }
-  claim every node in @nodes { brackets_a_root(node, @polynomial) }
+  claim every node in @nodes { brackets_a_root(node, @family.last) }
   claim every node in @nodes { brackets_its_point(node) }
   claim every node in @nodes { node.weight.value.numerator.value() > 0 }
+  claim every node in @nodes { is_gaussian(node, @family, @point_digits, @weight_digits) }
+
+// The point is a root, rounded to nearest, and the weight is the one at that same root.
+pub spec fn is_gaussian(node: Node, family: Family, point_digits: Int, weight_digits: Int) -> Bool {
+  opaque
+  any span: Span, around: Interval {
+    span.has_root_of(family.last)
+      and rounds_to(span, ratio_of(node.point.value), point_digits)
+      and span.is_inside(around)
+      and is_weight(ratio_of(node.weight.value), family, around, weight_digits)
+  }
+}
+
+spec fn rounds_to(span: Span, printed: Ratio, digits: Int) -> Bool {
+  every x: Ratio {
+    if span.allows(x) { is_rounded(printed, x, digits, :half_even) }
+  }
+}
 
 // The polynomial changes sign across the bracket, or is 0 at an end.
 spec fn brackets_a_root(node: Node, coefficients: [Integer]) -> Bool {
@@ -40,17 +64,34 @@ spec fn brackets_its_point(node: Node) -> Bool {
 
 type WeightedRoot { root: Root, weight: Numeral }
 
+spec fn WeightedRoot.is_of(self, family: Family, digits: Int) -> Bool {
+  @root.coefficients == family.last
+    and is_weight(ratio_of(@weight.value), family, @root.bounds, digits)
+}
+
 // The points have more than `digits` digits only if two of them would otherwise print alike.
 pub fn gaussian(family: Family, digits: Digits) -> Rule {
-  claim result.polynomial == family.last
+  claim result.family == family and result.weight_digits == digits and result.point_digits >= digits
+  claim if has_only_positive_roots(family.last) {
+    every node in result.nodes { node.point.value.numerator.value() > 0 }
+  }
 
   roots = weighted_roots(family, digits)
   var point_digits = digits, bracket_digits = digits
   loop {
+    invariant digits <= point_digits <= bracket_digits
+
     nodes = parallel.map(roots, found => rounded_node(found, point_digits, bracket_digits))
     if are_separate(nodes) {
       if not are_sound(nodes, family.last) { panic("the rule failed its exact check") }
-      return Rule { nodes, point_digits, polynomial: family.last }
+      prove every node in nodes { is_gaussian(node, family, point_digits, digits) }
+      prove every node in nodes {
+        if has_only_positive_roots(family.last) { node.point.value.numerator.value() > 0 }
+      } by {
+        point_is_positive(node, family, point_digits, digits)
+      }
+
+      return Rule { nodes, point_digits, weight_digits: digits, family: proof_only(family) }
     }
 
     bracket_digits += max(bracket_digits - digits, 1)
@@ -59,6 +100,8 @@ pub fn gaussian(family: Family, digits: Digits) -> Rule {
 }
 
 fn weighted_roots(family: Family, digits: Digits) -> List<WeightedRoot> {
+  claim every found in result { found.is_of(family, digits) }
+
   intervals = isolation.isolate(family.steps)
   parallel.filled_by(intervals.size, rank => {
     var found = Root(family.last, intervals[rank], rank)
@@ -69,6 +112,9 @@ fn weighted_roots(family: Family, digits: Digits) -> List<WeightedRoot> {
 
 fn rounded_node(found: WeightedRoot, point_digits: Digits, bracket_digits: Digits) -> Node {
   require point_digits <= bracket_digits
+  claim every family: Family, digits: Digits {
+    if found.is_of(family, digits) { is_gaussian(result, family, point_digits, digits) }
+  }
 
   var narrowed = copy found.root
   exact = narrowed.stand_in(bracket_digits)
@@ -76,7 +122,23 @@ fn rounded_node(found: WeightedRoot, point_digits: Digits, bracket_digits: Digit
   was_rounded_up = point.value.compare(exact) > 0
   low = numeral.rounded(if was_rounded_up { exact } else { point.value }, bracket_digits, :floor)
   high = numeral.rounded(if was_rounded_up { point.value } else { exact }, bracket_digits, :ceiling)
-  Node { point, weight: found.weight, low, high }
+  node = Node { point, weight: found.weight, low, high }
+  prove every family: Family, digits: Digits {
+    if found.is_of(family, digits) { is_gaussian(node, family, point_digits, digits) }
+  } by {
+    stand_in_gives_point(
+      node,
+      family,
+      ratio_of(exact),
+      narrowed.bounds,
+      found.root.bounds,
+      point_digits,
+      bracket_digits + 1,
+      digits,
+    )
+  }
+
+  node
 }
 
 fn has_repeated_point(nodes: [Node]) -> Bool {
