@@ -47,7 +47,7 @@ pub fn moment_errors(nodes: [Node], moments: [Fraction]) -> List<Fraction> {
   errors
 }
 
-spec fn is_error(error: Fraction, nodes: [Node], order: Int, moment: Fraction) -> Bool {
+pub spec fn is_error(error: Fraction, nodes: [Node], order: Int, moment: Fraction) -> Bool {
   opaque
   is_equal(ratio_of(error), minus(printed_moment(nodes, order), ratio_of(moment)))
 }

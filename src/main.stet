@@ -2,12 +2,11 @@
 import cli
 import io
 import system
-import ./errors
 import ./fraction { Fraction }
 import ./input
 import ./orthogonal
 import ./report
-import ./rule
+import ./solution
 
 // Turns a distribution's moments m0, m1, m2, ... into Gaussian sample points and weights. Reads
 // them from FILE or standard input, as exact decimals or fractions: 1, 2.5e-6 or 3/4.
@@ -49,19 +48,17 @@ fn run(options: Options) {
   moments = read_moments(options.file)
   points = options.points else max(moments.size / 2, 1)
   support: orthogonal.Support = if options.positive { :positive } else { :anywhere }
-  family = orthogonal.derive(moments, points, support) catch e {
+  found = solution.solve(moments, points, support, options.digits) catch e {
     fail Failure { outcome: :unsupported, message: report.refusal(e, points) }
   }
 
-  gaussian = rule.gaussian(family, options.digits)
-  if gaussian.point_digits > options.digits {
-    tell("two points would print alike, so the points have {gaussian.point_digits} digits")
+  if found.rule.point_digits > options.digits {
+    tell("two points would print alike, so the points have {found.rule.point_digits} digits")
   }
 
-  matched = moments[..2 * points]
   style: report.ErrorStyle = if options.exact_errors { :exact } else { :short }
-  error_table = report.error_table(errors.moment_errors(gaussian.nodes, matched), matched, style)
-  io.with_stdout(add => add("{report.rule_table(gaussian)}\n{error_table}")) catch e {
+  error_table = report.error_table(found.errors, moments, style)
+  io.with_stdout(add => add("{report.rule_table(found.rule)}\n{error_table}")) catch e {
     fail Failure { outcome: :output_lost, message: "the output is incomplete: {e}" }
   }
 }

@@ -136,6 +136,19 @@ spec fn Unsupported.is_first_failure(self, moments: Common, support: Support) ->
     and @is_true_of(moments)
 }
 
+// It names the first moment that fails, and that's one that the points need.
+pub spec fn Unsupported.is_justified(
+  self,
+  moments: [Fraction],
+  points: PointCount,
+  support: Support,
+) -> Bool {
+  @order < 2 * points and any common: Common {
+    content.has_values(common, moments[..min(2 * points, moments.size)])
+      and @is_first_failure(common, support)
+  }
+}
+
 // Moments from order 2 * points on aren't used.
 pub fn derive(moments: [Fraction], points: PointCount, support: Support = :anywhere) -> Family {
   claim if succeeds {
@@ -151,12 +164,7 @@ pub fn derive(moments: [Fraction], points: PointCount, support: Support = :anywh
     meet_conditions(result.moments.numerators, 2 * points, support)
   }
 
-  claim if fails refusal {
-    refusal.order < 2 * points and any common: Common {
-      content.has_values(common, moments[..min(2 * points, moments.size)])
-        and refusal.is_first_failure(common, support)
-    }
-  }
+  claim if fails refusal { refusal.is_justified(moments, points, support) }
 
   used = moments.first_items(2 * min(points, moments.size))
   family_of(content.over_common_denominator(used), points, support)

@@ -22,7 +22,7 @@ pub fn rule_table(rule: Rule) -> Text {
 
 pub type ErrorStyle = short | exact
 
-// `errors` has an item for each of the moments.
+// `errors` has an item for each of the first moments.
 pub fn error_table(errors: [Fraction], moments: [Fraction], style: ErrorStyle) -> Text {
   heading: List<Text> = ["moment", "error", "relative-error"]
   rows = parallel.filled_by(errors.size, k => error_row(k, errors[k], moments[k], style))
