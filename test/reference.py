@@ -8,7 +8,7 @@ import math
 import os
 import random
 import subprocess
-from decimal import ROUND_HALF_EVEN, ROUND_UP, Context, Decimal
+from decimal import ROUND_CEILING, ROUND_FLOOR, ROUND_HALF_EVEN, ROUND_UP, Context, Decimal
 from fractions import Fraction
 
 BISECTIONS = 400
@@ -17,6 +17,17 @@ BISECTIONS = 400
 def rounded(x, digits, rounding=ROUND_HALF_EVEN):
     context = Context(prec=digits, rounding=rounding)
     return Fraction(context.divide(Decimal(x.numerator), Decimal(x.denominator)))
+
+
+def written(x, digits):
+    """Returns the text of a number that has at most this many digits, by the rules in NOTES.md."""
+    if x == 0:
+        return "0"
+    exact = Context(prec=digits).divide(Decimal(x.numerator), Decimal(x.denominator))
+    exponent = exact.adjusted()
+    if -4 <= exponent < digits:
+        return f"{exact:.{digits - 1 - exponent}f}"
+    return f"{exact:.{digits - 1}e}".replace("e+", "e")
 
 
 def solve_hankel(moments, n):
@@ -66,13 +77,37 @@ def tables(output):
     return [[line.split() for line in table.splitlines()[1:]] for table in output.split("\n\n")]
 
 
-def check_nodes(nodes, polynomial, moments, digits, point_digits):
+def digit_counts(digits):
+    return [digits] + [digits + 2**k for k in range(7)]
+
+
+def expected_rows(roots, weights, digits):
+    """Returns the first table's cells, and the digits in each point."""
+    point_digits = next(
+        count for count in digit_counts(digits) if len({rounded(x, count) for x in roots}) == len(roots)
+    )
+    points = [rounded(x, point_digits) for x in roots]
+    for count in digit_counts(digits):
+        lows = [rounded(min(pair), count, ROUND_FLOOR) for pair in zip(roots, points)]
+        highs = [rounded(max(pair), count, ROUND_CEILING) for pair in zip(roots, points)]
+        if count >= point_digits and all(high < low for high, low in zip(highs, lows[1:])):
+            break
+    rows = [
+        [written(point, point_digits), written(weight, digits), written(low, count), written(high, count)]
+        for point, weight, low, high in zip(points, weights, lows, highs)
+    ]
+    return rows, point_digits
+
+
+def check_nodes(node_rows, polynomial, moments, digits, point_digits):
+    nodes = [[Fraction(cell) for cell in row] for row in node_rows]
     assert len(nodes) == len(polynomial) - 1
     assert all(left[3] < right[2] for left, right in zip(nodes, nodes[1:]))
-    for point, weight, low, high in nodes:
-        root = bisect(polynomial, low, high)
+    roots = [bisect(polynomial, low, high) for _, _, low, high in nodes]
+    for root, (point, weight, low, high) in zip(roots, nodes):
         assert low <= point <= high and point == rounded(root, point_digits)
         assert 0 < weight == rounded(weight_at(root, polynomial, moments), digits)
+    assert (node_rows, point_digits) == expected_rows(roots, [node[1] for node in nodes], digits)
 
 
 def check_errors(nodes, moments, short_rows, exact_rows):
@@ -81,8 +116,8 @@ def check_errors(nodes, moments, short_rows, exact_rows):
         error = sum(weight * point**order for point, weight, _, _ in nodes) - moment
         relative = error / abs(moment) if moment else None
         assert exact_rows[order] == [f"m{order}", str(error), str(relative) if moment else "-"]
-        assert Fraction(short_rows[order][1]) == rounded(error, 3, ROUND_UP)
-        assert not moment or Fraction(short_rows[order][2]) == rounded(relative, 3, ROUND_UP)
+        assert short_rows[order][1] == written(rounded(error, 3, ROUND_UP), 3)
+        assert short_rows[order][2] == (written(rounded(relative, 3, ROUND_UP), 3) if moment else "-")
 
 
 def check(moments, digits):
@@ -99,10 +134,57 @@ def check(moments, digits):
     node_rows, short_rows = tables(ran.stdout)
     nodes = [[Fraction(cell) for cell in row] for row in node_rows]
     point_digits = int(ran.stderr.split()[-2]) if ran.stderr else digits
-    check_nodes(nodes, polynomial, moments, digits, point_digits)
+    check_nodes(node_rows, polynomial, moments, digits, point_digits)
     _, exact_rows = tables(run(moments, f"--digits={digits}", "--exact-errors").stdout)
     check_errors(nodes, moments, short_rows, exact_rows)
     return True
+
+
+def first_failure(moments, positive):
+    """Returns the order of the first moment that isn't above its bound, and how far below it is."""
+    for order in range(0, len(moments), 1 if positive else 2):
+        lower = solve_hankel(moments[order % 2 :], order // 2)
+        margin = sum(c * m for c, m in zip(lower, moments[order - order // 2 :]))
+        if margin <= 0:
+            return order, -margin
+    return None
+
+
+def check_refusal(moments, positive):
+    """Returns the order of the moment that's refused, if any."""
+    ran = run(moments, *(["--positive"] if positive else []))
+    failure = first_failure(moments, positive)
+    if failure is None:
+        assert ran.returncode == 0
+        assert not positive or all(Fraction(row[2]) > 0 for row in tables(ran.stdout)[0])
+        return None
+
+    order, amount = failure
+    names = ["the total weight", "the mean", "the variance"]
+    name = names[order] if order < 3 else f"the Hankel determinant of m{order % 2} to m{order}"
+    size = f"m{order} is about {written(rounded(amount, 3, ROUND_UP), 3)} too small" if amount else "is 0"
+    assert (ran.returncode, ran.stdout) == (1, "")
+    assert ran.stderr == (
+        f"quadrature: the moments support only {order // 2} of {len(moments) // 2} "
+        f"point{'s' if len(moments) > 2 else ''}: {name} must be positive, but {size}\n"
+    )
+    return order
+
+
+def check_each_refusal():
+    """Lowers each of the exponential distribution's moments to its bound, and then past it."""
+    exponential = [Fraction(math.factorial(order), 3) for order in range(10)]
+    for order in range(10):
+        emptied = exponential[:order] + [Fraction(0)] + exponential[order + 1 :]
+        _, bound = first_failure(emptied, True)
+        for below in [0, Fraction(1, 7)]:
+            emptied[order] = bound - below
+            assert check_refusal(emptied, True) == order
+            assert (check_refusal(emptied, False) == order) == (order % 2 == 0)
+
+        # A hair above the bound is enough, if no later moment is used.
+        if order % 2 == 1:
+            assert check_refusal(exponential[:order] + [bound + Fraction(1, 10**60)], True) is None
 
 
 def random_moments(generator):
@@ -124,18 +206,46 @@ def random_moments(generator):
     return [rounded(moment, kept) for moment in moments] if kept else moments
 
 
+def awkward_number(generator):
+    """Returns a number that's at a tie or a power of ten, or a hair from one."""
+    start = generator.choice([1, 95, 995, 105, 125, -95, -1]) * Fraction(10) ** generator.randint(-6, 2)
+    return start + generator.choice([0, 0, 1, -1]) * Fraction(1, 10 ** generator.randint(7, 40))
+
+
+def check_awkward_atoms(generator):
+    """The rule for n atoms is those atoms. Returns true if the points needed more digits."""
+    points = sorted({awkward_number(generator) for _ in range(generator.randint(1, 7))})
+    weights = [abs(awkward_number(generator)) for _ in points]
+    moments = [sum(w * x**order for x, w in zip(points, weights)) for order in range(2 * len(points))]
+    digits = generator.choice([1, 2, 3, 15])
+    rows, point_digits = expected_rows(points, [rounded(w, digits) for w in weights], digits)
+    ran = run(moments, f"--digits={digits}")
+    notice = f"quadrature: two points would print alike, so the points have {point_digits} digits\n"
+    assert (ran.returncode, ran.stderr) == (0, notice if point_digits > digits else "")
+    assert tables(ran.stdout)[0] == rows
+    return point_digits > digits
+
+
 def main():
     assert check([Fraction(1, order + 1) for order in range(24)], 40)
     assert check([Fraction(math.factorial(order)) for order in range(24)], 25)
     assert check([Fraction(2) ** (order * order) for order in range(16)], 15)
+
+    check_each_refusal()
 
     generator = random.Random(1)
     cases = 80
     rules = 0
     for case in range(cases):
         print("case", case)
-        rules += check(random_moments(generator), generator.choice([1, 2, 6, 15, 30]))
+        moments = random_moments(generator)
+        rules += check(moments, generator.choice([1, 2, 6, 15, 30]))
+        check_refusal(moments, False)
+        check_refusal(moments, True)
     assert cases / 2 < rules < cases, "the cases should have both rules and refusals"
+
+    crowded = sum(check_awkward_atoms(generator) for _ in range(300))
+    assert 10 < crowded < 290, "the cases should have both crowded and separate points"
 
 
 main()
