@@ -1,9 +1,7 @@
 // When two numbers round alike, which lets a fraction stand in for a root. None of this is in the
 // built program.
 import big { is_rounded_quotient, power }
-import ./ratio {
-  Ratio, is_at_most, is_between, is_equal, is_less, magnitude, minus, scaled, times, whole,
-}
+import ./ratio { Ratio, is_at_most, is_between, is_equal, is_less, minus, scaled, times, whole }
 import ./significant { Figures, are_rounded, has_whole_digits, in_units, is_rounded }
 
 // A mark is a number that can be written with this many digits.

@@ -2,7 +2,7 @@
 import big { Integer }
 import system
 import ./content
-import ./notation { DecimalNumber, Quotient, are_digits, denotes, is_sign, signed }
+import ./notation { DecimalNumber, Quotient, are_digits, denotes, signed }
 import ./ratio { Ratio, ratio_of }
 
 // A fraction isn't kept in lowest terms, since a gcd costs far more than a product. So use

@@ -4,7 +4,7 @@ import big { Integer, power }
 import ./fraction { Fraction }
 import ./polynomial { value_at }
 import ./ratio {
-  Ratio, is_at_most, is_between, is_equal, is_within, minus, plus, ratio_of, scaled, times, whole,
+  Ratio, is_at_most, is_between, is_equal, is_within, minus, plus, scaled, times, whole,
 }
 
 part proofs/interval

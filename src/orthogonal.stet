@@ -11,12 +11,12 @@ import ./average {
 import ./conditions { Polynomial, has_earlier_squares, has_positive_squares, is_margin }
 import ./content { Common }
 import ./fraction { Fraction, is_positive }
+import ./lagrange { associated_at }
 import ./polynomial {
   coefficient_of, has_only_positive_roots, is_derivative, leading, reflected, term,
 }
 import ./products { mixed, plain_average, value_of, values_of }
 import ./ratio { Ratio, ratio_of }
-import ./lagrange { associated_at }
 
 part proofs/orthogonal
 

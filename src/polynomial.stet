@@ -3,8 +3,8 @@
 import big { Integer, power }
 import ./content
 import ./factors { Terms, divides }
-import ./products { values_of }
 import ./fraction { Fraction }
+import ./products { values_of }
 import ./ratio { Ratio, is_equal, plus, ratio_of, times, whole }
 
 // The polynomial's value at p/q, times q to the power of its degree. That's a whole number, and if

@@ -35,6 +35,26 @@ pub spec fn over(a: Ratio, b: Ratio) -> Ratio {
   Ratio { top: a.top * b.bottom, bottom: a.bottom * b.top }
 }
 
+pub spec fn is_at_most(a: Ratio, b: Ratio) -> Bool { a.top * b.bottom <= b.top * a.bottom }
+pub spec fn is_less(a: Ratio, b: Ratio) -> Bool { a.top * b.bottom < b.top * a.bottom }
+
+pub spec fn magnitude(x: Ratio) -> Ratio {
+  Ratio { ..x, top: if x.top < 0 { -x.top } else { x.top } }
+}
+
+// x is no further from 0 than `limit`.
+pub spec fn is_within(x: Ratio, limit: Ratio) -> Bool {
+  -limit.top * x.bottom <= x.top * limit.bottom <= limit.top * x.bottom
+}
+
+pub spec fn is_between(x: Ratio, low: Ratio, high: Ratio) -> Bool {
+  is_at_most(low, x) and is_at_most(x, high)
+}
+
+pub spec fn sign_of(x: Ratio) -> Int {
+  if x.top < 0 { -1 } else if x.top == 0 { 0 } else { 1 }
+}
+
 pub proof fn differences_are_equal(a: Ratio, same_a: Ratio, b: Ratio) {
   require is_equal(a, same_a)
   claim is_equal(minus(a, b), minus(same_a, b))
@@ -43,13 +63,6 @@ pub proof fn differences_are_equal(a: Ratio, same_a: Ratio, b: Ratio) {
 pub proof fn products_are_equal(a: Ratio, same_a: Ratio, b: Ratio, same_b: Ratio) {
   require is_equal(a, same_a), is_equal(b, same_b)
   claim is_equal(times(a, b), times(same_a, same_b))
-}
-
-pub spec fn is_at_most(a: Ratio, b: Ratio) -> Bool { a.top * b.bottom <= b.top * a.bottom }
-pub spec fn is_less(a: Ratio, b: Ratio) -> Bool { a.top * b.bottom < b.top * a.bottom }
-
-pub spec fn magnitude(x: Ratio) -> Ratio {
-  Ratio { ..x, top: if x.top < 0 { -x.top } else { x.top } }
 }
 
 pub proof fn equality_is_transitive(a: Ratio, b: Ratio, c: Ratio) {
@@ -95,11 +108,6 @@ pub proof fn magnitudes_are_equal(a: Ratio, b: Ratio) {
   claim is_equal(magnitude(a), magnitude(b))
 }
 
-// x is no further from 0 than `limit`.
-pub spec fn is_within(x: Ratio, limit: Ratio) -> Bool {
-  -limit.top * x.bottom <= x.top * limit.bottom <= limit.top * x.bottom
-}
-
 pub proof fn sum_is_within(a: Ratio, a_limit: Ratio, b: Ratio, b_limit: Ratio) {
   require is_within(a, a_limit), is_within(b, b_limit)
   claim is_within(plus(a, b), plus(a_limit, b_limit))
@@ -141,10 +149,6 @@ pub proof fn scaled_numbers_multiply(a: Int, a_exponent: Int, b: Int, b_exponent
   exponents_add(base, a_exponent, b_exponent)
 }
 
-pub spec fn is_between(x: Ratio, low: Ratio, high: Ratio) -> Bool {
-  is_at_most(low, x) and is_at_most(x, high)
-}
-
 pub proof fn is_between_wider(x: Ratio, low: Ratio, high: Ratio, lower: Ratio, higher: Ratio) {
   require is_between(x, low, high), is_at_most(lower, low), is_at_most(high, higher)
   claim is_between(x, lower, higher)
@@ -182,10 +186,6 @@ pub proof fn product_is_between(
 pub proof fn common_factor_cancels(a: Ratio, b: Ratio, factor: Int) {
   require a.top == b.top * factor, a.bottom == b.bottom * factor
   claim is_equal(a, b)
-}
-
-pub spec fn sign_of(x: Ratio) -> Int {
-  if x.top < 0 { -1 } else if x.top == 0 { 0 } else { 1 }
 }
 
 pub proof fn signs_are_ordered(a: Ratio, b: Ratio) {

@@ -4,10 +4,10 @@ import unicode
 import ./fraction { Fraction }
 import ./notation { denotes }
 import ./numeral
-import ./ratio { Ratio, is_at_most, is_equal, magnitude, ratio_of }
-import ./significant { is_rounded }
 import ./orthogonal { Unsupported }
+import ./ratio { Ratio, is_at_most, is_equal, magnitude, ratio_of }
 import ./rule { Rule }
+import ./significant { is_rounded }
 
 const error_digits = 3
 

@@ -9,10 +9,10 @@ import ./content { divide }
 import ./factors { divides }
 import ./fraction { Fraction }
 import ./interval { Interval, bit_length, shifted }
-import ./significant
 import ./numeral { Digits }
 import ./polynomial { sign_of_value, value_at }
-import ./ratio { Ratio, is_at_most, is_between, is_equal, is_less, ratio_of, scaled }
+import ./ratio { Ratio, is_at_most, is_equal, is_less, ratio_of, scaled }
+import ./significant
 
 part proofs/root
 

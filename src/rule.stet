@@ -3,12 +3,12 @@ import big { Integer }
 import parallel
 import ./alike
 import ./fraction { Fraction, is_below }
+import ./interval { Interval }
 import ./isolation
 import ./numeral { Digits, Numeral }
 import ./orthogonal { Family }
-import ./interval { Interval }
 import ./polynomial { has_only_positive_roots, sign_of_value }
-import ./ratio { Ratio, is_equal, is_less, ratio_of }
+import ./ratio { Ratio, ratio_of }
 import ./root { Root, Span }
 import ./significant { is_rounded }
 import ./weight { is_weight }

@@ -1,14 +1,14 @@
 // Finds the weight at a root, correctly rounded.
 import big { Integer }
+import ./factors { Whole }
 import ./fraction { Fraction, is_positive }
 import ./interval { Interval, bit_length, enclose }
+import ./lagrange { associated_at }
 import ./numeral { Digits, Numeral }
 import ./orthogonal { Family }
-import ./factors { Whole }
-import ./lagrange { associated_at }
 import ./polynomial { term, value_at }
 import ./products { value_of, values_of }
-import ./ratio { Ratio, is_at_most, is_between, over, ratio_of, times }
+import ./ratio { Ratio, is_between, over, ratio_of, times }
 import ./root { Root, share_root }
 import ./significant { is_rounded }
 
