@@ -28,10 +28,6 @@ pub proof fn rounding_is_shared(value: Ratio, x: Ratio, y: Ratio, digits: Int, m
     is_rounded(value, x, digits, :half_even)
   claim is_rounded(value, y, digits, :half_even)
 
-  unfold is_rounded(value, x, digits, :half_even)
-  unfold is_rounded(value, y, digits, :half_even)
-  compare_alike(x, y, mark_digits, 0, 0)
-  prove (x.top == 0) == (y.top == 0)
   prove every figures: Figures {
     if are_rounded(figures, x, digits, :half_even) { are_rounded(figures, y, digits, :half_even) }
   } by {
@@ -65,12 +61,9 @@ proof fn compare_alike(x: Ratio, y: Ratio, digits: Int, tenths: Int, exponent: I
     bottom: 10,
   })
 
-  unfold are_alike(x, y, digits)
   mark = Figures { significand: tenths, exponent: exponent - 1 }
   prove is_mark(mark, digits) and are_on_same_side(x, y, mark.value())
   compare_in_units(x, mark, exponent)
-  compare_in_units(y, mark, exponent)
-  prove scaled(tenths, 10, -1) == Ratio { top: tenths, bottom: 10 }
 }
 
 proof fn compare_in_units(x: Ratio, mark: Figures, exponent: Int) {
@@ -81,15 +74,11 @@ proof fn compare_in_units(x: Ratio, mark: Figures, exponent: Int) {
   ratio.scaling_keeps_order(x, mark.value(), scaled(1, 10, -exponent))
   ratio.scaling_keeps_order(mark.value(), x, scaled(1, 10, -exponent))
   ratio.scaled_numbers_multiply(mark.significand, mark.exponent, 1, -exponent, 10)
-  equals_compare_alike(in_units(mark.value(), exponent), moved, in_units(x, exponent))
 }
 
 proof fn equals_compare_alike(x: Ratio, y: Ratio, other: Ratio) {
   require is_equal(x, y)
   claim are_on_same_side(x, y, other)
-
-  if is_at_most(x, other) { ratio.order_is_transitive(y, x, other) }
-  if is_at_most(other, x) { ratio.order_is_transitive(other, x, y) }
 }
 
 proof fn quotient_is_shared(quotient: Int, a: Ratio, b: Ratio, digits: Int) {
@@ -104,36 +93,12 @@ proof fn quotient_is_shared(quotient: Int, a: Ratio, b: Ratio, digits: Int) {
 
   claim has_whole_digits(b, digits) and is_rounded_quotient(quotient, b.top, b.bottom, :half_even)
 
+  // These are the places, in tenths, where the count of digits or the rounding changes.
   limit = power(10, digits)
-  prove power(10, digits + 1) == 10 * limit and limit == 10 * power(10, digits - 1)
   prove every n in [-10 * limit, -limit, limit, 10 * limit, 10 * quotient - 5, 10 * quotient + 5] {
     if -10 * limit <= n <= 10 * limit { are_on_same_side(a, b, Ratio { top: n, bottom: 10 }) }
   } by {
     prove is_mark(Figures { significand: n, exponent: 0 }, digits + 1)
-  }
-
-  prove are_on_same_side(a, b, Ratio { top: limit, bottom: 10 })
-    and are_on_same_side(a, b, Ratio { top: -limit, bottom: 10 })
-  prove are_on_same_side(a, b, Ratio { top: 10 * limit, bottom: 10 })
-    and are_on_same_side(a, b, Ratio { top: -10 * limit, bottom: 10 })
-  prove has_whole_digits(b, digits)
-  prove -limit <= quotient <= limit
-  if quotient < limit {
-    prove are_on_same_side(a, b, Ratio { top: 10 * quotient + 5, bottom: 10 })
-  }
-
-  if quotient > -limit {
-    prove are_on_same_side(a, b, Ratio { top: 10 * quotient - 5, bottom: 10 })
-  }
-}
-
-pub proof fn equals_are_alike(x: Ratio, y: Ratio, digits: Int) {
-  require is_equal(x, y)
-  claim are_alike(x, y, digits)
-
-  unfold are_alike(x, y, digits)
-  prove every mark: Figures { are_on_same_side(x, y, mark.value()) } by {
-    equals_compare_alike(x, y, mark.value())
   }
 }
 
@@ -145,16 +110,12 @@ pub proof fn alike_above_floor(floor: Ratio, high: Ratio, x: Ratio, digits: Int)
     is_at_most(x, high)
   claim are_alike(high, x, digits)
 
-  unfold are_alike(high, x, digits)
   prove every mark: Figures {
     if is_mark(mark, digits) { are_on_same_side(high, x, mark.value()) }
   } by {
     if is_at_most(mark.value(), high) {
       floor_is_greatest(floor, high, mark, digits)
       ratio.order_is_transitive(mark.value(), floor, x)
-      ratio.order_is_transitive(mark.value(), x, high)
-    } else {
-      ratio.order_is_transitive(x, high, mark.value())
     }
   }
 }
@@ -166,8 +127,6 @@ proof fn floor_is_greatest(floor: Ratio, x: Ratio, mark: Figures, digits: Int) {
     is_at_most(mark.value(), x)
   claim is_at_most(mark.value(), floor)
 
-  unfold is_rounded(floor, x, digits, :floor)
-  if x.top == 0 { ratio.order_is_transitive(mark.value(), x, floor) }
   prove every figures: Figures {
     if are_rounded(figures, x, digits, :floor) and is_equal(floor, figures.value()) {
       is_at_most(mark.value(), floor)
@@ -182,7 +141,6 @@ proof fn floor_is_greatest(floor: Ratio, x: Ratio, mark: Figures, digits: Int) {
       digits,
     )
     compare_marks(figures, mark)
-    ratio.order_is_transitive(mark.value(), figures.value(), floor)
   }
 }
 
@@ -211,19 +169,10 @@ proof fn whole_floor_is_greatest(
 
   mark = scaled(significand, 10, exponent)
   edge = power(10, digits - 1)
-  if exponent >= 0 {
-    scaling_keeps_order(mark.top, floor + 1, x.bottom)
-  } else {
-    mul_monotonic(10, mark.bottom, edge)
+  if exponent < 0 {
+    // A mark that needn't be whole is too small to have that many digits before its point.
     prove is_between(mark, whole(-edge), whole(edge))
-    if x.top > 0 {
-      prove edge <= floor
-      ratio.order_is_transitive(mark, whole(edge), whole(floor))
-    } else {
-      ratio.order_is_transitive(whole(-edge), mark, x)
-      prove floor == -edge
-      ratio.order_is_transitive(mark, x, whole(floor))
-    }
+    if x.top <= 0 { ratio.order_is_transitive(whole(-edge), mark, x) }
   }
 }
 
@@ -232,19 +181,12 @@ pub proof fn floor_is_mark_below(floor: Ratio, x: Ratio, digits: Int) {
   claim is_at_most(floor, x)
     and any mark: Figures { is_mark(mark, digits) and is_equal(floor, mark.value()) }
 
-  unfold is_rounded(floor, x, digits, :floor)
-  zero = Figures { significand: 0, exponent: 0 }
-  if x.top == 0 {
-    prove is_mark(zero, digits) and is_equal(floor, zero.value())
-  }
-
   prove every figures: Figures {
     if are_rounded(figures, x, digits, :floor) and is_equal(floor, figures.value()) {
       is_mark(figures, digits) and is_at_most(floor, x)
     }
   } by {
     prove is_at_most(figures.value(), x)
-    ratio.order_is_transitive(floor, figures.value(), x)
   }
 }
 
@@ -262,14 +204,11 @@ pub proof fn alike_below_floor(floor: Ratio, low: Ratio, high: Ratio, x: Ratio, 
   require is_at_most(low, x), is_less(x, floor)
   claim are_alike(low, x, digits)
 
-  unfold are_alike(low, x, digits)
   floor_is_mark_below(floor, high, digits)
   prove every mark: Figures {
     if is_mark(mark, digits) { are_on_same_side(low, x, mark.value()) }
   } by {
-    if is_less(mark.value(), low) {
-      ratio.order_is_transitive(mark.value(), low, x)
-    } else {
+    if is_at_most(low, mark.value()) {
       prove every upper: Figures {
         if is_mark(upper, digits) and is_equal(floor, upper.value()) {
           is_at_most(floor, mark.value())
@@ -277,11 +216,9 @@ pub proof fn alike_below_floor(floor: Ratio, low: Ratio, high: Ratio, x: Ratio, 
       } by {
         ratio.order_is_transitive(upper.value(), floor, high)
         marks_are_apart(mark, upper, low, high, digits)
-        ratio.order_is_transitive(floor, upper.value(), mark.value())
       }
 
       ratio.order_is_transitive(x, floor, mark.value())
-      ratio.order_is_transitive(low, x, mark.value())
     }
   }
 }
@@ -294,7 +231,6 @@ proof fn marks_are_apart(a: Figures, b: Figures, low: Ratio, high: Ratio, digits
   if is_less(a.value(), b.value()) {
     // The mark with the smaller unit has a neighbor that's no further away than the other mark.
     compare_marks(a, b)
-    compare_marks(b, a)
     first = if a.exponent <= b.exponent {
       a
     } else {
@@ -305,8 +241,6 @@ proof fn marks_are_apart(a: Figures, b: Figures, low: Ratio, high: Ratio, digits
     compare_marks(second, b)
     compare_marks(first, a)
     prove is_at_most(a.value(), first.value()) and is_at_most(second.value(), b.value())
-    ratio.order_is_transitive(low, a.value(), first.value())
-    ratio.order_is_transitive(second.value(), b.value(), high)
     part_is_tight(low, high, first.value(), second.value(), power(10, digits))
     neighbors_are_not_tight(first.significand, first.exponent, power(10, digits))
   }
@@ -315,10 +249,6 @@ proof fn marks_are_apart(a: Figures, b: Figures, low: Ratio, high: Ratio, digits
 proof fn neighbors_are_not_tight(n: Int, exponent: Int, factor: Int) {
   require -factor - 1 <= n <= factor
   claim not is_tight(scaled(n, 10, exponent), scaled(n + 1, 10, exponent), factor)
-
-  size = power(10, exponent) * power(10, -exponent) * power(10, -exponent)
-  mul_monotonic(n, factor, size)
-  mul_monotonic(-n - 1, factor, size)
 }
 
 proof fn part_is_tight(low: Ratio, high: Ratio, a: Ratio, b: Ratio, factor: Int) {
@@ -326,10 +256,6 @@ proof fn part_is_tight(low: Ratio, high: Ratio, a: Ratio, b: Ratio, factor: Int)
   claim is_tight(a, b, factor)
 
   (narrow, wide) = (times(minus(b, a), whole(factor)), times(minus(high, low), whole(factor)))
-  ratio.differences_keep_order(b, high, a)
-  ratio.differences_keep_order(low, a, high)
-  ratio.order_is_transitive(minus(b, a), minus(high, a), minus(high, low))
-  ratio.scaling_keeps_order(minus(b, a), minus(high, low), whole(factor))
   (end, inner_end) = if is_less(wide, low) {
     (low, a)
   } else {

@@ -64,8 +64,6 @@ pub proof fn pivot_sets_margin(best: Polynomial, margin: Ratio, moments: [Intege
   claim is_margin(margin, moments, order)
   claim has_positive_squares(moments, order) == (margin.top > 0)
 
-  unfold is_margin(margin, moments, order)
-  unfold has_positive_squares(moments, order)
   pivot = plain_average(best.coefficients, moments, order - order / 2)
   products.only_leading_term_counts(best.coefficients, best.coefficients, moments, order % 2)
   prove best.square_average(moments, order) == best.leading() * pivot
@@ -86,13 +84,6 @@ pub proof fn pivot_sets_margin(best: Polynomial, margin: Ratio, moments: [Intege
     )
   }
 
-  compare_with_margin(
-    best.square_average(moments, order),
-    best.leading(),
-    best.leading(),
-    pivot,
-    margin,
-  )
   if margin.top <= 0 { prove best.square_average(moments, order) <= 0 }
 }
 
@@ -107,19 +98,6 @@ proof fn compare_with_margin(
   require best_leading * best_leading * average >= leading * leading * best_leading * pivot
   claim average * margin.bottom >= margin.top * leading * leading
   claim margin.top <= 0 or average > 0
-
-  prove best_leading * best_leading > 0 and leading * leading > 0
-
-  mul_monotonic(
-    leading * leading * best_leading * pivot,
-    best_leading * best_leading * average,
-    margin.bottom,
-  )
-  scaling_keeps_order(
-    average * margin.bottom,
-    margin.top * leading * leading,
-    best_leading * best_leading,
-  )
 }
 
 // Cancelling the trial's leading term with a multiple of `best` leaves a lower square.
@@ -136,16 +114,15 @@ proof fn no_square_is_less(trial: Polynomial, best: Polynomial, moments: [Intege
   shift = order % 2
   (p, a, q, b) = (best.leading(), trial.coefficients, -trial.leading(), best.coefficients)
   rest = mixed(p, a, q, b)
+
+  // The leading terms cancel.
   prove rest[rest.size - 1] == 0
   lower_square_is_not_negative(rest, moments, order)
   products.only_leading_term_counts(rest, b, moments, shift)
   products.only_leading_term_counts(a, b, moments, shift)
   products.products_are_linear(rest, p, a, q, b, rest, moments, shift)
   products.products_are_linear(rest, p, a, q, b, a, moments, shift)
-  products.products_commute(rest, a, moments, shift)
-  products.products_commute(rest, b, moments, shift)
   products.products_commute(a, b, moments, shift)
-  prove product_average(rest, rest, moments, shift) == p * product_average(rest, a, moments, shift)
 }
 
 proof fn lower_square_is_not_negative(a: [Int], moments: [Integer], order: Int) {
@@ -163,8 +140,6 @@ proof fn lower_square_is_not_negative(a: [Int], moments: [Integer], order: Int) 
   } else if a.size > 0 {
     earlier = 2 * (a.size - 1) + order % 2
     prove has_positive_squares(moments, earlier)
-    unfold has_positive_squares(moments, earlier)
     prove Polynomial { coefficients: a }.tests(earlier)
-    prove Polynomial { coefficients: a }.square_average(moments, earlier) > 0
   }
 }

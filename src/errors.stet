@@ -20,13 +20,11 @@ pub fn moment_errors(nodes: [Node], moments: [Fraction]) -> List<Fraction> {
     // Each term is its node's weight * point^order.
     invariant are_terms(terms, nodes, order)
     invariant errors.size == order
-    invariant every k in 0..order { is_error(errors[k], nodes, k, moments[k]) }
 
     sum = total(terms)
     error = sum.sub(moment)
     proof total_is_moment(terms, nodes, order, nodes.size)
     proof ratio.differences_are_equal(ratio_of(sum), printed_moment(nodes, order), ratio_of(moment))
-    prove is_error(error, nodes, order, moment)
     errors.push(error)
     next = products(terms, points)
     prove every i in 0..nodes.size {

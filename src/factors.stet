@@ -24,8 +24,6 @@ pub proof fn divides_itself_and_zero(factor: [Integer], zero: [Integer]) {
   require zero.size == 0
   claim divides(factor, factor) and divides(factor, zero)
 
-  unfold divides(factor, factor)
-  unfold divides(factor, zero)
   prove Cofactor { coefficients: [1], scale: 1 }.joins(values_of(factor), values_of(factor))
   prove Cofactor { coefficients: [], scale: 1 }.joins(values_of(factor), values_of(zero))
 }
@@ -54,9 +52,6 @@ pub proof fn divides_sum(
   require divides(factor, a), divides(factor, b)
   claim divides(factor, sum)
 
-  unfold divides(factor, a)
-  unfold divides(factor, b)
-  unfold divides(factor, sum)
   prove every of_a: Cofactor, of_b: Cofactor {
     if of_a.joins(values_of(factor), values_of(a)) and of_b.joins(values_of(factor), values_of(b)) {
       divides(factor, sum)
@@ -89,8 +84,6 @@ proof fn cofactors_add(
       == cofactor.scale * value_of(sum, x.value)
   } by {
     values_add(terms, sum, a, b, x.value)
-    values_add(inner, coefficients, first, second, x.value)
-    prove value_of(factor, x.value) * value_of(first, x.value) == of_a.scale * value_of(a, x.value)
     prove value_of(factor, x.value) * value_of(second, x.value) == of_b.scale * value_of(b, x.value)
   }
 
@@ -110,21 +103,10 @@ pub proof fn values_add(terms: Terms, sum: [Int], a: [Int], b: [Int], x: Int) {
   if sum.size + a.size + b.size + terms.gap > 0 {
     next = Terms { ..terms, gap: max(terms.gap - 1, 0) }
     next_b = if terms.gap > 0 { b } else { rest(b) }
-    prove every j in 0..rest(sum).size + rest(a).size + next_b.size + next.gap {
-      next.scale * at(rest(sum), j) == next.p * at(rest(a), j) + next.q * at(next_b, j - next.gap)
-    } by {
-      prove terms.scale * at(sum, j + 1)
-        == terms.p * at(a, j + 1) + terms.q * at(b, j + 1 - terms.gap)
-      prove at(rest(sum), j) == at(sum, j + 1)
-        and at(rest(a), j) == at(a, j + 1)
-        and at(next_b, j - next.gap) == at(b, j + 1 - terms.gap)
-    }
 
     values_add(next, rest(sum), rest(a), next_b, x)
     prove terms.scale * at(sum, 0) == terms.p * at(a, 0) + terms.q * at(b, -terms.gap)
     prove value_of(sum, x) == at(sum, 0) + x * value_of(rest(sum), x)
     prove value_of(a, x) == at(a, 0) + x * value_of(rest(a), x)
-    prove power(x, terms.gap) * value_of(b, x)
-      == at(b, -terms.gap) + x * power(x, next.gap) * value_of(next_b, x)
   }
 }

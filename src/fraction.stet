@@ -87,7 +87,6 @@ pub fn Fraction.exact_text(self) -> Text {
   top = content.divide_exactly(@numerator, divisor)
   bottom = content.divide_exactly(@denominator, divisor)
   spec lowest = Ratio { top: top.value(), bottom: bottom.value() }
-  prove ratio.is_equal(lowest, ratio_of(self))
   proof notation.printed_ratio_is_denoted(lowest)
   if bottom == Integer.from_int(1) { top.decimal() } else { "{top.decimal()}/{bottom.decimal()}" }
 }

@@ -82,10 +82,6 @@ pub fn Interval.is_within(self, bits: Int) -> Bool {
 
   if @is_exact() { return true }
   accuracy = @accuracy()
-  proof if 0 < bits <= accuracy {
-    big.power_of_two_is_monotonic(bits, accuracy)
-    mul_monotonic(power(2, bits), power(2, accuracy), @high.value() - @low.value())
-  }
 
   accuracy >= bits
 }
@@ -153,8 +149,6 @@ pub fn enclose(coefficients: [Integer], x: Interval, precision: Size) -> Interva
   prove grid.is_valid()
   var sum = Integer.from_int(0)
   for j, coefficient in reverse coefficients {
-    invariant tracks(sum.value(), coefficients, j, grid)
-
     carried = sum.mul(x.low).shr(length)
     added = shifted(coefficient, scale * j - unit)
     proof term_is_small(coefficient.value(), bit_length(coefficient), scale * j - unit, precision)

@@ -39,16 +39,8 @@ pub proof fn associated_has_its_values(
   decreases a.size
 
   products.averages_agree(a[1..], moments, 0)
-  prove values_of(a)[1..] == values_of(a[1..])
   if associated.size > 0 {
-    prove every j in 0..associated.size - 1 {
-      associated[1..][j].value() == average_of(a[1..][j + 1..], moments, 0)
-    } by {
-      prove a[1..][j + 1..] == a[j + 2..]
-    }
-
     associated_has_its_values(associated[1..], a[1..], moments, x)
-    prove values_of(associated)[1..] == values_of(associated[1..])
   }
 }
 

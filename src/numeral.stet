@@ -40,7 +40,6 @@ pub fn rounded(exact: Fraction, digits: Digits, rounding: Round) -> Numeral {
   spec figures = Figures { significand: significand.value(), exponent }
   proof leading_digit_sets_units(ratio_of(exact), exponent, digits)
   prove ratio_of(units) == in_units(ratio_of(exact), exponent)
-  prove are_rounded(figures, ratio_of(exact), digits, rounding)
   proof significand_is_in_range(figures.significand, ratio_of(units), digits, rounding)
   read_back(spelled(significand, exponent, digits))
 }
@@ -93,6 +92,8 @@ fn leading_exponent(x: Fraction) -> Int {
 
   bits_below = x.numerator.magnitude.bit_length() - x.denominator.magnitude.bit_length() - 1
   var exponent = (F64(bits_below) / F64(10).log2()).floor().to_int() else panic("it's finite")
+
+  // The float is only a first guess.
   size = x.abs()
   while size.compare(power_of_ten(exponent)) < 0 { exponent -= 1 }
   while size.compare(power_of_ten(exponent + 1)) >= 0 {

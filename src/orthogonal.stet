@@ -70,9 +70,6 @@ pub proof fn Family.formula_is_gaussian(self, x: Int) {
     plain_average(last, @moments.numerators, shift) == average_of(@last, @moments.numerators, shift)
       and plain_average(previous, @moments.numerators, shift)
         == average_of(@previous, @moments.numerators, shift)
-  } by {
-    products.averages_agree(@last, @moments.numerators, shift)
-    products.averages_agree(@previous, @moments.numerators, shift)
   }
 
   lagrange.cross_product_is_constant(last, previous, @moments.numerators, x)
@@ -284,9 +281,7 @@ fn check_roots_are_positive(current: Row, next: [Integer], moments: Common) {
   order = 2 * current.coefficients.size - 1
   spec margin = margin_for(shortfall, moments.denominator)
   proof odd_margin(current, next, moments.numerators, margin)
-  prove has_positive_squares(moments.numerators, 2 * degree + 1) == (margin.top > 0)
   prove (margin.top > 0) == (shortfall.numerator.value() < 0)
-  prove (shortfall.numerator.value() < 0) == (at_zero.value() * next[0].value() < 0)
   if shortfall.sign() >= 0 { fail Unsupported { order, reason: :short_by(shortfall) } }
 }
 

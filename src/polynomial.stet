@@ -46,18 +46,7 @@ pub proof fn values_are_equal(coefficients: [Integer], x: Ratio, same_x: Ratio) 
     values_are_equal(coefficients[1..], x, same_x)
     horners_rule(coefficients, x)
     horners_rule(coefficients, same_x)
-    ratio.products_are_equal(x, same_x, rest, same_rest)
     ratio.sums_are_equal(constant, constant, times(x, rest), times(same_x, same_rest))
-    ratio.equality_is_transitive(
-      value_at(coefficients, x),
-      plus(constant, times(x, rest)),
-      plus(constant, times(same_x, same_rest)),
-    )
-    ratio.equality_is_transitive(
-      value_at(coefficients, x),
-      plus(constant, times(same_x, same_rest)),
-      value_at(coefficients, same_x),
-    )
   }
 
   ratio.signs_are_ordered(value_at(coefficients, x), value_at(coefficients, same_x))
@@ -132,11 +121,7 @@ pub fn gcd(first: [Integer], second: [Integer]) -> List<Integer> {
   while not b.is_empty() {
     invariant keep_factors(a, b, first, second) and is_trimmed(a) and is_trimmed(b)
 
-    while a.size >= b.size {
-      invariant keep_factors(a, b, first, second) and is_trimmed(a)
-
-      a = primitive(cancel_leading(a, b))
-    }
+    while a.size >= b.size { a = primitive(cancel_leading(a, b)) }
 
     swap(edit a, edit b)
   }
@@ -203,11 +188,6 @@ fn primitive(take coefficients: List<Integer>) -> List<Integer> {
   }
 
   spec terms = Terms { scale: 1, p: reduced.divisor.value(), q: 0, gap: 0 }
-  prove terms.relate(
-    values_of(old coefficients),
-    values_of(reduced.quotients),
-    values_of(reduced.quotients),
-  )
   prove every factor: List<Integer> {
     if divides(factor, reduced.quotients) { divides(factor, old coefficients) }
   } by {
@@ -242,12 +222,5 @@ pub proof fn keeps_sign_up_to_zero(coefficients: [Integer], x: Ratio) {
 
   decreases coefficients.size
 
-  if coefficients.size > 0 {
-    prove every j in 0..coefficients.size - 1 {
-      reflected(coefficients[1..], j) == reflected(coefficients, j + 1)
-    }
-
-    keeps_sign_up_to_zero(coefficients[1..], x)
-    prove reflected(coefficients, 0) >= 0
-  }
+  if coefficients.size > 0 { keeps_sign_up_to_zero(coefficients[1..], x) }
 }

@@ -31,11 +31,7 @@ pub proof fn averages_agree(a: [Integer], moments: [Integer], shift: Int) {
   claim plain_average(values_of(a), moments, shift) == average_of(a, moments, shift)
   decreases a.size
 
-  if a.size > 0 {
-    averages_agree(a[1..], moments, shift + 1)
-    prove values_of(a)[1..] == values_of(a[1..])
-    average.constant_splits_off(a, moments, shift, a.size)
-  }
+  if a.size > 0 { averages_agree(a[1..], moments, shift + 1) }
 }
 
 pub proof fn products_commute(a: [Int], b: [Int], moments: [Integer], shift: Int) {
@@ -96,10 +92,7 @@ pub proof fn leading_zero_adds_nothing(a: [Int], b: [Int], moments: [Integer], s
   claim plain_average(a, moments, shift) == plain_average(a[..a.size - 1], moments, shift)
   claim product_average(a, b, moments, shift) == product_average(a[..a.size - 1], b, moments, shift)
 
-  if a.size > 1 {
-    leading_zero_adds_nothing(a[1..], b, moments, shift + 1)
-    prove a[1..][..a.size - 2] == a[..a.size - 1][1..]
-  }
+  if a.size > 1 { leading_zero_adds_nothing(a[1..], b, moments, shift + 1) }
 }
 
 // If B is orthogonal to A's lower terms, only A's leading term counts.

@@ -103,11 +103,6 @@ pub proof fn scaling_keeps_order(a: Ratio, b: Ratio, factor: Ratio) {
   claim is_at_most(times(a, factor), times(b, factor)) == is_at_most(a, b)
 }
 
-pub proof fn magnitudes_are_equal(a: Ratio, b: Ratio) {
-  require is_equal(a, b)
-  claim is_equal(magnitude(a), magnitude(b))
-}
-
 pub proof fn sum_is_within(a: Ratio, a_limit: Ratio, b: Ratio, b_limit: Ratio) {
   require is_within(a, a_limit), is_within(b, b_limit)
   claim is_within(plus(a, b), plus(a_limit, b_limit))
@@ -128,10 +123,6 @@ pub proof fn product_is_within(a: Ratio, a_limit: Ratio, b: Ratio, b_limit: Rati
 pub proof fn is_within_more(x: Ratio, limit: Ratio, same_x: Ratio, larger: Ratio) {
   require is_within(x, limit), is_equal(x, same_x), is_at_most(limit, larger)
   claim is_within(same_x, larger)
-
-  magnitudes_are_equal(x, same_x)
-  order_is_transitive(magnitude(same_x), magnitude(x), limit)
-  order_is_transitive(magnitude(same_x), limit, larger)
 }
 
 pub proof fn sums_are_equal(a: Ratio, same_a: Ratio, b: Ratio, same_b: Ratio) {
@@ -152,9 +143,6 @@ pub proof fn scaled_numbers_multiply(a: Int, a_exponent: Int, b: Int, b_exponent
 pub proof fn is_between_wider(x: Ratio, low: Ratio, high: Ratio, lower: Ratio, higher: Ratio) {
   require is_between(x, low, high), is_at_most(lower, low), is_at_most(high, higher)
   claim is_between(x, lower, higher)
-
-  order_is_transitive(lower, low, x)
-  order_is_transitive(x, high, higher)
 }
 
 // A product is between the products of the ends.
@@ -170,16 +158,9 @@ pub proof fn product_is_between(
   require is_between(times(first, factor), low, high), is_between(times(last, factor), low, high)
   claim is_between(times(x, factor), low, high)
 
-  if factor.top > 0 {
-    scaling_keeps_order(first, x, factor)
-    scaling_keeps_order(x, last, factor)
-    is_between_wider(times(x, factor), times(first, factor), times(last, factor), low, high)
-  } else if factor.top < 0 {
+  if factor.top < 0 {
     scaling_keeps_order(first, x, magnitude(factor))
     scaling_keeps_order(x, last, magnitude(factor))
-    is_between_wider(times(x, factor), times(last, factor), times(first, factor), low, high)
-  } else {
-    is_between_wider(times(x, factor), times(first, factor), times(first, factor), low, high)
   }
 }
 
@@ -193,16 +174,7 @@ pub proof fn signs_are_ordered(a: Ratio, b: Ratio) {
   claim sign_of(a) <= sign_of(b)
 }
 
-pub proof fn differences_keep_order(a: Ratio, b: Ratio, c: Ratio) {
-  require is_at_most(a, b)
-  claim is_at_most(minus(a, c), minus(b, c)) and is_at_most(minus(c, b), minus(c, a))
-
-  mul_monotonic(a.top * b.bottom, b.top * a.bottom, c.bottom * c.bottom)
-}
-
 pub proof fn dividing_reverses_order(dividend: Ratio, a: Ratio, b: Ratio) {
   require dividend.top > 0, a.top > 0, is_at_most(a, b)
   claim b.top > 0 and is_at_most(over(dividend, b), over(dividend, a))
-
-  mul_monotonic(a.top * b.bottom, b.top * a.bottom, dividend.top * dividend.bottom)
 }

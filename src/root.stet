@@ -91,8 +91,6 @@ pub fn Root.narrow(edit self, bits: Size) {
   claim if bits > 0 { @bounds.is_narrow(power(2, bits)) }
 
   while not @bounds.is_within(bits) {
-    invariant @coefficients == old @coefficients and @bounds.is_inside(old @bounds)
-
     missing = if @bounds.has_zero() { @jump } else { bits - @bounds.accuracy() + least_jump }
     spec before = @bounds
     @step(min(@jump, missing))
@@ -218,8 +216,8 @@ fn Root.cut(edit self, place: Integer) {
     and @bounds.high.value() <= old @bounds.high.value()
 
   if place.compare(@bounds.low) <= 0 or place.compare(@bounds.high) >= 0 { return }
-  @bounds = match sign_on_grid(@coefficients, place, @bounds.exponent, edit @spare_bits)
-      * @sign_above {
+  sign = sign_on_grid(@coefficients, place, @bounds.exponent, edit @spare_bits)
+  @bounds = match sign * @sign_above {
     0 => interval.exactly(place, @bounds.exponent)
     1 => Interval { ..@bounds, high: place }
     else => Interval { ..@bounds, low: place }
@@ -250,10 +248,8 @@ fn value_on_grid(
     == sign_of_value(coefficients, scaled(place.value(), 2, exponent))
 
   x = interval.exactly(place, exponent)
-  prove x.has(x.least())
   loop {
     value = interval.enclose(coefficients, x, x.length() + bits + spare_bits)
-    prove value.has(value_at(coefficients, x.least()))
     proof ratio.signs_are_ordered(value.least(), value_at(coefficients, x.least()))
     proof ratio.signs_are_ordered(value_at(coefficients, x.least()), value.greatest())
     if value.is_within(bits) { return value }

@@ -37,7 +37,6 @@ pub proof fn is_never_understated(value: Ratio, exact: Ratio, digits: Int) {
   require is_rounded(value, exact, digits, :up)
   claim is_at_most(magnitude(exact), magnitude(value))
 
-  unfold is_rounded(value, exact, digits, :up)
   prove every figures: Figures {
     if are_rounded(figures, exact, digits, :up) and is_equal(value, figures.value()) {
       is_at_most(magnitude(exact), magnitude(value))
@@ -45,7 +44,6 @@ pub proof fn is_never_understated(value: Ratio, exact: Ratio, digits: Int) {
   } by {
     prove is_at_most(magnitude(exact), magnitude(figures.value()))
     prove is_equal(magnitude(figures.value()), magnitude(value))
-    ratio.order_is_transitive(magnitude(exact), magnitude(figures.value()), magnitude(value))
   }
 }
 
@@ -55,7 +53,6 @@ pub proof fn is_nearest(value: Ratio, exact: Ratio, digits: Int, other: Figures)
   require -power(10, digits) < other.significand < power(10, digits)
   claim is_at_most(distance(value, exact), distance(other.value(), exact))
 
-  unfold is_rounded(value, exact, digits, :half_even)
   prove every figures: Figures {
     if are_rounded(figures, exact, digits, :half_even) and is_equal(value, figures.value()) {
       is_at_most(distance(value, exact), distance(other.value(), exact))
@@ -65,12 +62,6 @@ pub proof fn is_nearest(value: Ratio, exact: Ratio, digits: Int, other: Figures)
     prove is_equal(distance(value, exact), distance(figures.value(), exact)) by {
       ratio.differences_are_equal(value, figures.value(), exact)
     }
-
-    ratio.order_is_transitive(
-      distance(value, exact),
-      distance(figures.value(), exact),
-      distance(other.value(), exact),
-    )
   }
 }
 
@@ -79,8 +70,6 @@ spec fn distance(a: Ratio, b: Ratio) -> Ratio { magnitude(ratio.minus(a, b)) }
 pub proof fn keeps_sign(value: Ratio, exact: Ratio, digits: Int, rounding: Round) {
   require is_rounded(value, exact, digits, rounding)
   claim (value.top > 0) == (exact.top > 0) and (value.top < 0) == (exact.top < 0)
-
-  unfold is_rounded(value, exact, digits, rounding)
 }
 
 pub proof fn powers_grow(a: Int, b: Int) {

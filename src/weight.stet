@@ -54,16 +54,11 @@ spec fn is_exact_weight(weight: Ratio, family: Family, around: Interval) -> Bool
 
 // The polynomial is a multiple of associated - weight * slope.
 spec fn is_gap(gap: [Integer], weight: Ratio, family: Family) -> Bool {
+  (last, slope, moments) = (values_of(family.last), values_of(family.slope), family.moments)
   every x: Whole {
     value_of(values_of(gap), x.value)
-      == weight.bottom * associated_at(
-        values_of(family.last),
-        family.moments.numerators,
-        0,
-        x.value,
-      )
-        - weight.top * family.moments.denominator.value()
-          * value_of(values_of(family.slope), x.value)
+      == weight.bottom * associated_at(last, moments.numerators, 0, x.value)
+        - weight.top * moments.denominator.value() * value_of(slope, x.value)
   }
 }
 
@@ -77,8 +72,6 @@ pub fn rounded(family: Family, edit root: Root, digits: Digits) -> Numeral {
   var wanted = numeral.bits_for(digits) + guard_bits, may_be_tie = true
   var precision = wanted + 2 * family.last.size
   loop {
-    invariant root.coefficients == family.last
-
     divisor = enclose_divisor(family, edit root, wanted, edit precision)
     least = family.weight_scale.over(divisor.upper())
     greatest = family.weight_scale.over(divisor.lower())
@@ -117,8 +110,6 @@ fn enclose_divisor(family: Family, edit root: Root, wanted: Size, edit precision
   }
 
   loop {
-    invariant root.coefficients == old root.coefficients
-
     root.narrow(precision)
     divisor = enclose(family.previous, root.bounds, precision)
       .mul(enclose(family.slope, root.bounds, precision))

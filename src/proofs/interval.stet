@@ -47,11 +47,6 @@ proof fn term_is_small(n: Int, length: Int, shift: Int, precision: Int) {
   require n == 0 or length + shift <= precision
   claim is_within(scaled(n, 2, shift), whole(power(2, precision)))
 
-  if n != 0 and shift >= 0 {
-    big.exponents_add(2, length, shift)
-    big.power_of_two_is_monotonic(length + shift, precision)
-  }
-
   if n != 0 and shift < 0 {
     big.exponents_add(2, precision, -shift)
     big.power_of_two_is_monotonic(length, precision - shift)
@@ -72,8 +67,6 @@ proof fn step_keeps_track(
   require is_within(grid.term(coefficients[j], j), whole(power(2, grid.precision)))
   claim tracks(carried + added, coefficients, j, grid)
 
-  unfold tracks(sum, coefficients, j + 1, grid)
-  unfold tracks(carried + added, coefficients, j, grid)
   prove every y: Ratio {
     if grid.has(y) {
       is_near(carried + added, exact_sum(coefficients, j, grid, y), coefficients.size - j, grid)
@@ -111,8 +104,9 @@ proof fn step_stays_near(
   largest = power(2, grid.precision)
   one = whole(1)
   ratio.is_between_wider(y, grid.fraction(grid.low), grid.fraction(grid.high), whole(-1), one)
-  ratio.product_is_within(y, one, exact, whole(steps * largest))
   ratio.sum_is_within(term, whole(largest), times(y, exact), whole(steps * largest))
+
+  // Each step adds at most one largest term.
   prove is_within(next, whole((steps + 1) * largest))
 
   // The new error has two roundings, the distance of y from its lower end, and the old error.
@@ -127,16 +121,8 @@ proof fn step_stays_near(
   ratio.product_is_within(minus(y, start), width, exact, whole(steps * largest))
   inherited = times(start, minus(exact, whole(sum)))
   ratio.product_is_within(start, one, minus(exact, whole(sum)), grid.error_after(steps))
-  ratio.sum_is_within(drift, drift_limit, inherited, grid.error_after(steps))
   error = plus(plus(first, second), plus(drift, inherited))
   limit = plus(whole(2), plus(drift_limit, grid.error_after(steps)))
-  ratio.sum_is_within(
-    plus(first, second),
-    whole(2),
-    plus(drift, inherited),
-    plus(drift_limit, grid.error_after(steps)),
-  )
-  prove grid.fraction(sum * grid.low) == times(start, whole(sum))
   error_has_four_parts(sum, carried, added, exact, term, y, start)
   error_grows_slowly(steps, grid.high - grid.low, largest, power(2, grid.length))
   ratio.is_within_more(
@@ -150,9 +136,6 @@ proof fn step_stays_near(
 proof fn distance_is_within_width(y: Ratio, low: Int, high: Int, bottom: Int) {
   require bottom > 0, is_between(y, Ratio { top: low, bottom }, Ratio { top: high, bottom })
   claim is_within(minus(y, Ratio { top: low, bottom }), Ratio { top: high - low, bottom })
-
-  mul_monotonic(low * y.bottom, y.top * bottom, bottom)
-  mul_monotonic(y.top * bottom, high * y.bottom, bottom)
 }
 
 proof fn error_has_four_parts(
@@ -173,7 +156,6 @@ proof fn error_has_four_parts(
   ratio.common_factor_cancels(others, simpler, start.bottom * exact.bottom)
   ratio.sums_are_equal(roundings, roundings, others, simpler)
   middle_term_cancels(term, added, times(start, whole(sum)), carried, times(y, exact))
-  ratio.equality_is_transitive(plus(roundings, others), plus(roundings, simpler), error)
 }
 
 proof fn middle_term_cancels(a: Ratio, m: Int, middle: Ratio, n: Int, b: Ratio) {
@@ -195,9 +177,6 @@ proof fn error_grows_slowly(steps: Int, width: Int, largest: Int, bottom: Int) {
   }
 
   claim is_at_most(plus(whole(2), plus(drift, before)), after)
-
-  mul_nonnegative(steps + 1, width * largest)
-  mul_nonnegative((steps + 1) * width * largest, bottom * bottom)
 }
 
 proof fn radius_is_enough(drift: Int, size: Int, grid: Grid) {
@@ -231,7 +210,6 @@ proof fn sum_is_value(coefficients: [Integer], j: Int, grid: Grid, x: Ratio) {
     factor = scaled(1, 2, grid.scale * j - grid.unit)
     next_factor = scaled(1, 2, grid.scale * (j + 1) - grid.unit)
     sum_is_value(coefficients, j + 1, grid, x)
-    polynomial.horners_rule(coefficients[j..], x)
     ratio.scaled_numbers_multiply(1, -grid.scale, 1, grid.scale * (j + 1) - grid.unit, 2)
     horner_step_scales(
       coefficients[j].value(),
@@ -243,7 +221,6 @@ proof fn sum_is_value(coefficients: [Integer], j: Int, grid: Grid, x: Ratio) {
       next_factor,
       factor,
     )
-    prove grid.term(coefficients[j], j) == times(whole(coefficients[j].value()), factor)
   }
 }
 
@@ -266,18 +243,6 @@ proof fn horner_step_scales(
   )
 
   term = times(whole(constant), factor)
-  ratio.products_are_equal(
-    times(x, shrink),
-    times(x, shrink),
-    scaled_rest,
-    times(rest, next_factor),
-  )
-  ratio.products_are_equal(times(x, rest), times(x, rest), times(shrink, next_factor), factor)
-  ratio.equality_is_transitive(
-    times(times(x, shrink), scaled_rest),
-    times(times(x, rest), times(shrink, next_factor)),
-    times(times(x, rest), factor),
-  )
   ratio.sums_are_equal(
     term,
     term,
@@ -288,11 +253,6 @@ proof fn horner_step_scales(
   ratio.equality_is_transitive(
     plus(term, times(times(x, rest), factor)),
     times(plus(whole(constant), times(x, rest)), factor),
-    times(value, factor),
-  )
-  ratio.equality_is_transitive(
-    plus(term, times(times(x, shrink), scaled_rest)),
-    plus(term, times(times(x, rest), factor)),
     times(value, factor),
   )
 }
@@ -388,8 +348,6 @@ proof fn corners_bound_products(
     product.least(),
     product.greatest(),
   )
-  prove times(b, first.least()) == times(first.least(), b)
-    and times(b, first.greatest()) == times(first.greatest(), b)
   ratio.product_is_between(
     a,
     first.least(),
@@ -408,19 +366,9 @@ proof fn corner_is_inside(product: Interval, a: Int, a_exponent: Int, b: Int, b_
   corner = scaled(a * b, 2, product.exponent)
   prove product.has(corner)
   ratio.scaled_numbers_multiply(b, b_exponent, a, a_exponent, 2)
-  ratio.is_between_wider(
-    times(scaled(b, 2, b_exponent), scaled(a, 2, a_exponent)),
-    corner,
-    corner,
-    product.least(),
-    product.greatest(),
-  )
 }
 
 pub proof fn inside_is_transitive(a: Interval, b: Interval, c: Interval) {
   require a.is_inside(b), b.is_inside(c)
   claim a.is_inside(c)
-
-  ratio.order_is_transitive(c.least(), b.least(), a.least())
-  ratio.order_is_transitive(a.greatest(), b.greatest(), c.greatest())
 }

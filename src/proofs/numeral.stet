@@ -7,7 +7,6 @@ proof fn leading_digit_sets_units(x: Ratio, exponent: Int, digits: Int) {
   claim has_whole_digits(in_units(x, exponent), digits)
 
   ratio.same_in_smaller_units(1, 10, exponent + digits - 1, digits - 1)
-  ratio.same_in_smaller_units(1, 10, exponent + digits, digits)
   ratio.order_is_transitive(
     scaled(power(10, digits - 1), 10, exponent),
     scaled(1, 10, exponent + digits - 1),
@@ -41,13 +40,7 @@ proof fn only_a_zero_is_dropped(n: Int, digits: Int) {
   size = decimal(n).size
   decimal_size(n)
   decimal_back(n)
-  if size < digits - 1 { significant.powers_grow(size, digits - 1) }
   if size > digits + 1 { significant.powers_grow(digits, size - 1) }
-  if size == digits + 1 {
-    prove n == 10 * power(10, digits - 1)
-    prove decimal(n)[..digits] == decimal(n / 10)
-    decimal_back(n / 10)
-  }
 }
 
 proof fn zeros_add_nothing(zeros: [u8], figures: [u8]) {
@@ -67,13 +60,5 @@ proof fn bits_are_enough(bits: Int, digits: Int) {
   claim power(2, bits) >= power(10, digits)
   decreases digits
 
-  if digits >= 3 {
-    bits_are_enough(bits - 10, digits - 3)
-    big.exponents_add(2, bits - 10, 10)
-    big.exponents_add(10, digits - 3, 3)
-    prove power(2, 10) == 1024 and power(10, 3) == 1000
-  } else {
-    prove power(2, 4) == 16 and power(2, 7) == 128 and power(10, 2) == 100
-    if digits > 0 { big.power_of_two_is_monotonic(3 * digits + 1, bits) }
-  }
+  if digits >= 3 { bits_are_enough(bits - 10, digits - 3) }
 }

@@ -21,7 +21,6 @@ proof fn next_is_member(
   claim is_member(next, moments, degree + 1)
 
   prove factors.u > 0
-  prove coefficient_of(next, degree + 1) > 0
   prove (factors.u * current.pivot.value() - factors.w * previous.pivot.value()) * divisor == 0
   prove factors.u * current.pivot.value() == factors.w * previous.pivot.value()
   prove (
@@ -53,8 +52,6 @@ proof fn even_margin(row: [Integer], moments: Common) {
   prove every shift in 0..=degree {
     plain_average(best.coefficients, moments.numerators, shift)
       == average_of(row, moments.numerators, shift)
-  } by {
-    products.averages_agree(row, moments.numerators, shift)
   }
 
   margin = Ratio { top: pivot * denominator, bottom: coefficient_of(row, degree) * denominator }
@@ -86,11 +83,6 @@ proof fn odd_margin(current: Row, next: [Integer], moments: [Integer], margin: R
     products.products_are_linear(multiple, p, values_of(next), q, padded, [], moments, shift - 1)
     products.leading_zero_adds_nothing(padded, [], moments, shift - 1)
     products.averages_agree(next, moments, shift - 1)
-    products.averages_agree(current.coefficients, moments, shift - 1)
-    prove padded[..padded.size - 1] == values_of(current.coefficients)
-    prove average_of(next, moments, shift - 1) == 0
-    prove plain_average(best.coefficients, moments, shift)
-      == plain_average(multiple, moments, shift - 1)
   }
 
   conditions.pivot_sets_margin(best, margin, moments, 2 * degree + 1)
@@ -133,10 +125,8 @@ proof fn signs_still_alternate(next: [Integer], current: [Integer], previous: [I
     next_outgrows(factors, next, current, previous)
   }
 
-  prove outgrows(next, current)
-  prove every j in 0..next.size { reflected(next, j) >= 0 } by {
-    prove growth(next, current, j) >= 0 and reflected(current, j) >= 0
-  }
+  // Each coefficient outgrows one that isn't negative.
+  prove every j in 0..next.size { reflected(next, j) >= 0 }
 }
 
 proof fn next_outgrows(

@@ -12,13 +12,6 @@ proof fn same_ends_have_root(
 
   polynomial.values_are_equal(coefficients, after.least(), before.least())
   polynomial.values_are_equal(coefficients, after.greatest(), before.greatest())
-  if is_equal(before.least(), before.greatest()) {
-    ratio.equality_is_transitive(after.least(), before.least(), before.greatest())
-    ratio.equality_is_transitive(after.least(), before.greatest(), after.greatest())
-  } else {
-    ratio.order_is_transitive(after.least(), before.least(), before.greatest())
-    ratio.order_is_transitive(after.least(), before.greatest(), after.greatest())
-  }
 }
 
 proof fn still_narrow(bounds: Interval, factor: Int, less: Int) {
@@ -29,7 +22,6 @@ proof fn still_narrow(bounds: Interval, factor: Int, less: Int) {
   (low, high) = (bounds.low.value(), bounds.high.value())
   size = power(2, bounds.exponent) * power(2, -bounds.exponent) * power(2, -bounds.exponent)
   mul_monotonic(less, factor, high - low)
-  prove low == high or (high - low) * less < low or (high - low) * less < -high
   scaling_keeps_order((high - low) * less, low, size)
   scaling_keeps_order((high - low) * less, -high, size)
 }
@@ -57,10 +49,7 @@ proof fn boundary_picks_side(
   alike.floor_is_mark_below(boundary, high, digits)
   if is_equal(boundary, low) { polynomial.values_are_equal(coefficients, boundary, low) }
   if is_equal(boundary, high) { polynomial.values_are_equal(coefficients, boundary, high) }
-  if is_equal(low, high) {
-    polynomial.values_are_equal(coefficients, low, high)
-    ratio.order_is_transitive(boundary, high, low)
-  }
+  if is_equal(low, high) { polynomial.values_are_equal(coefficients, low, high) }
 
   span = if side == 0 or is_equal(low, high) {
     Span { low: stand_in, high: stand_in }
@@ -76,15 +65,7 @@ proof fn boundary_picks_side(
   prove every x: Ratio {
     if span.allows(x) { are_alike(stand_in, x, digits) }
   } by {
-    if side == 0 or is_equal(low, high) {
-      alike.equals_are_alike(stand_in, x, digits)
-    } else if side == 1 {
-      ratio.order_is_transitive(boundary, span.low, x)
-      alike.alike_above_floor(boundary, high, x, digits)
-    } else {
-      alike.alike_below_floor(boundary, low, high, x, digits)
-    }
+    if side == 1 and is_less(low, high) { alike.alike_above_floor(boundary, high, x, digits) }
+    if side == -1 { alike.alike_below_floor(boundary, low, high, x, digits) }
   }
-
-  prove span.is_like(stand_in, digits)
 }

@@ -21,7 +21,6 @@ proof fn stand_in_gives_point(
   require is_weight(ratio_of(node.weight.value), family, around, weight_digits)
   claim is_gaussian(node, family, point_digits, weight_digits)
 
-  unfold is_gaussian(node, family, point_digits, weight_digits)
   prove every span: Span {
     if span.is_inside(narrowed) and span.is_like(stand_in, mark_digits) {
       span.is_inside(around) and rounds_to(span, ratio_of(node.point.value), point_digits)
@@ -44,7 +43,6 @@ proof fn point_is_positive(node: Node, family: Family, point_digits: Int, weight
     is_gaussian(node, family, point_digits, weight_digits)
   claim node.point.value.numerator.value() > 0
 
-  unfold is_gaussian(node, family, point_digits, weight_digits)
   prove every span: Span {
     if span.has_root_of(family.last) and rounds_to(span, ratio_of(node.point.value), point_digits) {
       node.point.value.numerator.value() > 0
@@ -60,14 +58,12 @@ proof fn span_rounds_above_zero(span: Span, coefficients: [Integer], printed: Ra
     rounds_to(span, printed, digits)
   claim printed.top > 0
 
-  ratio.signs_are_ordered(span.low, span.high)
   if span.low.top <= 0 { polynomial.keeps_sign_up_to_zero(coefficients, span.low) }
   if span.high.top <= 0 { polynomial.keeps_sign_up_to_zero(coefficients, span.high) }
-  prove span.high.top > 0
 
   // The mediant of two fractions is between them.
   start = if span.low.top > 0 { span.low } else { ratio.whole(0) }
   x = Ratio { top: start.top + span.high.top, bottom: start.bottom + span.high.bottom }
-  prove span.allows(x)
+  prove span.allows(x)  // So `printed` is x, rounded.
   significant.keeps_sign(printed, x, digits, :half_even)
 }

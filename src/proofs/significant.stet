@@ -26,11 +26,6 @@ proof fn figures_are_nearest(figures: Figures, exact: Ratio, digits: Int, other:
 
   ratio.order_is_transitive(
     distance(figures.value(), exact),
-    times(distance(whole, units), unit),
-    times(distance(rival, units), unit),
-  )
-  ratio.order_is_transitive(
-    distance(figures.value(), exact),
     times(distance(rival, units), unit),
     distance(other.value(), exact),
   )
@@ -46,22 +41,13 @@ proof fn whole_number_is_nearest(whole: Int, x: Ratio, digits: Int, other: Int, 
     distance(scaled(other, 10, exponent), x),
   )
 
-  if exponent >= 0 {
-    scaling_keeps_order(whole, other * power(10, exponent), x.bottom)
-  } else {
-    edge = if x.top < 0 { -power(10, digits - 1) } else { power(10, digits - 1) }
-    scaling_keeps_order(whole, edge, x.bottom)
+  if exponent < 0 {
     error = max(whole * x.bottom - x.top, x.top - whole * x.bottom)
     prove error <= magnitude(x).top - power(10, digits - 1) * x.bottom
-    prove power(10, -exponent) >= 10
-    prove max(other, -other) <= power(10, digits - 1) * power(10, -exponent)
     mul_monotonic(max(other, -other), power(10, digits - 1) * power(10, -exponent), x.bottom)
-    mul_monotonic(error, magnitude(x).top - power(10, digits - 1) * x.bottom, power(10, -exponent))
     rival = distance(scaled(other, 10, exponent), x)
     prove rival.bottom == power(10, -exponent) * x.bottom
     prove error * power(10, -exponent) <= rival.top
-    mul_monotonic(error * power(10, -exponent), rival.top, x.bottom)
-    prove distance(Ratio { top: whole, bottom: 1 }, x) == Ratio { top: error, bottom: x.bottom }
   }
 }
 
@@ -70,7 +56,4 @@ proof fn distance_scales(a: Ratio, b: Ratio, unit: Ratio, scaled_a: Ratio, scale
   claim is_equal(distance(scaled_a, scaled_b), times(distance(a, b), unit))
 
   prove is_equal(ratio.minus(scaled_a, scaled_b), times(ratio.minus(a, b), unit))
-  prove times(distance(a, b), unit) == magnitude(times(ratio.minus(a, b), unit))
-
-  ratio.magnitudes_are_equal(ratio.minus(scaled_a, scaled_b), times(ratio.minus(a, b), unit))
 }

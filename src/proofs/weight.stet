@@ -21,7 +21,6 @@ proof fn quotients_bound_weight(family: Family, around: Interval, divisor: Inter
     }
   } by {
     ratio.dividing_reverses_order(scale, divisor.least(), divisor_at(family, x))
-    ratio.dividing_reverses_order(scale, divisor_at(family, x), divisor.greatest())
   }
 }
 
@@ -37,8 +36,6 @@ proof fn still_bound_weight(
 
   prove every x: Ratio {
     if around.has(x) { wider.has(x) }
-  } by {
-    ratio.is_between_wider(x, around.least(), around.greatest(), wider.least(), wider.greatest())
   }
 }
 
@@ -55,7 +52,6 @@ proof fn terms_make_gap(gap: [Integer], associated: [Integer], weight: Ratio, fa
   claim is_gap(gap, weight, family)
 
   terms = factors.Terms { scale: 1, p: weight.bottom, q: -slope_factor, gap: 0 }
-  prove terms.relate(values_of(gap), values_of(associated), values_of(family.slope))
   prove every x: Whole {
     value_of(values_of(gap), x.value)
       == weight.bottom * associated_at(
