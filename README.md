@@ -49,17 +49,28 @@ It exits with 0 for a rule, 1 if the moments can't support one, 2 for bad input 
 On four cores, 5 points take 4 ms, or half a second at 100,000 digits. The uniform distribution takes 30 ms for 100 points and 20 s for 1,000. Long, irregular moments cost more: 80 points from 170-digit moments take 2 s.
 
 ## What's proved and what's tested
-**Proved:**
-- Whenever the moments are accepted for n points, the polynomial that's derived has degree n and is exactly orthogonal under them. That's what makes its roots the Gaussian points. Reading the moments from text is only tested.
-- Each error is exactly the sum of weight × point^k, less the moment, with the weights and points read back from their printed text. The reader itself, the relative error, rounding the errors and laying out the tables are only tested.
+The proofs cover every run that finishes. None says that a run does finish, or that it never stops at one of its own checks.
 
-**Checked on every run,** in exact arithmetic on the printed digits. It's proved that no rule can be built without passing:
+**Proved,** with the main claims in `solution`, `rule`, `input` and `report`:
+- **Reading.** Each word outside a comment is read, in order, as exactly the number that it spells. A word is refused only if it isn't a decimal or a fraction. `notation` says what those are, without using the reader.
+- **Refusing.** Moments are refused just when a condition fails. The first that fails is the one that's reported, with exactly how far its moment is from its bound. The conditions are that each moment is there and that squares of polynomials have positive averages, as do x times those squares with `--positive` (`conditions`).
+- **Points.** The polynomial that's derived has degree n and is exactly orthogonal under the moments. Each printed point is one of its roots, rounded to nearest with ties to even, to at least the digits that were asked for. With `--positive`, no root and no printed point is 0 or below.
+- **Weights.** Each printed weight is the exact weight at its own point, rounded the same way to the digits that were asked for. The fixed-point bounds on it hold, and the formula that they bound equals the Gaussian weight for the moments (`lagrange`).
+- **Errors.** Each is exactly the sum of weight × point^k, less the moment, with the numbers that the printed digits spell. An error or a relative error prints as exactly that fraction, or else rounded away from 0 to three digits, so it's never understated.
+
+**Checked on every run,** in exact arithmetic. It's proved that no rule can be built without passing:
+- The proved lower bound on each exact weight is above 0, and so is each printed weight.
 - There are n brackets, in order, and none touches another.
 - The polynomial changes sign across each bracket, or is 0 at an end, so each has exactly one Gaussian point. Each has its printed point too.
-- Every printed weight is above 0.
+
+**Where the proofs stop.** The prover has no irrational numbers. So a claim about a root is about every fraction in a range where the polynomial changes sign, and these steps are left to the textbook:
+- Such a range has a root, and what's proved of the fractions around it holds for the root too.
+- A polynomial of degree n has at most n roots, so a bracket's root is the one that its point rounds.
+- Gauss's theorem: those roots and weights reproduce m0 to m(2n-1).
+- The conditions hold just when some distribution of n or more points has the moments.
 
 **Only tested,** against an independent model, rules that are known in closed form, and generated distributions:
-- Points and weights are the exact ones, correctly rounded.
-- The bounds on each exact weight hold. Every run checks that they're positive.
-- Moments are refused just when a condition fails, and the first one is named. That includes `--positive`.
-- The search always finishes.
+- The search always finishes, and passes its checks. That rests on `isolation`, whose answers are checked and not proved.
+- Brackets are no wider than they need be, and points and brackets get extra digits only when they need them.
+- How a number is laid out, such as its trailing zeros and when it has an exponent, and that exact errors are in lowest terms.
+- Decoding the input into lines, the options, placing the cells in the tables, the wording of messages, and the exit codes.
