@@ -34,6 +34,13 @@ test "prints the rule and its errors, from a file or standard input" with scenar
   })
 }
 
+test "a comment ends with its line, even if lines end in CR alone" with scenarios {
+  with_tool(() => {
+    expect run_command("-d 2", input: "1 1/2  # m0 and m1\r1/3 1/4\r")
+      == CommandResult { stdout: uniform_rule }
+  })
+}
+
 test "moments beyond those that the points need are ignored" with scenarios {
   printed = CommandResult { stdout: uniform_rule }
   with_tool(() => {
