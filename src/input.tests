@@ -1,0 +1,52 @@
+import ./helpers { ratio }
+
+// Each way that Unicode has to end a line.
+table LineEnd         | characters: Str {
+  line_feed           | "\n"
+  carriage_return     | "\r"
+  both                | "\r\n"
+  vertical_tab        | "\u{b}"
+  form_feed           | "\u{c}"
+  next_line           | "\u{85}"
+  line_separator      | "\u{2028}"
+  paragraph_separator | "\u{2029}"
+}
+
+// What a comment may have. Some of these share bytes with a line end.
+table Remark | characters: Str {
+  space      | " "
+  tab        | "\t"
+  number     | "7"
+  mark       | "#"
+  word       | "µm"
+  angstrom   | "Å"
+  ellipsis   | "…"
+}
+
+data Line { moments: List<i16>, comment: List<Remark>?, end: LineEnd }
+
+// Each line begins with a space, so that an empty one can't join a CR and an LF into one line end.
+fn written(lines: [Line]) -> Text {
+  var text = ""
+  for line in lines {
+    text.add(" " + line.moments.map(moment => "{moment}").join(" "))
+    if line.comment is some(remarks) {
+      text.add("#" + remarks.map(remark => remark.characters).join(""))
+    }
+
+    text.add(line.end.characters)
+  }
+
+  text
+}
+
+test "just the moments outside comments are read, however the lines end" (lines: List<Line>) {
+  expect parse_moments(written(lines))
+    == lines.flat_map(line => line.moments.map(moment => ratio(moment, 1)))
+}
+
+test "a bad word is named by its line and its order, however the lines end" (lines: List<Line>) {
+  order = lines.sum(line => line.moments.size)
+  refusal = NotANumber { line_number: lines.size + 1, order, excerpt: "x" }
+  expect parse_moments(written(lines) + "x") fails refusal
+}
