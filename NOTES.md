@@ -20,6 +20,7 @@
 - Extra digits, for points or brackets, are the first of 1, 2, 4, 8, ... that's enough. Weights never get any. Extra digits in the points are announced on standard error, and the exit code is still 0.
 - A three-digit error is rounded away from 0, so it's never understated.
 - The relative error is the error over the moment's absolute value, and is `-` for a moment of 0.
+- A line ends at LF, CR LF, CR alone, or any of Unicode's other line ends: vertical tab, form feed, U+0085, U+2028 and U+2029.
 - Moments beyond the first 2n have to be numbers, but aren't otherwise checked or reported on.
 - Conditions are tried in the order of the moments, so a bad moment is named before a later one that's missing.
 - An exponent in the input has to fit in 32 bits, and `--digits` is at most a billion. Both only keep counts of bits from overflowing. Time and memory run out sooner.

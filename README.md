@@ -29,7 +29,7 @@ $ echo '1 2.5e-5 6e-10 2e-14' | ./quadrature
 quadrature: the moments support only 1 of 2 points: the variance must be positive, but m2 is about 2.50e-11 too small
 ```
 
-Moments are decimals (`12`, `0.25`, `1.5e-6`) or fractions of whole numbers (`-3/4`), of any length, and are taken as exact. White space separates them, and `#` begins a comment.
+Moments are decimals (`12`, `0.25`, `1.5e-6`) or fractions of whole numbers (`-3/4`), of any length, and are taken as exact. White space separates them, and `#` begins a comment, which ends with its line.
 
 | Option | Meaning |
 |-|-|

@@ -1,4 +1,5 @@
-// Reads a list of moments. White space separates them, and # begins a comment.
+// Reads a list of moments. White space separates them, and # begins a comment, which ends with
+// its line.
 import ./fraction { Fraction }
 import ./notation { denotes }
 import ./ratio { Ratio, ratio_of }
@@ -6,10 +7,25 @@ import ./ratio { Ratio, ratio_of }
 // How much of a bad word a message repeats.
 const excerpt_bytes = 40
 
+// Unicode's line ends, other than LF. If one were missed, a comment would hide the next line's
+// moments. CR LF comes first, so that it counts as one.
+const other_line_ends: List<Text> = [
+  "\r\n",
+  "\r",
+  "\u{b}",
+  "\u{c}",
+  "\u{85}",
+  "\u{2028}",
+  "\u{2029}",
+]
+
 pub data NotANumber { line_number: Int, order: Size, excerpt: Text }
 
 pub fn parse_moments(input: [u8]) -> List<Fraction> {
-  parse_lines(input.utf8_lossy().trim_prefix("\u{feff}").lines())
+  var text = input.utf8_lossy()
+  for line_end in other_line_ends { text = text.replace(line_end, "\n") }
+
+  parse_lines(text.trim_prefix("\u{feff}").lines())
 }
 
 fn parse_lines(lines: [Str]) -> List<Fraction> {
