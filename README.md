@@ -38,7 +38,7 @@ Moments are decimals (`12`, `0.25`, `1.5e-6`) or fractions of whole numbers (`-3
 | `--positive` | Refuse moments that would put a point at 0 or below. Use it for sizes. |
 | `--exact-errors` | Print the errors as exact fractions, and not to three digits. |
 
-It exits with 0 for a rule, 1 if the moments can't support one, 2 for bad input or a bad option, and 3 if the output couldn't be written.
+It exits with 0 for a rule, 1 if the moments can't support one, 2 for bad input or a bad option, and 3 if the output couldn't be written. A reader that goes away, as `head` does, ends it quietly with 141.
 
 ## How it works
 1. `orthogonal` derives each orthogonal polynomial from the two before it, in whole numbers with common factors taken out. Each step needs one more Hankel determinant to be positive.
@@ -52,8 +52,8 @@ On four cores, 5 points take 4 ms, or half a second at 100,000 digits. The unifo
 The proofs cover every run that finishes. None says that a run does finish, or that it never stops at one of its own checks.
 
 **Proved,** with the main claims in `solution`, `rule`, `input` and `report`:
-- **Reading.** Each word outside a comment is read, in order, as exactly the number that it spells. A word is refused only if it isn't a decimal or a fraction. `notation` says what those are, without using the reader.
-- **Refusing.** Moments are refused just when a condition fails. The first that fails is the one that's reported, with exactly how far its moment is from its bound. The conditions are that each moment is there and that squares of polynomials have positive averages, as do x times those squares with `--positive` (`conditions`).
+- **Reading.** Given the input's lines, each word outside a comment is read, in order, as exactly the number that it spells. They're refused only if some word isn't a decimal or a fraction, or has an exponent that doesn't fit in 32 bits. `notation` says what a number is, without using the reader. Finding where the lines end, and so where a comment ends, is only tested.
+- **Refusing.** The 2n moments that n points need are refused just when a condition fails, and any later ones aren't checked. The first that fails is the one that's found, with exactly how far its moment is from its bound. Putting that in the message, to three digits, is only tested. The conditions are that each moment is there and that squares of polynomials have positive averages, as do x times those squares with `--positive` (`conditions`).
 - **Points.** The polynomial that's derived has degree n and is exactly orthogonal under the moments. Each printed point is one of its roots, rounded to nearest with ties to even, to at least the digits that were asked for. With `--positive`, no root and no printed point is 0 or below.
 - **Weights.** Each printed weight is the exact weight at its own point, rounded the same way to the digits that were asked for. The fixed-point bounds on it hold, and the formula that they bound equals the Gaussian weight for the moments (`lagrange`).
 - **Errors.** Each is exactly the sum of weight × point^k, less the moment, with the numbers that the printed digits spell. An error or a relative error prints as exactly that fraction, or else rounded away from 0 to three digits, so it's never understated.
@@ -73,4 +73,4 @@ The proofs cover every run that finishes. None says that a run does finish, or t
 - The search always finishes, and passes its checks. That rests on `isolation`, whose answers are checked and not proved.
 - Brackets are no wider than they need be, and points and brackets get extra digits only when they need them.
 - How a number is laid out, such as its trailing zeros and when it has an exponent, and that exact errors are in lowest terms.
-- Decoding the input into lines, the options, placing the cells in the tables, the wording of messages, and the exit codes.
+- Decoding the input into lines, which bad word is named, the options, placing the cells in the tables, the wording of messages, and the exit codes.
