@@ -1,7 +1,11 @@
 # Notes
 
 ## Open questions about the spec
-- **Does the list of moments begin with m0 or m1?** Here it begins with m0, the total weight. That's 1 for plain averages, and may be any positive number, such as droplets per cubic meter.
+- **Does the list of moments begin with m0 or m1?** Here it begins with m0, the total weight. That's 1 for plain averages, and may be any positive number, such as droplets per cubic meter. A list that begins with m1 usually isn't refused, and gives the rule for another distribution.
+- **Should every `#` begin a comment?** It does. So a spreadsheet's `#N/A` or `#DIV/0!` is skipped and the later moments each move up one, and the `1.#INF` that some C libraries print is read as 1. Either can give a wrong rule with no warning. Requiring white space around `#` would refuse them, and comments such as `#note` too.
+- **Should a negative size be refused by default?** Only `--positive` refuses it, so `1 1 2 3` gives a point at -0.618 with no warning. Making that the default would suit sizes, and other distributions would then need an option.
+- **Should moments that aren't used be checked?** They only have to be numbers, so `1 1 2 6 -5` gives two points with no warning, though no distribution has a negative m4. A warning could point to bad data. A refusal would break rule 5.
+- **Should exponents and `--digits` have practical limits?** They have none, so a slip of the finger can look like a hang. `0e999999999` takes 50 s and 1.2 GB even as a moment that isn't used, and so do ten million digits, with half the memory. A limit would refuse such input at once, but the spec gives none.
 - **Are "digits" significant digits or decimal places?** Significant digits, since sizes and weights span many powers of ten, and a small weight mustn't print as 0.
 - **What if two points look the same at the requested digits?** They couldn't lie in separate brackets, so all the points get more digits, and a message says so.
 
