@@ -41,6 +41,44 @@ test "a comment ends with its line, even if lines end in CR alone" with scenario
   })
 }
 
+test "a word with a # in it is refused, even among the moments that aren't used" with scenarios {
+  (arguments, moments, place, word) = each(
+    ("-d 6", "1\n1\n2\n#N/A\n24\n120\n", "line 4: m3", "#N/A"),
+    ("", "1 1 2 1.#INF\n", "line 1: m3", "1.#INF"),
+    ("-n 1", "1 1 2 6 #note\n", "line 1: m4", "#note"),
+    ("", "1 1 2 6# m3\n", "line 1: m3", "6#"),
+    ("", "########\n1 1\n", "line 1: m0", "########"),
+    ("", "1 1 #\u{a0}note\n", "line 1: m2", "#\u{a0}note"),
+    ("", "1 {"1".repeat(40)}#", "line 1: m1", "{"1".repeat(40)}..."),
+  )
+
+  hint = "(only a # on its own begins a comment)"
+  with_tool(() => {
+    expect run_command(arguments, input: moments)
+      == failure(2, "{place} isn't a decimal or a fraction: {word} {hint}")
+  })
+}
+
+test "a # on its own begins a comment, which may hold anything" with scenarios {
+  moments = "# m3 was #N/A, then 1e999999999\n#\n1 1\t#\tm0 and m1\r\n2 6 #"
+  stdout = """
+    point     weight    bracket-low  bracket-high
+    0.585786  0.853553  0.585786     0.585787
+    3.41421   0.146447  3.41421      3.41422
+
+    moment  error     relative-error
+    m0      0         0
+    m1      2.10e-7   2.10e-7
+    m2      4.20e-7   2.10e-7
+    m3      -3.17e-6  -5.27e-7
+
+    """
+
+  with_tool(() => {
+    expect run_command("-d 6", input: moments) == CommandResult { stdout }
+  })
+}
+
 test "moments beyond those that the points need are ignored" with scenarios {
   printed = CommandResult { stdout: uniform_rule }
   with_tool(() => {
