@@ -54,8 +54,13 @@ fn parse_lines(lines: [Str]) -> List<Fraction> {
   moments
 }
 
+// A line is cut into words before its comment is looked for, so no word can be cut short.
 spec fn words_of(lines: [Str]) -> [List<u8>] {
-  lines.flat_map(line => line.bytes.cut('#').0.word_list())
+  lines.flat_map(line => before_comment(line.bytes.word_list()))
+}
+
+spec fn before_comment(words: [List<u8>]) -> [List<u8>] {
+  words[..words.find(['#']) else words.size]
 }
 
 spec fn are_denoted(words: [List<u8>], moments: [Fraction]) -> Bool {

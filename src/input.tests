@@ -1,4 +1,4 @@
-import ./helpers { ratio }
+import ./helpers { number, ratio }
 
 // Each way that Unicode has to end a line.
 table LineEnd         | characters: Str {
@@ -31,7 +31,7 @@ fn written(lines: [Line]) -> Text {
   for line in lines {
     text.add(" " + line.moments.map(moment => "{moment}").join(" "))
     if line.comment is some(remarks) {
-      text.add("#" + remarks.map(remark => remark.characters).join(""))
+      text.add(" # " + remarks.map(remark => remark.characters).join(""))
     }
 
     text.add(line.end.characters)
@@ -49,4 +49,36 @@ test "a bad word is named by its line and its order, however the lines end" (lin
   order = lines.sum(line => line.moments.size)
   refusal = NotANumber { line_number: lines.size + 1, order, excerpt: "x" }
   expect parse_moments(written(lines) + "x") fails refusal
+}
+
+// What words are made of. Any of them can stand on either side of a #.
+table Piece | characters: Str {
+  digit     | "7"
+  mark      | "#"
+  error     | "N/A"
+  space     | " "
+  tab       | "\t"
+}
+
+test "each word outside a comment is read whole, or else the first bad one is named" (
+  lines: List<List<Piece>>,
+) {
+  texts = lines.map(line => line.map(piece => piece.characters).join(""))
+  input = texts.join("\n")
+  var moments = List<Fraction>()
+  for index, text in texts {
+    for word in text.replace("\t", " ").split(' ') {
+      if word == "" { continue }
+      if word == "#" { break }
+      if word != "7".repeat(word.size) {
+        refusal = NotANumber { line_number: index + 1, order: moments.size, excerpt: excerpt(word) }
+        expect parse_moments(input) fails refusal
+        return
+      }
+
+      moments.push(number(word))
+    }
+  }
+
+  expect parse_moments(input) == moments
 }
