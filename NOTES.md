@@ -2,7 +2,6 @@
 
 ## Open questions about the spec
 - **Does the list of moments begin with m0 or m1?** Here it begins with m0, the total weight. That's 1 for plain averages, and may be any positive number, such as droplets per cubic meter. A list that begins with m1 usually isn't refused, and gives the rule for another distribution.
-- **Should every `#` begin a comment?** It does. So a spreadsheet's `#N/A` or `#DIV/0!` is skipped and the later moments each move up one, and the `1.#INF` that some C libraries print is read as 1. Either can give a wrong rule with no warning. Requiring white space around `#` would refuse them, and comments such as `#note` too.
 - **Should a negative size be refused by default?** Only `--positive` refuses it, so `1 1 2 3` gives a point at -0.618 with no warning. Making that the default would suit sizes, and other distributions would then need an option.
 - **Should moments that aren't used be checked?** They only have to be numbers, so `1 1 2 6 -5` gives two points with no warning, though no distribution has a negative m4. A warning could point to bad data. A refusal would break rule 5.
 - **Should exponents and `--digits` have practical limits?** They have none, so a slip of the finger can look like a hang. `0e999999999` takes 50 s and 1.2 GB even as a moment that isn't used, and so do ten million digits, with half the memory. A limit would refuse such input at once, but the spec gives none.
@@ -16,6 +15,7 @@
 4. Every digit of a point or a weight is right: it's the exact value, rounded to nearest.
 5. If my moments can't support the points that I asked for, I get no rule, and I'm told the first condition that fails. If they can, I'm never refused.
 6. The reported errors are what I get if I use the printed digits in exact arithmetic.
+7. No moment is ever dropped, cut short or moved: each word outside a comment is read as exactly the number that it spells, or I get no rule and the word is named.
 
 ## Other rules
 - A value that's exactly halfway rounds to the even digit.
@@ -25,6 +25,8 @@
 - A three-digit error is rounded away from 0, so it's never understated.
 - The relative error is the error over the moment's absolute value, and is `-` for a moment of 0.
 - A line ends at LF, CR LF, CR alone, or any of Unicode's other line ends: vertical tab, form feed, U+0085, U+2028 and U+2029.
+- White space within a line is a space or a tab. A no-break space is part of a word, even beside a `#`.
+- A message repeats at most 40 bytes of a bad word. It ends with the hint about comments just when the word has a `#`, even in the part that's left out.
 - Moments beyond the first 2n have to be numbers, but aren't otherwise checked or reported on.
 - Conditions are tried in the order of the moments, so a bad moment is named before a later one that's missing.
 - An exponent in the input has to fit in 32 bits, and `--digits` is at most a billion. Both only keep counts of bits from overflowing. Time and memory run out sooner.

@@ -29,7 +29,14 @@ $ echo '1 2.5e-5 6e-10 2e-14' | ./quadrature
 quadrature: the moments support only 1 of 2 points: the variance must be positive, but m2 is about 2.50e-11 too small
 ```
 
-Moments are decimals (`12`, `0.25`, `1.5e-6`) or fractions of whole numbers (`-3/4`), of any length, and are taken as exact. White space separates them, and `#` begins a comment, which ends with its line.
+Moments are decimals (`12`, `0.25`, `1.5e-6`) or fractions of whole numbers (`-3/4`), of any length, and are taken as exact. White space separates them.
+
+A `#` that's a word by itself begins a comment, which may hold anything and ends with its line. Outside a comment, any other word with a `#` in it is refused, such as `#N/A`, `1.#INF` or `#note`:
+
+```
+$ printf '1\n1\n2\n#N/A\n24\n120\n' | ./quadrature
+quadrature: line 4: m3 isn't a decimal or a fraction: #N/A (only a # on its own begins a comment)
+```
 
 | Option | Meaning |
 |-|-|
@@ -52,7 +59,7 @@ On four cores, 5 points take 4 ms, or half a second at 100,000 digits. The unifo
 The proofs cover every run that finishes. None says that a run does finish, or that it never stops at one of its own checks.
 
 **Proved,** with the main claims in `solution`, `rule`, `input` and `report`:
-- **Reading.** Given the input's lines, each word outside a comment is read, in order, as exactly the number that it spells. They're refused only if some word isn't a decimal or a fraction, or has an exponent that doesn't fit in 32 bits. `notation` says what a number is, without using the reader. Finding where the lines end, and so where a comment ends, is only tested.
+- **Reading.** Given the input's lines, each word up to a line's first lone `#` is read, in order, as exactly the number that it spells. They're refused only if some word isn't a decimal or a fraction, or has an exponent that doesn't fit in 32 bits. `notation` says what a number is, without using the reader. Finding where the lines end, and so where a comment ends, is only tested.
 - **Refusing.** The 2n moments that n points need are refused just when a condition fails, and any later ones aren't checked. The first that fails is the one that's found, with exactly how far its moment is from its bound. Putting that in the message, to three digits, is only tested. The conditions are that each moment is there and that squares of polynomials have positive averages, as do x times those squares with `--positive` (`conditions`).
 - **Points.** The polynomial that's derived has degree n and is exactly orthogonal under the moments. Each printed point is one of its roots, rounded to nearest with ties to even, to at least the digits that were asked for. With `--positive`, no root and no printed point is 0 or below.
 - **Weights.** Each printed weight is the exact weight at its own point, rounded the same way to the digits that were asked for. The fixed-point bounds on it hold, and the formula that they bound equals the Gaussian weight for the moments (`lagrange`).

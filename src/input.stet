@@ -1,5 +1,5 @@
-// Reads a list of moments. White space separates them, and # begins a comment, which ends with
-// its line.
+// Reads a list of moments. White space separates them, and a # that's a word by itself begins a
+// comment, which ends with its line.
 import ./fraction { Fraction }
 import ./notation { denotes }
 import ./ratio { Ratio, ratio_of }
@@ -19,7 +19,12 @@ const other_line_ends: List<Text> = [
   "\u{2029}",
 ]
 
-pub data NotANumber { line_number: Int, order: Size, excerpt: Text }
+pub data BadWord { line_number: Int, order: Size, word: Text }
+
+pub fn BadWord.message(self) -> Text {
+  hint = if @word.has('#') { " (only a # on its own begins a comment)" } else { "" }
+  "line {@line_number}: m{@order} isn't a decimal or a fraction: {excerpt(@word)}{hint}"
+}
 
 pub fn parse_moments(input: [u8]) -> List<Fraction> {
   var text = input.utf8_lossy()
@@ -39,13 +44,13 @@ fn parse_lines(lines: [Str]) -> List<Fraction> {
   for index, line in lines {
     invariant are_denoted(words_of(lines[..index]), moments)
 
-    (numbers, _) = line.cut('#')
+    words = line.words().list()
     spec earlier = words_of(lines[..index])
-    for at, word in numbers.words().list() {
-      invariant are_denoted(earlier + numbers.bytes.word_list()[..at], moments)
+    for at, word in words[..words.find("#") else words.size] {
+      invariant are_denoted(earlier + line.bytes.word_list()[..at], moments)
 
       moment = fraction.parse(word)
-        else fail NotANumber { line_number: index + 1, order: moments.size, excerpt: excerpt(word) }
+        else fail BadWord { line_number: index + 1, order: moments.size, word }
 
       moments.push(moment)
     }

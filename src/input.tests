@@ -47,7 +47,7 @@ test "just the moments outside comments are read, however the lines end" (lines:
 
 test "a bad word is named by its line and its order, however the lines end" (lines: List<Line>) {
   order = lines.sum(line => line.moments.size)
-  refusal = NotANumber { line_number: lines.size + 1, order, excerpt: "x" }
+  refusal = BadWord { line_number: lines.size + 1, order, word: "x" }
   expect parse_moments(written(lines) + "x") fails refusal
 }
 
@@ -71,7 +71,7 @@ test "each word outside a comment is read whole, or else the first bad one is na
       if word == "" { continue }
       if word == "#" { break }
       if word != "7".repeat(word.size) {
-        refusal = NotANumber { line_number: index + 1, order: moments.size, excerpt: excerpt(word) }
+        refusal = BadWord { line_number: index + 1, order: moments.size, word }
         expect parse_moments(input) fails refusal
         return
       }

@@ -38,10 +38,7 @@ fn read_moments(file: cli.FileOrDash?) -> List<Fraction> {
     fail Failure { outcome: :bad_input, message: "{e}" }
   }
 
-  input.parse_moments(text) catch e {
-    message = "line {e.line_number}: m{e.order} isn't a decimal or a fraction: {e.excerpt}"
-    fail Failure { outcome: :bad_input, message }
-  }
+  input.parse_moments(text) catch e { fail Failure { outcome: :bad_input, message: e.message() } }
 }
 
 fn run(options: Options) {
