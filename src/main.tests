@@ -79,6 +79,49 @@ test "a # on its own begins a comment, which may hold anything" with scenarios {
   })
 }
 
+test "an exponent over its limit is refused, even if the moment is 0 or isn't used" with scenarios {
+  (moments, place, word) = each(
+    ("1 2 1e100001", "line 1: m2", "1e100001"),
+    ("1\n-.5E-0100001", "line 2: m1", "-.5E-0100001"),
+    ("1 2 1e999999999", "line 1: m2", "1e999999999"),
+    ("1 0e2147483647", "line 1: m1", "0e2147483647"),
+    ("10e2147483647 0", "line 1: m0", "10e2147483647"),
+    ("1 2 0e999999999 #N/A\n", "line 1: m2", "0e999999999"),
+    ("1 1e-9223372036854775808", "line 1: m1", "1e-9223372036854775808"),
+    ("1 1e+{"9".repeat(50)}", "line 1: m1", "1e+{"9".repeat(37)}..."),
+  )
+
+  with_tool(() => {
+    expect run_command("", input: moments)
+      == failure(2, "{place} has an exponent outside -100000 to 100000: {word}")
+  })
+}
+
+test "an exponent may be at its limit, and a printed one may be beyond it" with scenarios {
+  stdout = """
+    point        weight        bracket-low  bracket-high
+    1.00e200000  1.00e-100000  1.00e200000  1.00e200000
+
+    moment  error  relative-error
+    m0      0      0
+    m1      0      0
+
+    """
+
+  with_tool(() => {
+    expect run_command("-d 3", input: "1e-100000 1e+0100000\n") == CommandResult { stdout }
+  })
+}
+
+test "more than a million digits is a bad option, as 0 is" with scenarios {
+  with_tool(() => {
+    for digits in [1_000_001, 0] {
+      expect run_command("--digits {digits}", input: "1 2\n")
+        == failure(2, "--digits must be 1 to 1000000 (see --help)")
+    }
+  })
+}
+
 test "moments beyond those that the points need are ignored" with scenarios {
   printed = CommandResult { stdout: uniform_rule }
   with_tool(() => {
