@@ -1,8 +1,9 @@
 // Reads a list of moments. White space separates them, and a # that's a word by itself begins a
 // comment, which ends with its line.
+import big
 import ./fraction { Fraction }
-import ./notation { denotes }
-import ./ratio { Ratio, ratio_of }
+import ./notation { denotes, has_exponent_beyond, is_number }
+import ./ratio { ratio_of }
 
 // How much of a bad word a message repeats.
 const excerpt_bytes = 40
@@ -27,6 +28,11 @@ pub fn BadWord.message(self) -> Text {
 }
 
 pub fn parse_moments(input: [u8]) -> List<Fraction> {
+  // A refusal never waits for a long number or a power of ten to be worked out.
+  claim if fails {
+    big.Nat.parse_decimal never called and big.Integer.pow never called
+  }
+
   var text = input.utf8_lossy()
   for line_end in other_line_ends { text = text.replace(line_end, "\n") }
 
@@ -34,11 +40,13 @@ pub fn parse_moments(input: [u8]) -> List<Fraction> {
 }
 
 fn parse_lines(lines: [Str]) -> List<Fraction> {
-  // No moment is lost, added or moved, and input is refused only for a word that isn't a number.
-  claim if succeeds { are_denoted(words_of(lines), result) }
-  claim if fails {
-    any word in words_of(lines) { not is_number(word) }
+  // No moment is lost, added or moved. Input is refused just if it has a bad word, and the first
+  // of those is named.
+  claim if succeeds {
+    are_denoted(words_of(lines), result) and are_moments(words_of(lines))
   }
+
+  claim if fails bad { bad.is_first_in(words_of(lines)) }
 
   var moments = List<Fraction>()
   for index, line in lines {
@@ -73,8 +81,17 @@ spec fn are_denoted(words: [List<u8>], moments: [Fraction]) -> Bool {
     and every i in 0..words.size { denotes(words[i], ratio_of(moments[i])) }
 }
 
-spec fn is_number(word: [u8]) -> Bool {
-  any value: Ratio { denotes(word, value) }
+spec fn is_moment(word: [u8]) -> Bool { is_number(word) and not has_exponent_beyond(word, 100_000) }
+
+spec fn are_moments(words: [List<u8>]) -> Bool {
+  every word in words { is_moment(word) }
+}
+
+spec fn BadWord.is_first_in(self, words: [List<u8>]) -> Bool {
+  @order < words.size
+    and words[@order] == @word.bytes
+    and are_moments(words[..@order])
+    and not is_moment(@word)
 }
 
 fn excerpt(word: Str) -> Text {

@@ -82,3 +82,21 @@ test "each word outside a comment is read whole, or else the first bad one is na
 
   expect parse_moments(input) == moments
 }
+
+test "an exponent is judged by its size, however it's written" {
+  (size, is_allowed) = each(
+    ("100001", false),
+    ("100000", true),
+    ("0", true),
+    ("4294967297", false),            // This is 1 if it wraps at 32 bits.
+    ("18446744073709551617", false),  // And this is 1 if it wraps at 64.
+  )
+
+  start = each("0e", "-1.5E", "100.e", ".001e")
+  word = "{start}{each("", "+", "-")}{"0".repeat(each(0, 30))}{size}"
+  if is_allowed {
+    expect parse_moments("1 {word}") == [number("1"), number(word)]
+  } else {
+    expect parse_moments("1 {word} x") fails BadWord { line_number: 1, order: 1, word }
+  }
+}

@@ -10,6 +10,18 @@ pub spec fn denotes(text: [u8], value: Ratio) -> Bool {
     or (any written: DecimalNumber { written.spells(text) and written.value() == value })
 }
 
+pub spec fn is_number(text: [u8]) -> Bool {
+  any value: Ratio { denotes(text, value) }
+}
+
+// The text is a decimal, and the exponent that's written in it is further from 0 than `limit`.
+pub spec fn has_exponent_beyond(text: [u8], limit: Int) -> Bool {
+  opaque
+  any written: DecimalNumber {
+    written.spells(text) and not -limit <= (parsed_int(written.exponent) else 0) <= limit
+  }
+}
+
 // A fraction of whole numbers, such as -3/4.
 pub spec data Quotient { sign: List<u8>, top: List<u8>, bottom: List<u8> }
 

@@ -24,6 +24,18 @@ def chebyshev_rule(n, digits, weight):
         assert float(node[0]) == float(f"{cosine:.{digits}g}") and node[1] == weight
 
 
+def refusal(text, *arguments):
+    command = [os.environ["PROGRAM"], *arguments]
+    ran = subprocess.run(command, input=text, capture_output=True, text=True, timeout=10)
+    assert (ran.returncode, ran.stdout) == (2, "")
+    return ran.stderr
+
+
+# A refusal doesn't wait for the moments before it, which would take minutes to work out.
+slow_moments = "1e100000\n" * 300_000
+assert "line 300001: m300000 has an exponent outside" in refusal(slow_moments + "1e100001")
+assert "--digits must be" in refusal(slow_moments, "--digits=1000001")
+
 chebyshev_rule(500, 8, "0.0020000000")
 
 # Every weight is 0.00390625, which is a tie at five digits.
