@@ -1,9 +1,12 @@
 // Exact fractions of any length, and how to read them from text.
 import big { Integer }
-import system
 import ./content
-import ./notation { DecimalNumber, Quotient, are_digits, denotes, signed }
+import ./literal
+import ./notation { denotes, has_exponent_beyond }
 import ./ratio { Ratio, ratio_of }
+
+// A printed number's exponent fits in 32 bits.
+const max_exponent = (1 << 31) - 1
 
 // A fraction isn't kept in lowest terms, since a gcd costs far more than a product. So use
 // `compare`, and not `==`, to ask whether two have the same value.
@@ -91,92 +94,17 @@ pub fn Fraction.exact_text(self) -> Text {
   if bottom == Integer.from_int(1) { top.decimal() } else { "{top.decimal()}/{bottom.decimal()}" }
 }
 
-// Reads a fraction of whole numbers, such as -3/4, or a decimal, such as 12, .25 or 1.5e-6.
+// Reads a fraction of whole numbers, such as -3/4, or a decimal, such as 12, .25 or 1.5e-6. A large
+// exponent can take hours, so give text from outside to `literal.scan`, with a lower limit.
 pub fn parse(text: Str) -> Fraction? {
   // Every number is read as what it stands for, and nothing else is read.
   claim every value: Ratio {
-    denotes(text, value) == (result is some(x) and ratio_of(x) == value)
+    (denotes(text, value) and not has_exponent_beyond(text, max_exponent))
+      == (result is some(x) and ratio_of(x) == value)
   }
 
   claim if result is some(x) { denotes(text, ratio_of(x)) }
 
-  if text.has('/') { parse_quotient(text) } else { parse_decimal(text) }
-}
-
-fn parse_quotient(text: Str) -> Fraction? {
-  claim every written: Quotient {
-    if written.spells(text) { result is some(x) and ratio_of(x) == written.value() }
-  }
-
-  claim if result is not none {
-    any written: Quotient { written.spells(text) }
-  }
-
-  (sign, unsigned) = cut_sign(text)
-  (top, some(bottom)) = unsigned.cut('/') else return none
-  numerator = try parse_digits(sign, top)
-  denominator = try parse_digits("", bottom)
-  if denominator.is_zero() { return none }
-  spec written = Quotient { sign: sign.bytes, top: top.bytes, bottom: bottom.bytes }
-  prove written.spells(text)
-  Fraction { numerator, denominator }
-}
-
-fn parse_decimal(text: Str) -> Fraction? {
-  claim every written: DecimalNumber {
-    if written.spells(text) { result is some(x) and ratio_of(x) == written.value() }
-  }
-
-  claim if result is not none {
-    any written: DecimalNumber { written.spells(text) }
-  }
-
-  (sign, unsigned) = cut_sign(text)
-  mark: Ascii = if text.has('E') { 'E' } else { 'e' }
-  (mantissa, exponent_text) = unsigned.cut(mark)
-  exponent = try i32.of(try (exponent_text else "0").to_int())
-  (before_point, after_point) = mantissa.cut('.')
-  places = after_point else ""
-  figures = try parse_digits(sign, "{before_point}{places}")
-  prove every written: DecimalNumber {
-    if written.spells(text) {
-      written.whole + written.places == before_point.bytes + places.bytes
-        and written.sign == sign
-        and written.places == places
-        and (parsed_int(written.exponent) else 0) == exponent
-    }
-  } by {
-    prove written.sign == sign
-    prove unsigned
-      == written.whole + written.point + written.places + written.mark + written.exponent
-    cut_join(written.whole + written.point + written.places, mark, written.exponent)
-    prove mantissa == written.whole + written.point + written.places
-    cut_join(written.whole, '.', written.places)
-  }
-
-  spec written = DecimalNumber {
-    sign: sign.bytes,
-    whole: before_point.bytes,
-    point: if after_point is none { [] } else { ['.'] },
-    places: places.bytes,
-    mark: if exponent_text is none { [] } else { [mark] },
-    exponent: (exponent_text else "").bytes,
-  }
-
-  prove written.spells(text)
-  scaled(figures, 10, Int(exponent) - places.size)
-}
-
-fn cut_sign(text: Str) -> (Str, Str) {
-  from text
-
-  size = if text.starts_with("-") or text.starts_with("+") { 1 } else { 0 }
-  (text[..size], text[size..])
-}
-
-fn parse_digits(sign: Str, digits: Str) -> Integer? {
-  claim (result is not none) == (digits.size > 0 and are_digits(digits))
-  claim if result is some(n) { n.value() == signed(sign, value_of_digits(digits, 10)) }
-
-  Integer.from_sign_and_magnitude(sign == "-", try big.Nat.parse_decimal(digits, system.no_limit))
+  number = literal.scan(text, max_exponent) catch _ { return none }
+  number.value()
 }

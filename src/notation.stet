@@ -61,9 +61,7 @@ pub spec fn DecimalNumber.spells(self, text: [u8]) -> Bool {
     and if @mark == [] {
       @exponent == []
     } else {
-      (@mark == ['e'] or @mark == ['E'])
-        and parsed_int(@exponent) is some(exponent)
-        and -(1 << 31) <= exponent < 1 << 31
+      (@mark == ['e'] or @mark == ['E']) and parsed_int(@exponent) is not none
     }
 }
 
