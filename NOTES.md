@@ -26,7 +26,8 @@
 - The relative error is the error over the moment's absolute value, and is `-` for a moment of 0.
 - A line ends at LF, CR LF, CR alone, or any of Unicode's other line ends: vertical tab, form feed, U+0085, U+2028 and U+2029.
 - White space within a line is a space or a tab. A no-break space is part of a word, even beside a `#`.
+- A word is only blamed for its exponent if it's otherwise a decimal. So `1.2.3e999999` isn't a decimal or a fraction, and `1e999999#` gets the hint about comments.
 - A message repeats at most 40 bytes of a bad word. It ends with the hint about comments just when the word has a `#`, even in the part that's left out.
 - Moments beyond the first 2n have to be numbers, but aren't otherwise checked or reported on.
 - Conditions are tried in the order of the moments, so a bad moment is named before a later one that's missing.
-- An exponent in the input has to fit in 32 bits, and `--digits` is at most a billion. Both only keep counts of bits from overflowing. Time and memory run out sooner.
+- `--digits` is at most a billion, which only keeps counts of bits from overflowing. Time and memory run out sooner.

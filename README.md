@@ -29,7 +29,7 @@ $ echo '1 2.5e-5 6e-10 2e-14' | ./quadrature
 quadrature: the moments support only 1 of 2 points: the variance must be positive, but m2 is about 2.50e-11 too small
 ```
 
-Moments are decimals (`12`, `0.25`, `1.5e-6`) or fractions of whole numbers (`-3/4`), of any length, and are taken as exact. White space separates them.
+Moments are decimals (`12`, `0.25`, `1.5e-6`) or fractions of whole numbers (`-3/4`), of any length, and are taken as exact. White space separates them. An exponent has to be from -100000 to 100000, even in a moment that's 0 or isn't used, though a printed number's may be larger. The first bad word is named, with no wait for the moments before it.
 
 A `#` that's a word by itself begins a comment, which may hold anything and ends with its line. Outside a comment, any other word with a `#` in it is refused, such as `#N/A`, `1.#INF` or `#note`:
 
@@ -59,7 +59,7 @@ On four cores, 5 points take 4 ms, or half a second at 100,000 digits. The unifo
 The proofs cover every run that finishes. None says that a run does finish, or that it never stops at one of its own checks.
 
 **Proved,** with the main claims in `solution`, `rule`, `input` and `report`:
-- **Reading.** Given the input's lines, each word up to a line's first lone `#` is read, in order, as exactly the number that it spells. They're refused only if some word isn't a decimal or a fraction, or has an exponent that doesn't fit in 32 bits. `notation` says what a number is, without using the reader. Finding where the lines end, and so where a comment ends, is only tested.
+- **Reading.** Given the input's lines, each word before a line's first lone `#` is read, in order, as exactly the number that it spells. They're refused just when some word isn't a decimal or a fraction, or has an exponent outside -100000 to 100000. The first such word is the one that's found, with which moment it is and which of those is wrong, and no long number or power of ten is worked out first. `notation` says what a number is, without using the reader. Finding where the lines end, and so where a comment ends, is only tested. So is putting the word, its line number and the hint in the message.
 - **Refusing.** The 2n moments that n points need are refused just when a condition fails, and any later ones aren't checked. The first that fails is the one that's found, with exactly how far its moment is from its bound. Putting that in the message, to three digits, is only tested. The conditions are that each moment is there and that squares of polynomials have positive averages, as do x times those squares with `--positive` (`conditions`).
 - **Points.** The polynomial that's derived has degree n and is exactly orthogonal under the moments. Each printed point is one of its roots, rounded to nearest with ties to even, to at least the digits that were asked for. With `--positive`, no root and no printed point is 0 or below.
 - **Weights.** Each printed weight is the exact weight at its own point, rounded the same way to the digits that were asked for. The fixed-point bounds on it hold, and the formula that they bound equals the Gaussian weight for the moments (`lagrange`).
@@ -80,4 +80,4 @@ The proofs cover every run that finishes. None says that a run does finish, or t
 - The search always finishes, and passes its checks. That rests on `isolation`, whose answers are checked and not proved.
 - Brackets are no wider than they need be, and points and brackets get extra digits only when they need them.
 - How a number is laid out, such as its trailing zeros and when it has an exponent, and that exact errors are in lowest terms.
-- Decoding the input into lines, which bad word is named, the options, placing the cells in the tables, the wording of messages, and the exit codes.
+- Decoding the input into lines, how long a refusal takes, the options with their defaults and limits, placing the cells in the tables, the wording of messages, and the exit codes.

@@ -2,8 +2,11 @@
 // comment, which ends with its line.
 import big
 import ./fraction { Fraction }
+import ./literal { Flaw, Literal }
 import ./notation { denotes, has_exponent_beyond, is_number }
 import ./ratio { ratio_of }
+
+const max_exponent = 100_000
 
 // How much of a bad word a message repeats.
 const excerpt_bytes = 40
@@ -20,11 +23,16 @@ const other_line_ends: List<Text> = [
   "\u{2029}",
 ]
 
-pub data BadWord { line_number: Int, order: Size, word: Text }
+pub data BadWord { line_number: Int, order: Size, word: Text, flaw: Flaw }
 
 pub fn BadWord.message(self) -> Text {
+  complaint = match @flaw {
+    :not_a_number => "isn't a decimal or a fraction"
+    :large_exponent => "has an exponent outside -{max_exponent} to {max_exponent}"
+  }
+
   hint = if @word.has('#') { " (only a # on its own begins a comment)" } else { "" }
-  "line {@line_number}: m{@order} isn't a decimal or a fraction: {excerpt(@word)}{hint}"
+  "line {@line_number}: m{@order} {complaint}: {excerpt(@word)}{hint}"
 }
 
 pub fn parse_moments(input: [u8]) -> List<Fraction> {
@@ -48,23 +56,24 @@ fn parse_lines(lines: [Str]) -> List<Fraction> {
 
   claim if fails bad { bad.is_first_in(words_of(lines)) }
 
-  var moments = List<Fraction>()
+  var numbers = List<Literal>()
   for index, line in lines {
-    invariant are_denoted(words_of(lines[..index]), moments)
+    invariant are_scanned(words_of(lines[..index]), numbers)
 
     words = line.words().list()
     spec earlier = words_of(lines[..index])
     for at, word in words[..words.find("#") else words.size] {
-      invariant are_denoted(earlier + line.bytes.word_list()[..at], moments)
+      invariant are_scanned(earlier + line.bytes.word_list()[..at], numbers)
 
-      moment = fraction.parse(word)
-        else fail BadWord { line_number: index + 1, order: moments.size, word }
+      number = literal.scan(word, max_exponent) catch flaw {
+        fail BadWord { line_number: index + 1, order: numbers.size, word, flaw }
+      }
 
-      moments.push(moment)
+      numbers.push(number)
     }
   }
 
-  moments
+  numbers.map(number => number.value())
 }
 
 // A line is cut into words before its comment is looked for, so no word can be cut short.
@@ -81,6 +90,12 @@ spec fn are_denoted(words: [List<u8>], moments: [Fraction]) -> Bool {
     and every i in 0..words.size { denotes(words[i], ratio_of(moments[i])) }
 }
 
+spec fn are_scanned(words: [List<u8>], numbers: [Literal]) -> Bool {
+  words.size == numbers.size
+    and are_moments(words)
+    and every i in 0..words.size { denotes(words[i], numbers[i].ratio()) }
+}
+
 spec fn is_moment(word: [u8]) -> Bool { is_number(word) and not has_exponent_beyond(word, 100_000) }
 
 spec fn are_moments(words: [List<u8>]) -> Bool {
@@ -91,7 +106,10 @@ spec fn BadWord.is_first_in(self, words: [List<u8>]) -> Bool {
   @order < words.size
     and words[@order] == @word.bytes
     and are_moments(words[..@order])
-    and not is_moment(@word)
+    and match @flaw {
+      :not_a_number => not is_number(@word)
+      :large_exponent => has_exponent_beyond(@word, 100_000)
+    }
 }
 
 fn excerpt(word: Str) -> Text {

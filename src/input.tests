@@ -47,7 +47,7 @@ test "just the moments outside comments are read, however the lines end" (lines:
 
 test "a bad word is named by its line and its order, however the lines end" (lines: List<Line>) {
   order = lines.sum(line => line.moments.size)
-  refusal = BadWord { line_number: lines.size + 1, order, word: "x" }
+  refusal = BadWord { line_number: lines.size + 1, order, word: "x", flaw: :not_a_number }
   expect parse_moments(written(lines) + "x") fails refusal
 }
 
@@ -71,7 +71,8 @@ test "each word outside a comment is read whole, or else the first bad one is na
       if word == "" { continue }
       if word == "#" { break }
       if word != "7".repeat(word.size) {
-        refusal = BadWord { line_number: index + 1, order: moments.size, word }
+        order = moments.size
+        refusal = BadWord { line_number: index + 1, order, word, flaw: :not_a_number }
         expect parse_moments(input) fails refusal
         return
       }
@@ -97,6 +98,7 @@ test "an exponent is judged by its size, however it's written" {
   if is_allowed {
     expect parse_moments("1 {word}") == [number("1"), number(word)]
   } else {
-    expect parse_moments("1 {word} x") fails BadWord { line_number: 1, order: 1, word }
+    refusal = BadWord { line_number: 1, order: 1, word, flaw: :large_exponent }
+    expect parse_moments("1 {word} x") fails refusal
   }
 }
