@@ -4,7 +4,6 @@
 - **Does the list of moments begin with m0 or m1?** Here it begins with m0, the total weight. That's 1 for plain averages, and may be any positive number, such as droplets per cubic meter. A list that begins with m1 usually isn't refused, and gives the rule for another distribution.
 - **Should a negative size be refused by default?** Only `--positive` refuses it, so `1 1 2 3` gives a point at -0.618 with no warning. Making that the default would suit sizes, and other distributions would then need an option.
 - **Should moments that aren't used be checked?** They only have to be numbers, so `1 1 2 6 -5` gives two points with no warning, though no distribution has a negative m4. A warning could point to bad data. A refusal would break rule 5.
-- **Should exponents and `--digits` have practical limits?** They have none, so a slip of the finger can look like a hang. `0e999999999` takes 50 s and 1.2 GB even as a moment that isn't used, and so do ten million digits, with half the memory. A limit would refuse such input at once, but the spec gives none.
 - **Are "digits" significant digits or decimal places?** Significant digits, since sizes and weights span many powers of ten, and a small weight mustn't print as 0.
 - **What if two points look the same at the requested digits?** They couldn't lie in separate brackets, so all the points get more digits, and a message says so.
 
@@ -16,6 +15,7 @@
 5. If my moments can't support the points that I asked for, I get no rule, and I'm told the first condition that fails. If they can, I'm never refused.
 6. The reported errors are what I get if I use the printed digits in exact arithmetic.
 7. No moment is ever dropped, cut short or moved: each word outside a comment is read as exactly the number that it spells, or I get no rule and the word is named.
+8. An exponent or a count of digits that's over its limit is refused at once.
 
 ## Other rules
 - A value that's exactly halfway rounds to the even digit.
@@ -30,4 +30,3 @@
 - A message repeats at most 40 bytes of a bad word. It ends with the hint about comments just when the word has a `#`, even in the part that's left out.
 - Moments beyond the first 2n have to be numbers, but aren't otherwise checked or reported on.
 - Conditions are tried in the order of the moments, so a bad moment is named before a later one that's missing.
-- `--digits` is at most a billion, which only keeps counts of bits from overflowing. Time and memory run out sooner.

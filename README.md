@@ -41,7 +41,7 @@ quadrature: line 4: m3 isn't a decimal or a fraction: #N/A (only a # on its own 
 | Option | Meaning |
 |-|-|
 | `-n`, `--points N` | How many points. The default is one for each two moments. |
-| `-d`, `--digits N` | Significant digits in each point and weight. The default is 15. |
+| `-d`, `--digits N` | Significant digits in each point and weight, from 1 to 1000000. The default is 15. |
 | `--positive` | Refuse moments that would put a point at 0 or below. Use it for sizes. |
 | `--exact-errors` | Print the errors as exact fractions, and not to three digits. |
 

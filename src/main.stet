@@ -22,8 +22,8 @@ Options is cli.Cli {
   file as "FILE", points as "-n --points", digits as "-d --digits"
 }
 
-// Memory runs out long before the top of this range, which keeps counts of bits from overflowing.
-type DigitsOption = Int where 1 <= it <= 1_000_000_000
+// The limit keeps a slip of the finger from looking like a hang.
+type DigitsOption = Int where 1 <= it <= 1_000_000
 
 table Outcome | exit_code: u8 {
   unsupported | 1

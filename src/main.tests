@@ -119,6 +119,10 @@ test "more than a million digits is a bad option, as 0 is" with scenarios {
       expect run_command("--digits {digits}", input: "1 2\n")
         == failure(2, "--digits must be 1 to 1000000 (see --help)")
     }
+
+    // The limit itself is allowed, so the moments are looked at.
+    expect run_command("--digits 1000000", input: "")
+      == failure(1, "the moments support only 0 of 1 point: m0 is missing")
   })
 }
 
