@@ -34,6 +34,25 @@ test "prints the rule and its errors, from a file or standard input" with scenar
   })
 }
 
+test "without --digits, points and weights have 15 digits" with scenarios {
+  stdout = """
+    point              weight             bracket-low        bracket-high
+    0.585786437626905  0.853553390593274  0.585786437626904  0.585786437626905
+    3.41421356237310   0.146446609406726  3.41421356237309   3.41421356237310
+
+    moment  error     relative-error
+    m0      0         0
+    m1      9.42e-17  9.42e-17
+    m2      2.31e-15  1.16e-15
+    m3      1.60e-14  2.67e-15
+
+    """
+
+  with_tool(() => {
+    expect run_command("", input: "1 1 2 6\n") == CommandResult { stdout }
+  })
+}
+
 test "a comment ends with its line, even if lines end in CR alone" with scenarios {
   with_tool(() => {
     expect run_command("-d 2", input: "1 1/2  # m0 and m1\r1/3 1/4\r")
