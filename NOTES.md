@@ -1,11 +1,7 @@
 # Notes
 
 ## Open questions about the spec
-- **Does the list of moments begin with m0 or m1?** Here it begins with m0, the total weight. That's 1 for plain averages, and may be any positive number, such as droplets per cubic meter. A list that begins with m1 usually isn't refused, and gives the rule for another distribution.
-- **Should a negative size be refused by default?** Only `--positive` refuses it, so `1 1 2 3` gives a point at -0.618 with no warning. Making that the default would suit sizes, and other distributions would then need an option.
-- **Should moments that aren't used be checked?** They only have to be numbers, so `1 1 2 6 -5` gives two points with no warning, though no distribution has a negative m4. A warning could point to bad data. A refusal would break rule 5.
-- **Are "digits" significant digits or decimal places?** Significant digits, since sizes and weights span many powers of ten, and a small weight mustn't print as 0.
-- **What if two points look the same at the requested digits?** They couldn't lie in separate brackets, so all the points get more digits, and a message says so.
+None.
 
 ## Rules that must always hold
 1. The rule is the Gaussian one for my moments: before rounding, n points reproduce m0 to m(2n-1) exactly, however severe the cancellation.
@@ -18,6 +14,10 @@
 8. An exponent or a count of digits that's over its limit is refused at once.
 
 ## Other rules
+- The list begins with m0, the total weight. That's 1 for plain averages, and may be any positive number, such as droplets per cubic meter. A list that begins with m1 usually isn't refused, and gives the rule for another distribution.
+- Only `--positive` refuses a point at 0 or below. Without it, `1 1 2 3` gives a point at -0.618, with no warning.
+- Digits are significant digits, and not decimal places.
+- If two points would print alike, all the points get more digits.
 - A value that's exactly halfway rounds to the even digit.
 - Trailing zeros are printed, as they're significant. Zero is `0`. A number gets an exponent if it's below 0.0001, or would need zeros that aren't significant.
 - A bracket is one unit of the last digit wide, or has equal ends if the point is exact. If two brackets would touch, they all get more digits, and each still reaches to its printed point.
@@ -28,5 +28,6 @@
 - White space within a line is a space or a tab. A no-break space is part of a word, even beside a `#`.
 - A word is only blamed for its exponent if it's otherwise a decimal. So `1.2.3e999999` isn't a decimal or a fraction, and `1e999999#` gets the hint about comments.
 - A message repeats at most 40 bytes of a bad word. It ends with the hint about comments just when the word has a `#`, even in the part that's left out.
-- Moments beyond the first 2n have to be numbers, but aren't otherwise checked or reported on.
+- Moments beyond the first 2n only have to be numbers, with exponents within the limit. They aren't otherwise checked or reported on, so `1 1 2 6 -5` gives two points, with no warning.
+- A bad word or a bad option is refused before the moments are judged, so rule 5 is about input that has neither.
 - Conditions are tried in the order of the moments, so a bad moment is named before a later one that's missing.
