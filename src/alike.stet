@@ -63,7 +63,6 @@ proof fn compare_alike(x: Ratio, y: Ratio, digits: Int, tenths: Int, exponent: I
 
   mark = Figures { significand: tenths, exponent: exponent - 1 }
   prove is_mark(mark, digits) and are_on_same_side(x, y, mark.value())
-  compare_in_units(x, mark, exponent)
 }
 
 proof fn compare_in_units(x: Ratio, mark: Figures, exponent: Int) {
@@ -113,10 +112,7 @@ pub proof fn alike_above_floor(floor: Ratio, high: Ratio, x: Ratio, digits: Int)
   prove every mark: Figures {
     if is_mark(mark, digits) { are_on_same_side(high, x, mark.value()) }
   } by {
-    if is_at_most(mark.value(), high) {
-      floor_is_greatest(floor, high, mark, digits)
-      ratio.order_is_transitive(mark.value(), floor, x)
-    }
+    if is_at_most(mark.value(), high) { floor_is_greatest(floor, high, mark, digits) }
   }
 }
 
@@ -185,8 +181,6 @@ pub proof fn floor_is_mark_below(floor: Ratio, x: Ratio, digits: Int) {
     if are_rounded(figures, x, digits, :floor) and is_equal(floor, figures.value()) {
       is_mark(figures, digits) and is_at_most(floor, x)
     }
-  } by {
-    prove is_at_most(figures.value(), x)
   }
 }
 
@@ -214,7 +208,6 @@ pub proof fn alike_below_floor(floor: Ratio, low: Ratio, high: Ratio, x: Ratio, 
           is_at_most(floor, mark.value())
         }
       } by {
-        ratio.order_is_transitive(upper.value(), floor, high)
         marks_are_apart(mark, upper, low, high, digits)
       }
 
@@ -240,7 +233,6 @@ proof fn marks_are_apart(a: Figures, b: Figures, low: Ratio, high: Ratio, digits
     second = Figures { ..first, significand: first.significand + 1 }
     compare_marks(second, b)
     compare_marks(first, a)
-    prove is_at_most(a.value(), first.value()) and is_at_most(second.value(), b.value())
     part_is_tight(low, high, first.value(), second.value(), power(10, digits))
     neighbors_are_not_tight(first.significand, first.exponent, power(10, digits))
   }
@@ -262,6 +254,7 @@ proof fn part_is_tight(low: Ratio, high: Ratio, a: Ratio, b: Ratio, factor: Int)
     (Ratio { ..high, top: -high.top }, Ratio { ..b, top: -b.top })
   }
 
+  // The part is no wider than the whole, and its end is no nearer to 0.
   ratio.order_is_transitive(narrow, wide, end)
   ratio.order_is_transitive(narrow, end, inner_end)
 }

@@ -67,6 +67,8 @@ pub proof fn pivot_sets_margin(best: Polynomial, margin: Ratio, moments: [Intege
   pivot = plain_average(best.coefficients, moments, order - order / 2)
   products.only_leading_term_counts(best.coefficients, best.coefficients, moments, order % 2)
   prove best.square_average(moments, order) == best.leading() * pivot
+
+  // The best polynomial just meets the margin, and no other does better.
   prove excess(best, margin, moments, order) == 0
   prove every trial: Polynomial {
     if trial.tests(order) {

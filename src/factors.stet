@@ -84,9 +84,9 @@ proof fn cofactors_add(
       == cofactor.scale * value_of(sum, x.value)
   } by {
     values_add(terms, sum, a, b, x.value)
-    prove value_of(factor, x.value) * value_of(second, x.value) == of_b.scale * value_of(b, x.value)
   }
 
+  // This is the cofactor that the claim asks for.
   prove cofactor.joins(factor, sum)
 }
 

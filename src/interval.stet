@@ -146,7 +146,6 @@ pub fn enclose(coefficients: [Integer], x: Interval, precision: Size) -> Interva
   spec grid = Grid { low: x.low.value(), high: x.high.value(), length, scale, unit, precision }
   proof big.power_of_two_is_monotonic(bit_length(x.low), length)
   proof big.power_of_two_is_monotonic(bit_length(x.high), length)
-  prove grid.is_valid()
   var sum = Integer.from_int(0)
   for j, coefficient in reverse coefficients {
     carried = sum.mul(x.low).shr(length)

@@ -44,11 +44,14 @@ pub proof fn values_are_equal(coefficients: [Integer], x: Ratio, same_x: Ratio) 
     constant = whole(coefficients[0].value())
     (rest, same_rest) = (value_at(coefficients[1..], x), value_at(coefficients[1..], same_x))
     values_are_equal(coefficients[1..], x, same_x)
+
+    // Each value is the constant, plus its own x times the rest.
     horners_rule(coefficients, x)
     horners_rule(coefficients, same_x)
     ratio.sums_are_equal(constant, constant, times(x, rest), times(same_x, same_rest))
   }
 
+  // Neither value is above the other, so neither sign is.
   ratio.signs_are_ordered(value_at(coefficients, x), value_at(coefficients, same_x))
   ratio.signs_are_ordered(value_at(coefficients, same_x), value_at(coefficients, x))
 }

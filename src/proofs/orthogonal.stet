@@ -118,7 +118,6 @@ proof fn signs_still_alternate(next: [Integer], current: [Integer], previous: [I
   claim has_only_positive_roots(next) and outgrows(next, current)
 
   prove next.size == current.size + 1
-  prove reflected(next, 0) > 0
   prove every factors: Combination {
     if is_recurrence(factors, next, current, previous) { outgrows(next, current) }
   } by {
