@@ -58,7 +58,7 @@ On four cores, 5 points take 4 ms, or half a second at 100,000 digits. The unifo
 ## What's proved and what's tested
 The proofs cover every run that finishes. None says that a run does finish, or that it never stops at one of its own checks.
 
-**Proved,** with the main claims in `solution`, `rule`, `input` and `report`:
+**Proved,** with the main claims in `solution`, `rule`, `input`, `literal` and `report`:
 - **Reading.** Given the input's lines, each word before a line's first lone `#` is read, in order, as exactly the number that it spells. They're refused just when some word isn't a decimal or a fraction, or has an exponent outside -100000 to 100000. The first such word is the one that's found, with which moment it is and which of those is wrong, and no long number or power of ten is worked out first. `notation` says what a number is, without using the reader. Finding where the lines end, and so where a comment ends, is only tested. So is putting the word, its line number and the hint in the message.
 - **Refusing.** The 2n moments that n points need are refused just when a condition fails, and any later ones aren't checked. The first that fails is the one that's found, with exactly how far its moment is from its bound. Putting that in the message, to three digits, is only tested. The conditions are that each moment is there and that squares of polynomials have positive averages, as do x times those squares with `--positive` (`conditions`).
 - **Points.** The polynomial that's derived has degree n and is exactly orthogonal under the moments. Each printed point is one of its roots, rounded to nearest with ties to even, to at least the digits that were asked for. With `--positive`, no root and no printed point is 0 or below.
