@@ -8,14 +8,17 @@ None.
 2. Each point lies in its own bracket, and the brackets are in order and never touch.
 3. No weight is zero or negative.
 4. Every digit of a point or a weight is right: it's the exact value, rounded to nearest.
-5. If my moments can't support the points that I asked for, I get no rule, and I'm told the first condition that fails. If they can, I'm never refused.
+5. If my moments can't support the points that I asked for, I get no rule, and I'm told the first condition that fails. If they can, I'm never refused, unless they miss my `--within`. With `--rounded`, "my moments" here are every possible set.
 6. The reported errors are what I get if I use the printed digits in exact arithmetic.
 7. No moment is ever dropped, cut short or moved: each word outside a comment is read as exactly the number that it spells, or I get no rule and the word is named.
 8. An exponent or a count of digits that's over its limit is refused at once.
+9. With `--rounded`, whatever my moments were before rounding, they support the points that I get, and each of their Gaussian points is from its `least` to its `most`.
+10. No range is wider than its digits need, and I'm never given fewer points than the rules for `--rounded` and `--within` allow.
+11. Apart from `least` and `most`, a rule of K points with `--rounded` has just the numbers that `--positive --points K` gives.
 
 ## Other rules
 - The list begins with m0, the total weight. That's 1 for plain averages, and may be any positive number, such as droplets per cubic meter. A list that begins with m1 usually isn't refused, and gives the rule for another distribution.
-- Only `--positive` refuses a point at 0 or below. Without it, `1 1 2 3` gives a point at -0.618, with no warning.
+- Only `--positive`, or `--rounded`, which implies it, refuses a point at 0 or below. Without them, `1 1 2 3` gives a point at -0.618, with no warning.
 - Digits are significant digits, and not decimal places.
 - If two points would print alike, all the points get more digits.
 - A value that's exactly halfway rounds to the even digit.
@@ -30,4 +33,7 @@ None.
 - A message repeats at most 40 bytes of a bad word. It ends with the hint about comments just when the word has a `#`, even in the part that's left out.
 - Moments beyond the first 2n only have to be numbers, with exponents within the limit. They aren't otherwise checked or reported on, so `1 1 2 6 -5` gives two points, with no warning.
 - A bad word or a bad option is refused before the moments are judged, so rule 5 is about input that has neither.
-- Conditions are tried in the order of the moments, so a bad moment is named before a later one that's missing.
+- Conditions are tried in the order of the moments, so a bad moment is named before a later one that's missing. One that rounding leaves in doubt is named before a later one that fails as written.
+- With `--rounded`, a whole number such as `12` is a decimal, and so is rounded. A decimal 0 has no significant digit, and is taken as exact. No sizes above 0 have such a moment, so it's refused either way.
+- `--within` takes `.5` and `5.`, and a percentage of 100 or more. It takes no sign, exponent, fraction or `%`.
+- `--within` judges the printed digits, so too few `--digits` can cost points, even if every moment is a fraction.
