@@ -23,6 +23,10 @@ const other_line_ends: List<Text> = [
   "\u{2029}",
 ]
 
+// For each moment, `is_decimal` says whether it was written as a decimal, and not as a fraction.
+pub data Moments { values: List<Fraction>, is_decimal: List<Bool> }
+  where values.size == is_decimal.size
+
 pub data BadWord { line_number: Int, order: Size, word: Text, flaw: Flaw }
 
 pub fn BadWord.message(self) -> Text {
@@ -35,7 +39,7 @@ pub fn BadWord.message(self) -> Text {
   "line {@line_number}: m{@order} {complaint}: {excerpt(@word)}{hint}"
 }
 
-pub fn parse_moments(input: [u8]) -> List<Fraction> {
+pub fn parse_moments(input: [u8]) -> Moments {
   // A refusal never waits for a long number or a power of ten to be worked out.
   claim if fails {
     big.Nat.parse_decimal never called and big.Integer.pow never called
@@ -47,7 +51,7 @@ pub fn parse_moments(input: [u8]) -> List<Fraction> {
   parse_lines(text.trim_prefix("\u{feff}").lines())
 }
 
-fn parse_lines(lines: [Str]) -> List<Fraction> {
+fn parse_lines(lines: [Str]) -> Moments {
   // No moment is lost, added or moved. Input is refused just if it has a bad word, and the first
   // of those is named.
   claim if succeeds {
@@ -73,7 +77,10 @@ fn parse_lines(lines: [Str]) -> List<Fraction> {
     }
   }
 
-  numbers.map(number => number.value())
+  Moments {
+    values: numbers.map(number => number.value()),
+    is_decimal: numbers.map(number => number.is_decimal()),
+  }
 }
 
 // A line is cut into words before its comment is looked for, so no word can be cut short.
@@ -85,15 +92,16 @@ spec fn before_comment(words: [List<u8>]) -> [List<u8>] {
   words[..words.find(['#']) else words.size]
 }
 
-spec fn are_denoted(words: [List<u8>], moments: [Fraction]) -> Bool {
-  words.size == moments.size
-    and every i in 0..words.size { denotes(words[i], ratio_of(moments[i])) }
+spec fn are_denoted(words: [List<u8>], moments: Moments) -> Bool {
+  words.size == moments.values.size and every i in 0..words.size {
+    denotes(words[i], ratio_of(moments.values[i])) and moments.is_decimal[i] != words[i].has('/')
+  }
 }
 
 spec fn are_scanned(words: [List<u8>], numbers: [Literal]) -> Bool {
-  words.size == numbers.size
-    and are_moments(words)
-    and every i in 0..words.size { denotes(words[i], numbers[i].ratio()) }
+  words.size == numbers.size and are_moments(words) and every i in 0..words.size {
+    denotes(words[i], numbers[i].ratio()) and numbers[i].is_decimal() != words[i].has('/')
+  }
 }
 
 spec fn is_moment(word: [u8]) -> Bool { is_number(word) and not has_exponent_beyond(word, 100_000) }

@@ -41,7 +41,7 @@ fn written(lines: [Line]) -> Text {
 }
 
 test "just the moments outside comments are read, however the lines end" (lines: List<Line>) {
-  expect parse_moments(written(lines))
+  expect parse_moments(written(lines)).values
     == lines.flat_map(line => line.moments.map(moment => ratio(moment, 1)))
 }
 
@@ -81,7 +81,7 @@ test "each word outside a comment is read whole, or else the first bad one is na
     }
   }
 
-  expect parse_moments(input) == moments
+  expect parse_moments(input).values == moments
 }
 
 test "an exponent is judged by its size, however it's written" {
@@ -96,9 +96,13 @@ test "an exponent is judged by its size, however it's written" {
   start = each("0e", "-1.5E", "100.e", ".001e")
   word = "{start}{each("", "+", "-")}{"0".repeat(each(0, 30))}{size}"
   if is_allowed {
-    expect parse_moments("1 {word}") == [number("1"), number(word)]
+    expect parse_moments("1 {word}").values == [number("1"), number(word)]
   } else {
     refusal = BadWord { line_number: 1, order: 1, word, flaw: :large_exponent }
     expect parse_moments("1 {word} x") fails refusal
   }
+}
+
+test "a moment is a fraction just if it's written with a slash" {
+  expect parse_moments("1 1/1 # 2\n2.5 -6/3 1e3").is_decimal == [true, false, true, false, true]
 }

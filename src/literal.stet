@@ -25,8 +25,12 @@ pub fn scan(text: Str, max_exponent: Size) -> Literal {
     every value: Ratio { denotes(text, value) == (value == result.ratio()) }
   }
 
+  claim if succeeds { result.is_decimal() != text.has('/') }
+
   if text.has('/') { scan_quotient(text) } else { scan_decimal(text, max_exponent) }
 }
+
+pub fn Literal.is_decimal(self) -> Bool { self is :decimal(_, _, _, _) }
 
 pub fn Literal.value(self) -> Fraction {
   claim ratio_of(result) == @ratio()

@@ -2,7 +2,6 @@
 import cli
 import io
 import system
-import ./fraction { Fraction }
 import ./input
 import ./orthogonal
 import ./report
@@ -33,7 +32,7 @@ table Outcome | exit_code: u8 {
 
 type Failure { outcome: Outcome, message: Text }
 
-fn read_moments(file: cli.FileOrDash?) -> List<Fraction> {
+fn read_moments(file: cli.FileOrDash?) -> input.Moments {
   text = io.reader_or_stdin(file?.path()).read_all() catch e {
     fail Failure { outcome: :bad_input, message: "{e}" }
   }
@@ -42,7 +41,7 @@ fn read_moments(file: cli.FileOrDash?) -> List<Fraction> {
 }
 
 fn run(options: Options) {
-  moments = read_moments(options.file)
+  moments = read_moments(options.file).values
   points = options.points else max(moments.size / 2, 1)
   support: orthogonal.Support = if options.positive { :positive } else { :anywhere }
   found = solution.solve(moments, points, support, options.digits) catch e {
