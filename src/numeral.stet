@@ -86,7 +86,7 @@ fn spelled(significand: Integer, exponent: Int, digits: Digits) -> Text {
 }
 
 // Returns floor(log10(|x|)), for an x that isn't 0.
-fn leading_exponent(x: Fraction) -> Int {
+pub fn leading_exponent(x: Fraction) -> Int {
   claim is_at_most(scaled(1, 10, result), magnitude(ratio_of(x)))
   claim is_less(magnitude(ratio_of(x)), scaled(1, 10, result + 1))
 

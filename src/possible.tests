@@ -1,0 +1,37 @@
+import ./helpers { number, numbers }
+import ./input
+
+fn are_equal(found: [Fraction], expected: Str) -> Bool {
+  values = numbers(expected)
+  found.size == values.size and every i in 0..found.size { found[i].compare(values[i]) == 0 }
+}
+
+test "a decimal may be off by half a unit in the given digit, however it's written" {
+  (word, digits, ends) = each(
+    ("1", 3, "0.995 1.005"),
+    ("001.000000", 3, "0.995 1.005"),
+    ("2.5371", 3, "2.5321 2.5421"),
+    ("9.9999", 3, "9.9949 10.0049"),
+    ("0.0010", 1, "0.0005 0.0015"),
+    ("1200", 2, "1150 1250"),
+    ("-25e-8", 2, "-25.5e-8 -24.5e-8"),
+    ("1e100000", 1, "0.5e100000 1.5e100000"),
+    ("1", 1000, "0.{"9".repeat(999)}5 1.{"0".repeat(999)}5"),
+  )
+
+  moment = before_rounding(input.parse_moments(word), digits)[0]
+  expect moment.written == number(word) and are_equal([moment.low, moment.high], ends)
+}
+
+test "a fraction is exact, and so is 0" {
+  word = each("1/1", "-7/3", "0", "0.00e5")
+  moment = before_rounding(input.parse_moments(word), 2)[0]
+  expect are_equal([moment.low, moment.high], "{word} {word}")
+}
+
+test "the extreme sets are alternately high and low" {
+  moments = before_rounding(input.parse_moments("1 2 7/1 30"), 2)
+  expect are_equal(extreme_set(moments, :least), "1.05 1.95 7 29.5")
+  expect are_equal(extreme_set(moments, :most), "0.95 2.05 7 30.5")
+  expect are_equal(written_set(moments), "1 2 7 30")
+}
