@@ -2,27 +2,34 @@
 import cli
 import io
 import system
-import ./input
-import ./orthogonal
+import ./fraction { Fraction }
+import ./input { Moments }
+import ./orthogonal { PointCount }
+import ./possible
+import ./range { Range }
+import ./ranged { Ranged }
 import ./report
-import ./solution
+import ./solution { Solution }
 
 // Turns a distribution's moments m0, m1, m2, ... into Gaussian sample points and weights. Reads
 // them from FILE or standard input, as exact decimals or fractions: 1, 2.5e-6 or 3/4.
 data Options {
   file: cli.FileOrDash?,
-  points: orthogonal.PointCount?,  // how many points, if not one for each two moments
-  digits: DigitsOption = 15,       // significant digits in each point and weight
-  positive: Bool,                  // require every point to be above 0, as sizes are
-  exact_errors: Bool,              // print the errors as exact fractions
+  points: PointCount?,        // how many points, if not one for each two moments
+  digits: DigitsOption = 15,  // significant digits in each point and weight
+  positive: Bool,             // require every point to be above 0, as sizes are
+  exact_errors: Bool,         // print the errors as exact fractions
+  rounded: RoundedOption?,    // the decimals are only good to N digits: give each size a range
 }
 
 Options is cli.Cli {
-  file as "FILE", points as "-n --points", digits as "-d --digits"
+  file as "FILE", points as "-n --points", digits as "-d --digits", rounded as "--rounded N"
 }
 
 // The limit keeps a slip of the finger from looking like a hang.
 type DigitsOption = Int where 1 <= it <= 1_000_000
+
+type RoundedOption = Int where 1 <= it <= 1000
 
 table Outcome | exit_code: u8 {
   unsupported | 1
@@ -32,7 +39,7 @@ table Outcome | exit_code: u8 {
 
 type Failure { outcome: Outcome, message: Text }
 
-fn read_moments(file: cli.FileOrDash?) -> input.Moments {
+fn read_moments(file: cli.FileOrDash?) -> Moments {
   text = io.reader_or_stdin(file?.path()).read_all() catch e {
     fail Failure { outcome: :bad_input, message: "{e}" }
   }
@@ -41,20 +48,37 @@ fn read_moments(file: cli.FileOrDash?) -> input.Moments {
 }
 
 fn run(options: Options) {
-  moments = read_moments(options.file).values
-  points = options.points else max(moments.size / 2, 1)
+  moments = read_moments(options.file)
+  points = options.points else max(moments.values.size / 2, 1)
+  if options.rounded is some(digits) {
+    found = solve_rounded(possible.before_rounding(moments, digits), points, options)
+    print_tables(found.solution, found.ranges, moments.values, options)
+  } else {
+    print_tables(solve_exact(moments.values, points, options), none, moments.values, options)
+  }
+}
+
+fn solve_exact(moments: [Fraction], points: PointCount, options: Options) -> Solution {
   support: orthogonal.Support = if options.positive { :positive } else { :anywhere }
-  found = solution.solve(moments, points, support, options.digits) catch e {
+  solution.solve(moments, points, support, options.digits) catch e {
     fail Failure { outcome: :unsupported, message: report.refusal(e, points) }
   }
+}
 
+fn solve_rounded(moments: [possible.Moment], points: PointCount, options: Options) -> Ranged {
+  ranged.solve(moments, points, options.digits) catch e {
+    fail Failure { outcome: :unsupported, message: report.ranged_refusal(e, points) }
+  }
+}
+
+fn print_tables(found: Solution, ranges: List<Range>?, moments: [Fraction], options: Options) {
   if found.rule.point_digits > options.digits {
     tell("two points would print alike, so the points have {found.rule.point_digits} digits")
   }
 
   style: report.ErrorStyle = if options.exact_errors { :exact } else { :short }
   error_table = report.error_table(found.errors, moments, style)
-  io.with_stdout(add => add("{report.rule_table(found.rule)}\n{error_table}")) catch e {
+  io.with_stdout(add => add("{report.rule_table(found.rule, ranges)}\n{error_table}")) catch e {
     fail Failure { outcome: :output_lost, message: "the output is incomplete: {e}" }
   }
 }

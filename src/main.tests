@@ -223,3 +223,106 @@ test "a reader that goes away ends the tool with 141" with scenarios {
     expect process.wait_for_exit(1m) == 141
   })
 }
+
+// A narrow spray's moments, rounded to 7 digits.
+const spray = """
+  1.000000e9 2.009105e4 4.073336e-1 8.333801e-6
+  1.720605e-10 3.584795e-15 7.536897e-20 1.599065e-24
+  """
+
+const spray_rule = """
+  point     weight   bracket-low  bracket-high  least     most
+  1.738e-5  2.530e8  1.738e-5     1.739e-5      1.718e-5  1.755e-5
+  2.051e-5  6.454e8  2.050e-5     2.051e-5      2.029e-5  2.073e-5
+  2.420e-5  1.017e8  2.419e-5     2.420e-5      2.395e-5  2.449e-5
+
+  moment  error     relative-error
+  m0      1.00e5    0.000100
+  m1      4.39      0.000219
+  m2      0.000143  0.000350
+  m3      4.11e-9   0.000493
+  m4      1.12e-13  0.000646
+  m5      2.90e-18  0.000809
+
+  """
+
+const spray_doubt = "the moments support only 3 of 4 points: "
+  + "the Hankel determinant of m0 to m6 must be positive, but rounding leaves that in doubt"
+
+test "--rounded gives each point a range, or refuses points that are in doubt" with scenarios {
+  with_tool(() => {
+    expect run_command("--rounded 7 -n 3 -d 4", input: spray)
+      == CommandResult { stdout: spray_rule }
+    expect run_command("--rounded 7 -n 4", input: spray) == failure(1, spray_doubt)
+  })
+}
+
+test "with --rounded, a fraction is exact and unused moments aren't judged" with scenarios {
+  stdout = """
+    point  weight  bracket-low  bracket-high  least  most
+    0.537  0.878   0.536        0.537         0.519  0.554
+    4.32   0.122   4.31         4.32          4.26   4.38
+
+    moment  error                      relative-error
+    m0      0                          0
+    m1      -737/500000                -737/500000
+    m2      -3549609/500000000         -394401/140950000
+    m3      -14103378833/500000000000  -14103378833/5000000000000
+
+    """
+
+  with_tool(() => {
+    expect run_command("--rounded 3 -n 2 -d 3 --exact-errors", input: "1/1 1 2.5371 10 -5 0\n")
+      == CommandResult { stdout }
+  })
+}
+
+test "with --rounded, names the first condition that any possible set fails" with scenarios {
+  doubt = "must be positive, but rounding leaves that in doubt"
+  (moments, message) = each(
+    ("", "0 of 2 points: m0 is missing"),
+    ("1 0 1 0", "0 of 2 points: the mean must be positive, but is 0"),
+    ("1 1 2", "1 of 2 points: m3 is missing"),
+    ("1 2 4 8", "1 of 2 points: the variance must be positive, but is 0"),
+    ("1 2 3 8", "1 of 2 points: the variance must be positive, but m2 is about 1.00 too small"),
+    ("1 2 4.1", "1 of 2 points: the variance {doubt}"),
+    ("1 2 4.1 -1", "1 of 2 points: the variance {doubt}"),
+    ("1/1 2/1 4.05 100", "1 of 2 points: the variance {doubt}"),  // It's 0 at the very end.
+    ("1 1 2 4.1", "1 of 2 points: the Hankel determinant of m1 to m3 {doubt}"),
+  )
+
+  with_tool(() => {
+    expect run_command("--rounded 2 -n 2", input: moments)
+      == failure(1, "the moments support only {message}")
+  })
+}
+
+test "a condition in doubt is named before a later one that's in doubt too" with scenarios {
+  with_tool(() => {
+    expect run_command("--rounded 2 -n 3", input: "1 1 2 4.1 1 1").stderr.contains("m1 to m3")
+  })
+}
+
+test "a range has as many digits as the printed points" with scenarios {
+  with_tool(() => {
+    ran = run_command("--rounded 9 -n 2 -d 1", input: "2 23 265 3059")
+    expect ran.stdout.lines()[1..3].map(line => line.words().list()[4..].join(" "))
+      == ["10 12", "11 13"]
+    expect ran.stderr == "quadrature: two points would print alike, so the points have 2 digits\n"
+  })
+}
+
+test "--rounded is from 1 to 1000" with scenarios {
+  with_tool(() => {
+    for digits in [0, -1, 1001] {
+      expect run_command("uniform --rounded {digits}")
+        == failure(2, "--rounded must be 1 to 1000 (see --help)")
+    }
+
+    expect run_command("uniform --rounded 2.5")
+      == failure(2, "--rounded has to be an integer (see --help)")
+    for digits in [1, 1000] {
+      expect run_command("uniform -n 1 --rounded {digits}").exit_code == 0
+    }
+  })
+}

@@ -5,16 +5,23 @@ import ./fraction { Fraction }
 import ./notation { denotes }
 import ./numeral
 import ./orthogonal { Unsupported }
+import ./range { Range }
+import ./ranged { Refusal }
 import ./ratio { Ratio, is_at_most, is_equal, magnitude, ratio_of }
 import ./rule { Rule }
 import ./significant { is_rounded }
 
 const error_digits = 3
 
-pub fn rule_table(rule: Rule) -> Text {
+pub fn rule_table(rule: Rule, ranges: List<Range>?) -> Text {
   var rows: List<List<Text>> = [["point", "weight", "bracket-low", "bracket-high"]]
   for node in rule.nodes {
     rows.push([node.point.text, node.weight.text, node.low.text, node.high.text])
+  }
+
+  if ranges is some(columns) {
+    rows[0].append(["least", "most"])
+    for rank, range in columns { rows[rank + 1].append([range.least.text, range.most.text]) }
   }
 
   unicode.format_table(rows, [])
@@ -77,6 +84,21 @@ pub fn refusal(unsupported: Unsupported, points: Int) -> Text {
       "{quantity(order)} must be positive, but m{order} is about {short_text(amount)} too small"
   }
 
+  too_few(order, points, condition)
+}
+
+pub fn ranged_refusal(refused: Refusal, points: Int) -> Text {
+  match refused {
+    :unsupported(unsupported) => refusal(unsupported, points)
+    :in_doubt(order) => too_few(
+      order,
+      points,
+      "{quantity(order)} must be positive, but rounding leaves that in doubt",
+    )
+  }
+}
+
+fn too_few(order: Size, points: Int, condition: Str) -> Text {
   asked = points.with_noun("point", "points")
   "the moments support only {order / 2} of {asked}: {condition}"
 }

@@ -1,0 +1,53 @@
+// Finds the rule for rounded moments, with the range that each point may lie in.
+import ./fraction { Fraction }
+import ./numeral { Digits }
+import ./orthogonal { Family, PointCount, Unsupported }
+import ./possible { Moment, extreme_set, written_set }
+import ./range { Range }
+import ./solution { Solution }
+
+// The solution is for the moments as they're written.
+pub data Ranged { solution: Solution, ranges: List<Range> }
+
+pub type Refusal =
+  | unsupported(Unsupported)  // The moments fail this condition as they're written.
+  | in_doubt(order: Size)     // They meet this one, but some other possible set doesn't.
+
+pub fn solve(moments: [Moment], points: PointCount, digits: Digits) -> Ranged {
+  used = moments.first_items(2 * min(points, moments.size))
+  (lowest, highest) = extreme_families(used, points)
+  found = solution.solve(written_set(used), points, :positive, digits) catch _ {
+    panic("every possible set supports the points")
+  }
+
+  Ranged { ranges: range.between(lowest, highest, found.rule.point_digits), solution: found }
+}
+
+// If any possible set fails a condition, one of the extreme sets fails it or an earlier one.
+fn extreme_families(moments: [Moment], points: PointCount) -> (Family, Family) {
+  (least, most) = (extreme_set(moments, :least), extreme_set(moments, :most))
+  highest = orthogonal.derive(most, points, :positive) catch e {
+    fail refusal_at(moments, failure_up_to(least, e.order)?.order else e.order)
+  }
+
+  lowest = orthogonal.derive(least, points, :positive) catch e { fail refusal_at(moments, e.order) }
+  (lowest, highest)
+}
+
+// The condition of this order is the first that any possible set fails.
+fn refusal_at(moments: [Moment], order: Size) -> Refusal {
+  if failure_up_to(written_set(moments), order) is some(unsupported) {
+    :unsupported(unsupported)
+  } else {
+    :in_doubt(order)
+  }
+}
+
+// Returns the first condition that the set fails, unless that comes after this order.
+fn failure_up_to(set: [Fraction], order: Size) -> Unsupported? {
+  _ = orthogonal.derive(set, order / 2 + 1, :positive) catch unsupported {
+    return if unsupported.order <= order { unsupported } else { none }
+  }
+
+  none
+}
