@@ -5,6 +5,7 @@ import system
 import ./fraction { Fraction }
 import ./input { Moments }
 import ./orthogonal { PointCount }
+import ./percent { Percent }
 import ./possible
 import ./range { Range }
 import ./ranged { Ranged }
@@ -20,10 +21,15 @@ data Options {
   positive: Bool,             // require every point to be above 0, as sizes are
   exact_errors: Bool,         // print the errors as exact fractions
   rounded: RoundedOption?,    // the decimals are only good to N digits: give each size a range
-}
+  within: Percent?,           // with --rounded, require each range to be within P% of its point
+} where within is none or rounded is not none, "--within needs --rounded"
 
 Options is cli.Cli {
-  file as "FILE", points as "-n --points", digits as "-d --digits", rounded as "--rounded N"
+  file as "FILE",
+  points as "-n --points",
+  digits as "-d --digits",
+  rounded as "--rounded N",
+  within as "--within P"
 }
 
 // The limit keeps a slip of the finger from looking like a hang.
@@ -66,7 +72,7 @@ fn solve_exact(moments: [Fraction], points: PointCount, options: Options) -> Sol
 }
 
 fn solve_rounded(moments: [possible.Moment], points: PointCount, options: Options) -> Ranged {
-  ranged.solve(moments, points, options.digits) catch e {
+  ranged.solve(moments, points, options.digits, options.within) catch e {
     fail Failure { outcome: :unsupported, message: report.ranged_refusal(e, points) }
   }
 }

@@ -326,3 +326,55 @@ test "--rounded is from 1 to 1000" with scenarios {
     }
   })
 }
+
+const spray_too_wide = "point 1 of 3 isn't within 1%: it may be from 1.718e-5 to 1.755e-5"
+
+test "--within names the lowest point whose range is too wide" with scenarios {
+  with_tool(() => {
+    expect run_command("--rounded 7 -n 3 -d 4 --within 1", input: spray)
+      == failure(1, spray_too_wide)
+
+    // The first two points are within this, and so is the third's `least`.
+    expect run_command("--rounded 7 -n 3 -d 4 --within 1.19", input: spray)
+      == failure(1, "point 3 of 3 isn't within 1.19%: it may be from 2.395e-5 to 2.449e-5")
+
+    // The first point's `most` is within this, but not its `least`.
+    expect run_command("--rounded 7 -n 3 -d 4 --within 1.1", input: spray)
+      == failure(1, "point 1 of 3 isn't within 1.1%: it may be from 1.718e-5 to 1.755e-5")
+    expect run_command("--rounded 7 -n 3 -d 4 --within 1.2", input: spray)
+      == CommandResult { stdout: spray_rule }
+    expect run_command("--rounded 7 -n 4 --within 1", input: spray) == failure(1, spray_doubt)
+  })
+}
+
+test "exactly the percentage is fine, and a refusal repeats it as it was typed" with scenarios {
+  stdout = """
+    point  weight  bracket-low  bracket-high  least  most
+    2.00   1.00    2.00         2.00          1.95   2.05
+
+    moment  error  relative-error
+    m0      0      0
+    m1      0      0
+
+    """
+
+  with_tool(() => {
+    expect run_command("--rounded 2 --within 2.5 -d 3", input: "1/1 2\n")
+      == CommandResult { stdout }
+    for typed in ["2.40", "02.4{"9".repeat(2000)}"] {
+      expect run_command("--rounded 2 --within {typed} -d 3", input: "1/1 2\n")
+        == failure(1, "point 1 of 1 isn't within {typed}%: it may be from 1.95 to 2.05")
+    }
+  })
+}
+
+test "a bad --within, or one without --rounded, is a bad option" with scenarios {
+  with_tool(() => {
+    expect run_command("--within 5", input: "1 1 2 6\n")
+      == failure(2, "--within needs --rounded (see --help)")
+    for typed in ["0", "-5", "5%", "1e2"] {
+      expect run_command("uniform --rounded 7 --within {typed}")
+        == failure(2, "--within must be a percentage above 0, such as 5 or 0.25 (see --help)")
+    }
+  })
+}

@@ -2,8 +2,10 @@
 import ./fraction { Fraction }
 import ./numeral { Digits }
 import ./orthogonal { Family, PointCount, Unsupported }
+import ./percent { Percent }
 import ./possible { Moment, extreme_set, written_set }
 import ./range { Range }
+import ./rule { Node }
 import ./solution { Solution }
 
 // The solution is for the moments as they're written.
@@ -12,15 +14,30 @@ pub data Ranged { solution: Solution, ranges: List<Range> }
 pub type Refusal =
   | unsupported(Unsupported)  // The moments fail this condition as they're written.
   | in_doubt(order: Size)     // They meet this one, but some other possible set doesn't.
+  | too_wide(WidePoint)
 
-pub fn solve(moments: [Moment], points: PointCount, digits: Digits) -> Ranged {
+// A point whose range isn't within the limit. `rank` is how many points are below it.
+pub data WidePoint { rank: Size, range: Range, limit: Percent }
+
+pub fn solve(moments: [Moment], points: PointCount, digits: Digits, within: Percent?) -> Ranged {
   used = moments.first_items(2 * min(points, moments.size))
   (lowest, highest) = extreme_families(used, points)
   found = solution.solve(written_set(used), points, :positive, digits) catch _ {
     panic("every possible set supports the points")
   }
 
-  Ranged { ranges: range.between(lowest, highest, found.rule.point_digits), solution: found }
+  ranges = range.between(lowest, highest, found.rule.point_digits)
+  if within is some(limit) { check_within(found.rule.nodes, ranges, limit) }
+  Ranged { solution: found, ranges }
+}
+
+fn check_within(nodes: [Node], ranges: [Range], limit: Percent) {
+  for rank, range in ranges {
+    point = nodes[rank].point.value
+    if not limit.allows(range.least.value, point) or not limit.allows(range.most.value, point) {
+      fail Refusal.too_wide(WidePoint { rank, range, limit })
+    }
+  }
 }
 
 // If any possible set fails a condition, one of the extreme sets fails it or an earlier one.

@@ -95,6 +95,8 @@ pub fn ranged_refusal(refused: Refusal, points: Int) -> Text {
       points,
       "{quantity(order)} must be positive, but rounding leaves that in doubt",
     )
+    :too_wide(wide) => "point {wide.rank + 1} of {points} isn't within {wide.limit.typed}%: "
+      + "it may be from {wide.range.least.text} to {wide.range.most.text}"
   }
 }
 
