@@ -4,7 +4,7 @@ import io
 import system
 import ./fraction { Fraction }
 import ./input { Moments }
-import ./orthogonal { PointCount }
+import ./orthogonal
 import ./percent { Percent }
 import ./possible
 import ./range { Range }
@@ -14,14 +14,15 @@ import ./solution { Solution }
 
 // Turns a distribution's moments m0, m1, m2, ... into Gaussian sample points and weights. Reads
 // them from FILE or standard input, as exact decimals or fractions: 1, 2.5e-6 or 3/4.
+// --rounded implies --positive, and without --points it gives the most that wouldn't be refused.
 data Options {
   file: cli.FileOrDash?,
-  points: PointCount?,        // how many points, if not one for each two moments
-  digits: DigitsOption = 15,  // significant digits in each point and weight
-  positive: Bool,             // require every point to be above 0, as sizes are
-  exact_errors: Bool,         // print the errors as exact fractions
-  rounded: RoundedOption?,    // the decimals are only good to N digits: give each size a range
-  within: Percent?,           // with --rounded, require each range to be within P% of its point
+  points: orthogonal.PointCount?,  // how many points, if not one for each two moments
+  digits: DigitsOption = 15,       // significant digits in each point and weight
+  positive: Bool,                  // require every point to be above 0, as sizes are
+  exact_errors: Bool,              // print the errors as exact fractions
+  rounded: RoundedOption?,         // decimals are rounded to N digits: give each point a range
+  within: Percent?,                // with --rounded, require ranges within P% of their points
 } where within is none or rounded is not none, "--within needs --rounded"
 
 Options is cli.Cli {
@@ -55,26 +56,38 @@ fn read_moments(file: cli.FileOrDash?) -> Moments {
 
 fn run(options: Options) {
   moments = read_moments(options.file)
-  points = options.points else max(moments.values.size / 2, 1)
   if options.rounded is some(digits) {
-    found = solve_rounded(possible.before_rounding(moments, digits), points, options)
+    found = solve_rounded(possible.before_rounding(moments, digits), options)
     print_tables(found.solution, found.ranges, moments.values, options)
   } else {
-    print_tables(solve_exact(moments.values, points, options), none, moments.values, options)
+    print_tables(solve_exact(moments.values, options), none, moments.values, options)
   }
 }
 
-fn solve_exact(moments: [Fraction], points: PointCount, options: Options) -> Solution {
+fn solve_exact(moments: [Fraction], options: Options) -> Solution {
+  points = options.points else max(moments.size / 2, 1)
   support: orthogonal.Support = if options.positive { :positive } else { :anywhere }
   solution.solve(moments, points, support, options.digits) catch e {
     fail Failure { outcome: :unsupported, message: report.refusal(e, points) }
   }
 }
 
-fn solve_rounded(moments: [possible.Moment], points: PointCount, options: Options) -> Ranged {
-  ranged.solve(moments, points, options.digits, options.within) catch e {
-    fail Failure { outcome: :unsupported, message: report.ranged_refusal(e, points) }
+fn solve_rounded(moments: [possible.Moment], options: Options) -> Ranged {
+  if options.points is some(points) {
+    return ranged.solve(moments, points, options.digits, options.within) catch e {
+      fail Failure { outcome: :unsupported, message: report.ranged_refusal(e, points) }
+    }
   }
+
+  choice = ranged.most_points(moments, options.digits, options.within) catch e {
+    fail Failure { outcome: :unsupported, message: report.ranged_refusal(e, 1) }
+  }
+
+  if choice.one_more is some(refusal) {
+    tell(report.fewer_points(choice.found.ranges.size, refusal))
+  }
+
+  take choice.found
 }
 
 fn print_tables(found: Solution, ranges: List<Range>?, moments: [Fraction], options: Options) {

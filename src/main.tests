@@ -378,3 +378,103 @@ test "a bad --within, or one without --rounded, is a bad option" with scenarios 
     }
   })
 }
+
+test "without --points, --rounded uses as many as aren't in doubt, and says why" with scenarios {
+  with_tool(() => {
+    expect run_command("--rounded 7 -d 4", input: spray) == CommandResult {
+      stdout: spray_rule,
+      stderr: "quadrature: using 3 points, since {spray_doubt}\n",
+    }
+
+    // An odd moment at the end couldn't have made another point.
+    expect run_command("--rounded 7 -d 4", input: spray.words().list()[..7].join(" "))
+      == CommandResult { stdout: spray_rule }
+  })
+}
+
+test "without --points, --within uses as many as are within it" with scenarios {
+  stdout = """
+    point     weight   bracket-low  bracket-high  least     most
+    1.843e-5  5.713e8  1.842e-5     1.843e-5      1.842e-5  1.844e-5
+    2.231e-5  4.287e8  2.230e-5     2.231e-5      2.230e-5  2.231e-5
+
+    moment  error    relative-error
+    m0      0        0
+    m1      2.31     0.000115
+    m2      9.65e-5  0.000237
+    m3      3.05e-9  0.000366
+
+    """
+
+  with_tool(() => {
+    expect run_command("--rounded 7 --within 1 -d 4", input: spray)
+      == CommandResult { stdout, stderr: "quadrature: using 2 points, since {spray_too_wide}\n" }
+  })
+}
+
+test "the reason for fewer points is the refusal of just one more" with scenarios {
+  stdout = """
+    point             weight            bracket-low       bracket-high      least             most
+    2.00000000000000  1.00000000000000  2.00000000000000  2.00000000000000  1.99999850000074  2.00000150000076
+
+    moment  error  relative-error
+    m0      0      0
+    m1      0      0
+
+    """
+
+  reason = "the moments support only 1 of 2 points: the variance must be positive, but is 0"
+  with_tool(() => {
+    for moments in ["1 2 4 8\n", "1 2 4 8 16 32 64 128"] {
+      expect run_command("--rounded 7", input: moments)
+        == CommandResult { stdout, stderr: "quadrature: using 1 point, since {reason}\n" }
+    }
+  })
+}
+
+test "if every count is refused, the refusal is the one for 1 point" with scenarios {
+  (arguments, moments, message) = each(
+    ("", "", "the moments support only 0 of 1 point: m0 is missing"),
+    ("", "1", "the moments support only 0 of 1 point: m1 is missing"),
+    (
+      "",
+      "1 0 1 0 3 0",
+      "the moments support only 0 of 1 point: the mean must be positive, but is 0",
+    ),
+    (
+      "--within 0.01",
+      spray,
+      "point 1 of 1 isn't within 0.01%: it may be from 2.009e-5 to 2.010e-5",
+    ),
+  )
+
+  with_tool(() => {
+    expect run_command("--rounded 7 -d 4 {arguments}", input: moments) == failure(1, message)
+  })
+}
+
+// The sizes are 1 and 2, and their mean has too many digits to print.
+test "a count is used even if a smaller one would be refused" with scenarios {
+  moments = "3/1 4/1 6/1 10/1 18/1 34/1"
+  with_tool(() => {
+    expect run_command("--rounded 7 --within 1 -d 2 -n 1", input: moments)
+      == failure(1, "point 1 of 1 isn't within 1%: it may be from 1.3 to 1.4")
+    ran = run_command("--rounded 7 --within 1 -d 2", input: moments)
+    expect ran.exit_code == 0 and ran.stderr.starts_with("quadrature: using 2 points, since ")
+  })
+}
+
+test "the note on extra digits comes second, and only for the printed rule" with scenarios {
+  moments = "2 23 265 3059 35377 409883"
+  with_tool(() => {
+    expect run_command("--rounded 9 -d 1", input: moments).stderr.lines() == [
+      "quadrature: using 2 points, since the moments support only 2 of 3 points: "
+        + "the Hankel determinant of m0 to m4 must be positive, but is 0",
+      "quadrature: two points would print alike, so the points have 2 digits",
+    ]
+
+    // Two points would need extra digits, but one doesn't.
+    expect run_command("--rounded 9 -d 1 --within 1", input: "2/1 18/1 162.08 1460.16").stderr
+      == "quadrature: using 1 point, since point 1 of 2 isn't within 1%: it may be from 8.7 to 8.9\n"
+  })
+}

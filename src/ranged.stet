@@ -19,6 +19,30 @@ pub type Refusal =
 // A point whose range isn't within the limit. `rank` is how many points are below it.
 pub data WidePoint { rank: Size, range: Range, limit: Percent }
 
+// `one_more` is why there isn't another point, if there are moments for one.
+pub data Choice { found: Ranged, one_more: Refusal? }
+
+// Fails with the refusal for 1 point if every count is refused. A count can be within the limit
+// though a smaller one isn't, so this tries them from the top.
+pub fn most_points(moments: [Moment], digits: Digits, within: Percent?) -> Choice {
+  var points: PointCount = max(moments.size / 2, 1), one_more: Refusal? = none
+  loop {
+    found = solve(moments, points, digits, within) catch refusal {
+      fewer = match refusal {
+        :unsupported(unsupported) => unsupported.order / 2
+        :in_doubt(order) => order / 2
+        :too_wide(_) => points - 1
+      }
+
+      points = PointCount.of(fewer) else fail refusal
+      one_more = refusal
+      continue
+    }
+
+    return Choice { found, one_more }
+  }
+}
+
 pub fn solve(moments: [Moment], points: PointCount, digits: Digits, within: Percent?) -> Ranged {
   used = moments.first_items(2 * min(points, moments.size))
   (lowest, highest) = extreme_families(used, points)

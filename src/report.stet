@@ -100,6 +100,10 @@ pub fn ranged_refusal(refused: Refusal, points: Int) -> Text {
   }
 }
 
+pub fn fewer_points(points: Int, one_more: Refusal) -> Text {
+  "using {points.with_noun("point", "points")}, since {ranged_refusal(one_more, points + 1)}"
+}
+
 fn too_few(order: Size, points: Int, condition: Str) -> Text {
   asked = points.with_noun("point", "points")
   "the moments support only {order / 2} of {asked}: {condition}"
