@@ -7,8 +7,8 @@ from decimal import Context, Decimal
 from fractions import Fraction
 
 
-def nodes(moments, digits):
-    command = [os.environ["PROGRAM"], f"--digits={digits}"]
+def nodes(moments, digits, *arguments):
+    command = [os.environ["PROGRAM"], f"--digits={digits}", *arguments]
     text = "\n".join(map(str, moments))
     ran = subprocess.run(command, input=text, capture_output=True, text=True, timeout=120, check=True)
     return [line.split() for line in ran.stdout.split("\n\n")[0].splitlines()[1:]]
@@ -35,6 +35,8 @@ def refusal(text, *arguments):
 slow_moments = "1e100000\n" * 300_000
 assert "line 300001: m300000 has an exponent outside" in refusal(slow_moments + "1e100001")
 assert "--digits must be" in refusal(slow_moments, "--digits=1000001")
+assert "--rounded must be" in refusal(slow_moments, "--rounded=1001")
+assert "--within must be" in refusal(slow_moments, "--rounded=7", "--within=0")
 
 chebyshev_rule(500, 8, "0.0020000000")
 
@@ -43,3 +45,17 @@ chebyshev_rule(256, 5, "0.0039062")
 
 # The normal distribution's largest point of three is the square root of 3.
 assert nodes([1, 0, 1, 0, 3, 0], 50_000)[2][0] == str(Context(prec=50_000).sqrt(Decimal(3)))
+
+# On 0 to 4, Chebyshev's moments are whole numbers. At 1000 digits they move no printed digit, so
+# each range is its point's bracket.
+rule = nodes([math.comb(2 * k, k) for k in range(40)], 100, "--rounded=1000")
+assert len(rule) == 20 and all(node[4:] == node[2:4] for node in rule)
+
+# The counts that are far beyond what 7 digits support aren't tried one by one.
+uniform = [Context(prec=7).divide(1, k + 1) for k in range(20_000)]
+assert len(nodes(uniform, 15, "--rounded=7")) == 5
+
+# A refusal repeats a range in full, however long it is.
+arguments = [os.environ["PROGRAM"], "--rounded=2", "--within=1", "--digits=100000"]
+ran = subprocess.run(arguments, input="1/1 2", capture_output=True, text=True, timeout=120)
+assert ran.returncode == 1 and ran.stderr.endswith(f"from 1.95{'0' * 99_997} to 2.05{'0' * 99_997}\n")

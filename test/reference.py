@@ -4,6 +4,7 @@
 The model shares no method with the program. It eliminates in the whole Hankel matrix, bisects each
 root, and takes each weight from a Lagrange polynomial.
 """
+import itertools
 import math
 import os
 import random
@@ -150,6 +151,20 @@ def first_failure(moments, positive):
     return None
 
 
+def condition(order):
+    names = ["the total weight", "the mean", "the variance"]
+    name = names[order] if order < 3 else f"the Hankel determinant of m{order % 2} to m{order}"
+    return f"{name} must be positive"
+
+
+def shortfall(order, amount):
+    return f"m{order} is about {written(rounded(amount, 3, ROUND_UP), 3)} too small" if amount else "is 0"
+
+
+def counted(n):
+    return f"{n} point{'s' if n > 1 else ''}"
+
+
 def check_refusal(moments, positive):
     """Returns the order of the moment that's refused, if any."""
     ran = run(moments, *(["--positive"] if positive else []))
@@ -160,13 +175,10 @@ def check_refusal(moments, positive):
         return None
 
     order, amount = failure
-    names = ["the total weight", "the mean", "the variance"]
-    name = names[order] if order < 3 else f"the Hankel determinant of m{order % 2} to m{order}"
-    size = f"m{order} is about {written(rounded(amount, 3, ROUND_UP), 3)} too small" if amount else "is 0"
     assert (ran.returncode, ran.stdout) == (1, "")
     assert ran.stderr == (
-        f"quadrature: the moments support only {order // 2} of {len(moments) // 2} "
-        f"point{'s' if len(moments) > 2 else ''}: {name} must be positive, but {size}\n"
+        f"quadrature: the moments support only {order // 2} of {counted(len(moments) // 2)}: "
+        f"{condition(order)}, but {shortfall(order, amount)}\n"
     )
     return order
 
@@ -226,6 +238,112 @@ def check_awkward_atoms(generator):
     return point_digits > digits
 
 
+def possible_sets(words, precision, generator):
+    """Returns every set that has each moment at an end, and some that are in between.
+
+    The model doesn't know which of them are the extremes.
+    """
+    ends = []
+    for word in words:
+        slack = 0 if "/" in word else 5 * Fraction(10) ** (Decimal(word).adjusted() - precision)
+        ends.append((Fraction(word) - slack, Fraction(word) + slack))
+    inside = [
+        [low + (high - low) * Fraction(generator.randint(0, 16), 16) for low, high in ends] for _ in range(4)
+    ]
+    return [list(corner) for corner in itertools.product(*map(set, ends))] + inside
+
+
+def roots_above(polynomial, x):
+    """Descartes' rule of signs is exact when all the roots are real."""
+    shifted = [
+        sum(math.comb(k, j) * polynomial[k] * x ** (k - j) for k in range(j, len(polynomial)))
+        for j in range(len(polynomial))
+    ]
+    signs = [coefficient > 0 for coefficient in shifted if coefficient]
+    return sum(a != b for a, b in zip(signs, signs[1:]))
+
+
+def root_versus(polynomial, rank, x):
+    """Returns -1, 0 or 1, as the root of this rank is below, at or above x."""
+    not_above = len(polynomial) - 1 - roots_above(polynomial, x)
+    return 1 if rank >= not_above else 0 if rank == not_above - 1 and value(polynomial, x) == 0 else -1
+
+
+def check_range(cells, rank, polynomials, digits):
+    """Every set's point is in the range, and some set's is outside any narrower one."""
+    least, most = map(Fraction, cells)
+    assert cells == [written(least, digits), written(most, digits)]
+    context = Context(prec=digits)
+    above_least = Fraction(context.next_plus(Decimal(cells[0])))
+    below_most = Fraction(context.next_minus(Decimal(cells[1])))
+    assert all(root_versus(p, rank, least) >= 0 >= root_versus(p, rank, most) for p in polynomials)
+    assert any(root_versus(p, rank, above_least) < 0 for p in polynomials)
+    assert any(root_versus(p, rank, below_most) > 0 for p in polynomials)
+
+
+def check_rounded_count(words, n, precision, digits, within, generator):
+    """Checks a run with --points. Returns it, and its refusal if it has one."""
+    options = [f"--points={n}", f"--digits={digits}"]
+    ran = run(words, *options, f"--rounded={precision}")
+    sets = possible_sets(words[: 2 * n], precision, generator)
+    failures = [failure[0] for moments in sets if (failure := first_failure(moments, True))]
+    if failures:
+        order = min(failures)
+        as_written = first_failure([Fraction(word) for word in words[: order + 1]], True)
+        reason = shortfall(*as_written) if as_written else "rounding leaves that in doubt"
+        refusal = f"the moments support only {order // 2} of {counted(n)}: {condition(order)}, but {reason}"
+    else:
+        exact = run(words, *options, "--positive")
+        assert (ran.returncode, ran.stderr) == (0, exact.stderr)
+        rows, error_rows = tables(ran.stdout)
+        assert [[row[:4] for row in rows], error_rows] == tables(exact.stdout)
+        point_digits = int(exact.stderr.split()[-2]) if exact.stderr else digits
+        polynomials = [solve_hankel(moments, n) for moments in sets]
+        refusal = None
+        for rank, (point, _, _, _, least, most) in enumerate(rows):
+            check_range([least, most], rank, polynomials, point_digits)
+            share = max(abs(Fraction(end) / Fraction(point) - 1) for end in [least, most])
+            if within and not refusal and 100 * share > Fraction(within):
+                refusal = f"point {rank + 1} of {n} isn't within {within}%: it may be from {least} to {most}"
+
+    limited = run(words, *options, f"--rounded={precision}", f"--within={within}") if within else ran
+    expected = (1, "", f"quadrature: {refusal}\n") if refusal else (0, ran.stdout, ran.stderr)
+    assert (limited.returncode, limited.stdout, limited.stderr) == expected
+    return ran, refusal
+
+
+def check_rounded(generator):
+    """Checks each count of points, and then the count that's chosen. Returns the refusals."""
+    most = generator.randint(1, 4)
+    center = generator.choice([0, 0, 10, 100, 1000])
+    scale = Fraction(10) ** generator.randint(-6, 2)
+    atoms = [
+        ((center + Fraction(generator.randint(1, 99), 3)) * scale, Fraction(generator.randint(1, 99), 7))
+        for _ in range(most + generator.randint(0, 2))
+    ]
+    precision = generator.choice([1, 2, 3, 5, 7, 10, 14, 20])
+    words = []
+    for order in range(2 * most + generator.randint(0, 1)):
+        moment = sum(weight * point**order for point, weight in atoms)
+        kept = max(precision + generator.choice([0, 0, 0, -1, 4]), 1)
+        is_exact = generator.random() < 0.25
+        words.append(f"{moment.numerator}/{moment.denominator}" if is_exact else written(rounded(moment, kept), kept))
+
+    digits = generator.choice([1, 2, 3, 6, 15])
+    within = generator.choice([None, None, "0.01", "1.0", "5", "10", "25"])
+    runs = {n: check_rounded_count(words, n, precision, digits, within, generator) for n in range(1, most + 1)}
+    n = max((n for n in runs if not runs[n][1]), default=0)
+    if n == 0:
+        expected = (1, "", f"quadrature: {runs[1][1]}\n")
+    else:
+        note = f"quadrature: using {counted(n)}, since {runs[n + 1][1]}\n" if n < most else ""
+        expected = (0, runs[n][0].stdout, note + runs[n][0].stderr)
+    limit = [f"--within={within}"] if within else []
+    ran = run(words, f"--digits={digits}", f"--rounded={precision}", *limit)
+    assert (ran.returncode, ran.stdout, ran.stderr) == expected
+    return [refusal or "" for _, refusal in runs.values()]
+
+
 def main():
     assert check([Fraction(1, order + 1) for order in range(24)], 40)
     assert check([Fraction(math.factorial(order)) for order in range(24)], 25)
@@ -246,6 +364,11 @@ def main():
 
     crowded = sum(check_awkward_atoms(generator) for _ in range(300))
     assert 10 < crowded < 290, "the cases should have both crowded and separate points"
+
+    refusals = [check_rounded(generator) for _ in range(120)]
+    for kind in ["in doubt", "too small", "isn't within"]:
+        assert any(kind in refusal for counts in refusals for refusal in counts), kind
+    assert any(counts[0] and not counts[-1] for counts in refusals), "some should skip a refused count"
 
 
 main()
