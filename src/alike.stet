@@ -22,24 +22,38 @@ pub spec fn are_alike(x: Ratio, y: Ratio, digits: Int) -> Bool {
 }
 
 // Rounding only changes at marks that have one more digit.
-pub proof fn rounding_is_shared(value: Ratio, x: Ratio, y: Ratio, digits: Int, mark_digits: Int) {
+pub proof fn rounding_is_shared(
+  value: Ratio,
+  x: Ratio,
+  y: Ratio,
+  digits: Int,
+  mark_digits: Int,
+  rounding: Round,
+) {
   require 1 <= digits < mark_digits,
     are_alike(x, y, mark_digits),
-    is_rounded(value, x, digits, :half_even)
-  claim is_rounded(value, y, digits, :half_even)
+    is_rounded(value, x, digits, rounding)
+  claim is_rounded(value, y, digits, rounding)
 
   prove every figures: Figures {
-    if are_rounded(figures, x, digits, :half_even) { are_rounded(figures, y, digits, :half_even) }
+    if are_rounded(figures, x, digits, rounding) { are_rounded(figures, y, digits, rounding) }
   } by {
-    figures_are_shared(figures, x, y, digits, mark_digits)
+    figures_are_shared(figures, x, y, digits, mark_digits, rounding)
   }
 }
 
-proof fn figures_are_shared(figures: Figures, x: Ratio, y: Ratio, digits: Int, mark_digits: Int) {
+proof fn figures_are_shared(
+  figures: Figures,
+  x: Ratio,
+  y: Ratio,
+  digits: Int,
+  mark_digits: Int,
+  rounding: Round,
+) {
   require 1 <= digits < mark_digits,
     are_alike(x, y, mark_digits),
-    are_rounded(figures, x, digits, :half_even)
-  claim are_rounded(figures, y, digits, :half_even)
+    are_rounded(figures, x, digits, rounding)
+  claim are_rounded(figures, y, digits, rounding)
 
   (a, b) = (in_units(x, figures.exponent), in_units(y, figures.exponent))
   significant.powers_grow(digits, mark_digits)
@@ -51,7 +65,7 @@ proof fn figures_are_shared(figures: Figures, x: Ratio, y: Ratio, digits: Int, m
     compare_alike(x, y, mark_digits, tenths.significand, figures.exponent)
   }
 
-  quotient_is_shared(figures.significand, a, b, digits)
+  quotient_is_shared(figures.significand, a, b, digits, rounding)
 }
 
 proof fn compare_alike(x: Ratio, y: Ratio, digits: Int, tenths: Int, exponent: Int) {
@@ -80,21 +94,32 @@ proof fn equals_compare_alike(x: Ratio, y: Ratio, other: Ratio) {
   claim are_on_same_side(x, y, other)
 }
 
-proof fn quotient_is_shared(quotient: Int, a: Ratio, b: Ratio, digits: Int) {
+proof fn quotient_is_shared(quotient: Int, a: Ratio, b: Ratio, digits: Int, rounding: Round) {
   require digits >= 1,
     has_whole_digits(a, digits),
-    is_rounded_quotient(quotient, a.top, a.bottom, :half_even)
+    is_rounded_quotient(quotient, a.top, a.bottom, rounding)
   require every tenths: Figures {
     if is_mark(tenths, digits + 1) {
       are_on_same_side(a, b, Ratio { top: tenths.significand, bottom: 10 })
     }
   }
 
-  claim has_whole_digits(b, digits) and is_rounded_quotient(quotient, b.top, b.bottom, :half_even)
+  claim has_whole_digits(b, digits) and is_rounded_quotient(quotient, b.top, b.bottom, rounding)
 
   // These are the places, in tenths, where the count of digits or the rounding changes.
   limit = power(10, digits)
-  prove every n in [-10 * limit, -limit, limit, 10 * limit, 10 * quotient - 5, 10 * quotient + 5] {
+  near = 10 * quotient
+  prove every n in [
+    -10 * limit,
+    -limit,
+    limit,
+    10 * limit,
+    near - 10,
+    near - 5,
+    near,
+    near + 5,
+    near + 10,
+  ] {
     if -10 * limit <= n <= 10 * limit { are_on_same_side(a, b, Ratio { top: n, bottom: 10 }) }
   } by {
     prove is_mark(Figures { significand: n, exponent: 0 }, digits + 1)

@@ -44,6 +44,11 @@ pub spec fn has_root(coefficients: [Integer], low: Ratio, high: Ratio, sign_abov
     }
 }
 
+// So there's a root in the interval, and neither end is one.
+pub spec fn changes_sign(coefficients: [Integer], bounds: Interval) -> Bool {
+  sign_of_value(coefficients, bounds.least()) * sign_of_value(coefficients, bounds.greatest()) < 0
+}
+
 // A root may be irrational, so claims name it by two fractions that it's between.
 pub spec data Span { low: Ratio, high: Ratio }
 
@@ -67,11 +72,19 @@ pub spec fn Span.is_like(self, stand_in: Ratio, digits: Int) -> Bool {
   }
 }
 
+// Wherever in the span the root is, it rounds to `printed`.
+pub spec fn Span.rounds_to(self, printed: Ratio, digits: Int, rounding: Round) -> Bool {
+  every x: Ratio {
+    if @allows(x) { significant.is_rounded(printed, x, digits, rounding) }
+  }
+}
+
 // The polynomial's leading coefficient is positive, its roots are real and simple, and `bounds`
 // isolates the one that has `rank` others below it.
 pub fn Root.new(coefficients: [Integer], bounds: Interval, rank: Size) -> Root {
   from coefficients
-  claim result.coefficients == coefficients
+  claim result.coefficients == coefficients and result.bounds.is_inside(bounds)
+  claim changes_sign(coefficients, bounds)
 
   roots_above = coefficients.size - 2 - rank
   sign_above = if roots_above % 2 == 0 { 1 } else { -1 }

@@ -1,7 +1,6 @@
 // Builds the Gaussian rule as it will be printed, and checks it in exact arithmetic.
 import big { Integer }
 import parallel
-import ./alike
 import ./fraction { Fraction, is_below }
 import ./interval { Interval }
 import ./isolation
@@ -39,15 +38,9 @@ pub spec fn is_gaussian(node: Node, family: Family, point_digits: Int, weight_di
   opaque
   any span: Span, around: Interval {
     span.has_root_of(family.last)
-      and rounds_to(span, ratio_of(node.point.value), point_digits)
+      and span.rounds_to(ratio_of(node.point.value), point_digits, :half_even)
       and span.is_inside(around)
       and is_weight(ratio_of(node.weight.value), family, around, weight_digits)
-  }
-}
-
-spec fn rounds_to(span: Span, printed: Ratio, digits: Int) -> Bool {
-  every x: Ratio {
-    if span.allows(x) { is_rounded(printed, x, digits, :half_even) }
   }
 }
 

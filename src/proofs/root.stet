@@ -69,3 +69,27 @@ proof fn boundary_picks_side(
     if side == -1 { alike.alike_below_floor(boundary, low, high, x, digits) }
   }
 }
+
+pub proof fn stand_in_rounds_alike(
+  span: Span,
+  stand_in: Ratio,
+  printed: Ratio,
+  narrowed: Interval,
+  around: Interval,
+  digits: Int,
+  mark_digits: Int,
+  rounding: Round,
+) {
+  require 1 <= digits < mark_digits, narrowed.is_inside(around), span.is_inside(narrowed)
+  require span.is_like(stand_in, mark_digits),
+    significant.is_rounded(printed, stand_in, digits, rounding)
+  claim span.is_inside(around) and span.rounds_to(printed, digits, rounding)
+
+  ratio.order_is_transitive(around.least(), narrowed.least(), span.low)
+  ratio.order_is_transitive(span.high, narrowed.greatest(), around.greatest())
+  prove every x: Ratio {
+    if span.allows(x) { significant.is_rounded(printed, x, digits, rounding) }
+  } by {
+    alike.rounding_is_shared(printed, stand_in, x, digits, mark_digits, rounding)
+  }
+}

@@ -23,18 +23,20 @@ proof fn stand_in_gives_point(
 
   prove every span: Span {
     if span.is_inside(narrowed) and span.is_like(stand_in, mark_digits) {
-      span.is_inside(around) and rounds_to(span, ratio_of(node.point.value), point_digits)
+      span.is_inside(around)
+        and span.rounds_to(ratio_of(node.point.value), point_digits, :half_even)
     }
   } by {
-    ratio.order_is_transitive(around.least(), narrowed.least(), span.low)
-    ratio.order_is_transitive(span.high, narrowed.greatest(), around.greatest())
-    prove every x: Ratio {
-      if span.allows(x) {
-        is_rounded(ratio_of(node.point.value), x, point_digits, :half_even)
-      }
-    } by {
-      alike.rounding_is_shared(ratio_of(node.point.value), stand_in, x, point_digits, mark_digits)
-    }
+    root.stand_in_rounds_alike(
+      span,
+      stand_in,
+      ratio_of(node.point.value),
+      narrowed,
+      around,
+      point_digits,
+      mark_digits,
+      :half_even,
+    )
   }
 }
 
@@ -44,7 +46,8 @@ proof fn point_is_positive(node: Node, family: Family, point_digits: Int, weight
   claim node.point.value.numerator.value() > 0
 
   prove every span: Span {
-    if span.has_root_of(family.last) and rounds_to(span, ratio_of(node.point.value), point_digits) {
+    if span.has_root_of(family.last)
+        and span.rounds_to(ratio_of(node.point.value), point_digits, :half_even) {
       node.point.value.numerator.value() > 0
     }
   } by {
@@ -55,7 +58,7 @@ proof fn point_is_positive(node: Node, family: Family, point_digits: Int, weight
 proof fn span_rounds_above_zero(span: Span, coefficients: [Integer], printed: Ratio, digits: Int) {
   require has_only_positive_roots(coefficients),
     span.has_root_of(coefficients),
-    rounds_to(span, printed, digits)
+    span.rounds_to(printed, digits, :half_even)
   claim printed.top > 0
 
   if span.low.top <= 0 { polynomial.keeps_sign_up_to_zero(coefficients, span.low) }
