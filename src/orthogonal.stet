@@ -127,7 +127,7 @@ spec fn margin_for(shortfall: Fraction, denominator: Integer) -> Ratio {
   }
 }
 
-spec fn Unsupported.is_first_failure(self, moments: Common, support: Support) -> Bool {
+pub spec fn Unsupported.is_first_failure(self, moments: Common, support: Support) -> Bool {
   meet_conditions(moments.numerators, @order, support)
     and not meet_conditions(moments.numerators, @order + 1, support)
     and @is_true_of(moments)

@@ -1,38 +1,162 @@
 // What moments may have been before they were rounded. A choice of one value for each moment is a
 // possible set.
 import big { Integer }
+import ./conditions { has_positive_squares }
+import ./content { Common }
 import ./fraction { Fraction }
 import ./input { Moments }
+import ./markov
 import ./numeral { Digits }
+import ./orthogonal { Family, PointCount, Unsupported, meet_conditions }
+import ./polynomial
+import ./ratio { Ratio, is_at_most, is_between, is_less, magnitude, minus, plus, ratio_of, scaled }
+
+part proofs/possible
 
 // A moment as it's written, and the ends of what it may have been.
-pub data Moment { written: Fraction, low: Fraction, high: Fraction }
+pub type Moment {
+  pub readonly written: Fraction,
+  pub readonly low: Fraction,
+  pub readonly high: Fraction,
+}
+  claim is_between(ratio_of(@written), ratio_of(@low), ratio_of(@high))
 
-// Each decimal may be off by half a unit in the last of this many significant digits.
+// `set` is the first moments of a possible set.
+pub spec fn is_possible(set: Common, moments: [Moment]) -> Bool {
+  set.numerators.size <= moments.size and every k in 0..set.numerators.size {
+    is_between(
+      Ratio { top: set.numerators[k].value(), bottom: set.denominator.value() },
+      ratio_of(moments[k].low),
+      ratio_of(moments[k].high),
+    )
+  }
+}
+
+// Every possible set meets the first `count` conditions for sizes above 0.
+pub spec fn all_meet(moments: [Moment], count: Int) -> Bool {
+  opaque
+  count <= moments.size and every set: Common {
+    if is_possible(set, moments) and count <= set.numerators.size {
+      meet_conditions(set.numerators, count, :positive)
+    }
+  }
+}
+
+// Some possible set fails the condition of this order, or the moment is missing.
+pub spec fn any_fails(moments: [Moment], order: Int) -> Bool {
+  opaque
+  order == moments.size or any set: Common {
+    is_possible(set, moments)
+      and order < set.numerators.size
+      and not has_positive_squares(set.numerators, order)
+  }
+}
+
 pub fn before_rounding(moments: Moments, digits: Digits) -> List<Moment> {
+  claim result.size == moments.values.size and every k in 0..result.size {
+    result[k].stands_for(moments.values[k], moments.is_decimal[k], digits)
+  }
+
   List.filled_by(
     moments.values.size,
     k => widened(moments.values[k], moments.is_decimal[k], digits),
   )
 }
 
+// A decimal may be off by half a unit in the last of this many significant digits.
+spec fn Moment.stands_for(self, written: Fraction, is_decimal: Bool, digits: Int) -> Bool {
+  opaque
+  value = ratio_of(written)
+  if not is_decimal or value.top == 0 {
+    return @written == written and @low == written and @high == written
+  }
+
+  @written == written and any first: Int {
+    is_at_most(scaled(1, 10, first), magnitude(value))
+      and is_less(magnitude(value), scaled(1, 10, first + 1))
+      and ratio_of(@low) == minus(value, scaled(5, 10, first - digits))
+      and ratio_of(@high) == plus(value, scaled(5, 10, first - digits))
+  }
+}
+
 fn widened(written: Fraction, is_decimal: Bool, digits: Digits) -> Moment {
+  claim result.stands_for(written, is_decimal, digits)
+
   if not is_decimal or written.sign() == 0 {
     return Moment { written, low: written, high: written }
   }
 
   half_unit = fraction.scaled(Integer.from_int(5), 10, numeral.leading_exponent(written) - digits)
+  proof middle_is_between(ratio_of(written), ratio_of(half_unit))
   Moment { written, low: written.sub(half_unit), high: written.add(half_unit) }
 }
 
 // For sizes above 0, every point rises with each moment of odd order, and falls with each of even
 // order. So one possible set has every point at its least, and one has every point at its most.
-pub type Extreme = least | most
+pub type Pick = written | least | most
 
-pub fn extreme_set(moments: [Moment], extreme: Extreme) -> List<Fraction> {
-  List.filled_by(moments.size, order => {
-    if (order % 2 == 1) == (extreme is :most) { moments[order].high } else { moments[order].low }
+pub fn picked(moments: [Moment], pick: Pick) -> List<Fraction> {
+  claim result.size == moments.size
+  claim every k in 0..result.size { result[k] == value_in(pick, moments[k], k) }
+
+  List.filled_by(moments.size, order => match pick {
+    :written => moments[order].written
+    :least => if order % 2 == 0 { moments[order].high } else { moments[order].low }
+    :most => if order % 2 == 0 { moments[order].low } else { moments[order].high }
   })
 }
 
-pub fn written_set(moments: [Moment]) -> List<Fraction> { moments.map(moment => moment.written) }
+pub fn family(moments: [Moment], pick: Pick, points: PointCount) -> Family {
+  claim if succeeds {
+    is_family_of(result, moments, pick, points) and meets(moments, pick, 2 * points)
+  }
+
+  claim if fails refusal {
+    refusal.order < 2 * points
+      and fails_first(moments, pick, refusal)
+      and meets(moments, pick, refusal.order)
+      and any_fails(moments, refusal.order)
+  }
+
+  set = picked(moments, pick)
+  orthogonal.derive(set, points, :positive) catch refusal {
+    proof refusal_is_for_pick(refusal, set, moments, pick, points)
+    fail refusal
+  }
+}
+
+pub spec fn is_family_of(found: Family, moments: [Moment], pick: Pick, points: Int) -> Bool {
+  found.last.size == points + 1
+    and found.moments.numerators.size == 2 * points
+    and begins(found.moments, moments, pick)
+}
+
+spec fn value_in(pick: Pick, moment: Moment, order: Int) -> Fraction {
+  if pick is :written { return moment.written }
+  if (order % 2 == 1) == (pick is :most) { moment.high } else { moment.low }
+}
+
+// `set` is the first moments of the one that's picked.
+pub spec fn begins(set: Common, moments: [Moment], pick: Pick) -> Bool {
+  set.numerators.size <= moments.size and every k in 0..set.numerators.size {
+    set.numerators[k].value() * value_in(pick, moments[k], k).denominator.value()
+      == value_in(pick, moments[k], k).numerator.value() * set.denominator.value()
+  }
+}
+
+// The set that's picked meets the first `count` conditions.
+pub spec fn meets(moments: [Moment], pick: Pick, count: Int) -> Bool {
+  any set: Common {
+    begins(set, moments, pick) and meet_conditions(set.numerators, count, :positive)
+  }
+}
+
+// That's the first condition that the picked set fails, and the reason is true of it.
+pub spec fn fails_first(moments: [Moment], pick: Pick, refusal: Unsupported) -> Bool {
+  opaque
+  any set: Common {
+    begins(set, moments, pick)
+      and refusal.is_first_failure(set, :positive)
+      and (refusal.order < set.numerators.size or refusal.order == moments.size)
+  }
+}

@@ -1,4 +1,4 @@
-import ./helpers { number, numbers }
+import ./helpers { number, numbers, ratio }
 import ./input
 
 fn are_equal(found: [Fraction], expected: Str) -> Bool {
@@ -23,6 +23,15 @@ test "a decimal may be off by half a unit in the given digit, however it's writt
   expect moment.written == number(word) and are_equal([moment.low, moment.high], ends)
 }
 
+test "a value is still possible after it's rounded" (top: i32, bottom: u16, extra_digits: u8) {
+  digits = Int(extra_digits) % 8 + 1
+  for value in [ratio(top, Int(bottom) + 1), number("9.99999999{bottom}e{top % 50}")] {
+    word = numeral.rounded(value, digits, each(Round.half_even, Round.half_up)).text
+    moment = before_rounding(input.parse_moments(word), digits)[0]
+    expect moment.low.compare(value) <= 0 and value.compare(moment.high) <= 0
+  }
+}
+
 test "a fraction is exact, and so is 0" {
   word = each("1/1", "-7/3", "0", "0.00e5")
   moment = before_rounding(input.parse_moments(word), 2)[0]
@@ -31,7 +40,7 @@ test "a fraction is exact, and so is 0" {
 
 test "the extreme sets are alternately high and low" {
   moments = before_rounding(input.parse_moments("1 2 7/1 30"), 2)
-  expect are_equal(extreme_set(moments, :least), "1.05 1.95 7 29.5")
-  expect are_equal(extreme_set(moments, :most), "0.95 2.05 7 30.5")
-  expect are_equal(written_set(moments), "1 2 7 30")
+  expect are_equal(picked(moments, :least), "1.05 1.95 7 29.5")
+  expect are_equal(picked(moments, :most), "0.95 2.05 7 30.5")
+  expect are_equal(picked(moments, :written), "1 2 7 30")
 }

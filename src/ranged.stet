@@ -1,9 +1,8 @@
 // Finds the rule for rounded moments, with the range that each point may lie in.
-import ./fraction { Fraction }
 import ./numeral { Digits }
 import ./orthogonal { Family, PointCount, Unsupported }
 import ./percent { Percent }
-import ./possible { Moment, extreme_set, written_set }
+import ./possible { Moment, Pick, all_meet, any_fails, fails_first, is_family_of, meets, picked }
 import ./range { Range }
 import ./rule { Node }
 import ./solution { Solution }
@@ -44,9 +43,8 @@ pub fn most_points(moments: [Moment], digits: Digits, within: Percent?) -> Choic
 }
 
 pub fn solve(moments: [Moment], points: PointCount, digits: Digits, within: Percent?) -> Ranged {
-  used = moments.first_items(2 * min(points, moments.size))
-  (lowest, highest) = extreme_families(used, points)
-  found = solution.solve(written_set(used), points, :positive, digits) catch _ {
+  (lowest, highest) = extreme_families(moments, points)
+  found = solution.solve(picked(moments, :written), points, :positive, digits) catch _ {
     panic("every possible set supports the points")
   }
 
@@ -66,29 +64,65 @@ fn check_within(nodes: [Node], ranges: [Range], limit: Percent) {
 
 // If any possible set fails a condition, one of the extreme sets fails it or an earlier one.
 fn extreme_families(moments: [Moment], points: PointCount) -> (Family, Family) {
-  (least, most) = (extreme_set(moments, :least), extreme_set(moments, :most))
-  highest = orthogonal.derive(most, points, :positive) catch e {
-    fail refusal_at(moments, failure_up_to(least, e.order)?.order else e.order)
+  claim if succeeds {
+    all_meet(moments, 2 * points)
+      and is_family_of(result.0, moments, :least, points)
+      and is_family_of(result.1, moments, :most, points)
   }
 
-  lowest = orthogonal.derive(least, points, :positive) catch e { fail refusal_at(moments, e.order) }
+  claim if fails refusal { refusal.names_first_failure(moments, points) }
+
+  highest = possible.family(moments, :most, points) catch e {
+    fail refusal_at(moments, failure_up_to(moments, :least, e.order)?.order else e.order)
+  }
+
+  lowest = possible.family(moments, :least, points) catch e { fail refusal_at(moments, e.order) }
+  proof possible.extremes_decide(moments, 2 * points)
   (lowest, highest)
 }
 
 // The condition of this order is the first that any possible set fails.
 fn refusal_at(moments: [Moment], order: Size) -> Refusal {
-  if failure_up_to(written_set(moments), order) is some(unsupported) {
+  proved require meets(moments, :least, order),
+    meets(moments, :most, order),
+    any_fails(moments, order)
+  claim result.names_first_failure(moments, order / 2 + 1)
+
+  if failure_up_to(moments, :written, order) is some(unsupported) {
+    proof possible.extremes_decide(moments, unsupported.order)
     :unsupported(unsupported)
   } else {
+    proof possible.extremes_decide(moments, order)
     :in_doubt(order)
   }
 }
 
 // Returns the first condition that the set fails, unless that comes after this order.
-fn failure_up_to(set: [Fraction], order: Size) -> Unsupported? {
-  _ = orthogonal.derive(set, order / 2 + 1, :positive) catch unsupported {
+fn failure_up_to(moments: [Moment], pick: Pick, order: Size) -> Unsupported? {
+  claim match result {
+    none => meets(moments, pick, order + 1)
+    some(first) => first.order <= order
+      and fails_first(moments, pick, first)
+      and meets(moments, pick, first.order)
+      and any_fails(moments, first.order)
+  }
+
+  _ = possible.family(moments, pick, order / 2 + 1) catch unsupported {
     return if unsupported.order <= order { unsupported } else { none }
   }
 
   none
+}
+
+spec fn Refusal.names_first_failure(self, moments: [Moment], points: Int) -> Bool {
+  match self {
+    :unsupported(first) => first.order < 2 * points
+      and all_meet(moments, first.order)
+      and fails_first(moments, :written, first)
+    :in_doubt(order) => order < 2 * points
+      and all_meet(moments, order)
+      and any_fails(moments, order)
+      and meets(moments, :written, order + 1)
+    :too_wide(_) => false
+  }
 }
