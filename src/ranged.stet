@@ -3,12 +3,13 @@ import ./numeral { Digits }
 import ./orthogonal { Family, PointCount, Unsupported }
 import ./percent { Percent }
 import ./possible { Moment, Pick, all_meet, any_fails, fails_first, is_family_of, meets, picked }
-import ./range { Range }
-import ./rule { Node }
+import ./range { Range, are_between }
+import ./ratio { ratio_of }
 import ./solution { Solution }
 
 // The solution is for the moments as they're written.
 pub data Ranged { solution: Solution, ranges: List<Range> }
+  where ranges.size == solution.rule.nodes.size
 
 pub type Refusal =
   | unsupported(Unsupported)  // The moments fail this condition as they're written.
@@ -24,13 +25,41 @@ pub data Choice { found: Ranged, one_more: Refusal? }
 // Fails with the refusal for 1 point if every count is refused. A count can be within the limit
 // though a smaller one isn't, so this tries them from the top.
 pub fn most_points(moments: [Moment], digits: Digits, within: Percent?) -> Choice {
+  spec most = max(moments.size / 2, 1)
+  claim if succeeds {
+    points = result.found.ranges.size
+    1 <= points <= most
+      and result.found.is_for(moments, points, digits)
+      and result.found.is_within(within)
+      and are_refused(points + 1, most, moments, digits, within)
+      and match result.one_more {
+        none => points == most
+        some(refusal) => points < most and refusal.is_justified(moments, points + 1, digits, within)
+      }
+  }
+
+  claim if fails refusal {
+    are_refused(1, most, moments, digits, within)
+      and refusal.is_justified(moments, 1, digits, within)
+  }
+
   var points: PointCount = max(moments.size / 2, 1), one_more: Refusal? = none
   loop {
+    invariant points <= most and are_refused(points + 1, most, moments, digits, within)
+    invariant match one_more {
+      none => points == most
+      some(refusal) => points < most and refusal.is_justified(moments, points + 1, digits, within)
+    }
+
     found = solve(moments, points, digits, within) catch refusal {
       fewer = match refusal {
         :unsupported(unsupported) => unsupported.order / 2
         :in_doubt(order) => order / 2
         :too_wide(_) => points - 1
+      }
+
+      prove every count in fewer + 1..=points { is_refused(count, moments, digits, within) } by {
+        prove refusal.is_justified(moments, count, digits, within)
       }
 
       points = PointCount.of(fewer) else fail refusal
@@ -43,23 +72,44 @@ pub fn most_points(moments: [Moment], digits: Digits, within: Percent?) -> Choic
 }
 
 pub fn solve(moments: [Moment], points: PointCount, digits: Digits, within: Percent?) -> Ranged {
+  claim if succeeds {
+    result.is_for(moments, points, digits) and result.is_within(within)
+  }
+
+  claim if fails refusal { refusal.is_justified(moments, points, digits, within) }
+
+  // Rounding changes nothing in the rule or its errors.
+  claim if succeeds {
+    result.solution == solution.solve(picked(moments, :written), points, :positive, digits)
+  }
+
   (lowest, highest) = extreme_families(moments, points)
   found = solution.solve(picked(moments, :written), points, :positive, digits) catch _ {
     panic("every possible set supports the points")
   }
 
   ranges = range.between(lowest, highest, found.rule.point_digits)
-  if within is some(limit) { check_within(found.rule.nodes, ranges, limit) }
-  Ranged { solution: found, ranges }
+  ranged = Ranged { solution: found, ranges }
+  prove ranged.is_for(moments, points, digits)
+  if within is some(limit) and ranged.first_wide_point(limit) is some(rank) {
+    fail Refusal.too_wide(WidePoint { rank, range: ranged.ranges[rank], limit })
+  }
+
+  ranged
 }
 
-fn check_within(nodes: [Node], ranges: [Range], limit: Percent) {
-  for rank, range in ranges {
-    point = nodes[rank].point.value
+fn Ranged.first_wide_point(self, limit: Percent) -> Size? {
+  claim every rank in 0..(result else @ranges.size) { @is_narrow(rank, limit) }
+  claim if result is some(rank) { rank < @ranges.size and not @is_narrow(rank, limit) }
+
+  for rank, range in @ranges {
+    point = @solution.rule.nodes[rank].point.value
     if not limit.allows(range.least.value, point) or not limit.allows(range.most.value, point) {
-      fail Refusal.too_wide(WidePoint { rank, range, limit })
+      return rank
     }
   }
+
+  none
 }
 
 // If any possible set fails a condition, one of the extreme sets fails it or an earlier one.
@@ -112,6 +162,69 @@ fn failure_up_to(moments: [Moment], pick: Pick, order: Size) -> Unsupported? {
   }
 
   none
+}
+
+// Every possible set supports the points, the rule is for the moments as they're written, and the
+// ranges run between the extreme sets' points, to the digits that the printed points have.
+spec fn Ranged.is_for(self, moments: [Moment], points: Int, digits: Int) -> Bool {
+  rule = @solution.rule
+  all_meet(moments, 2 * points)
+    and @ranges.size == points
+    and is_family_of(rule.family, moments, :written, points)
+    and rule.weight_digits == digits
+    and rule.point_digits >= digits
+    and any lowest: Family, highest: Family {
+      is_family_of(lowest, moments, :least, points)
+        and is_family_of(highest, moments, :most, points)
+        and are_between(@ranges, lowest, highest, rule.point_digits)
+    }
+}
+
+spec fn Ranged.is_within(self, within: Percent?) -> Bool {
+  limit = within else return true
+  every rank in 0..@ranges.size { @is_narrow(rank, limit) }
+}
+
+spec fn Ranged.is_narrow(self, rank: Int, limit: Percent) -> Bool {
+  node = @solution.rule.nodes.get(rank) else return false
+  range = @ranges.get(rank) else return false
+  limit.covers(ratio_of(range.least.value), ratio_of(node.point.value))
+    and limit.covers(ratio_of(range.most.value), ratio_of(node.point.value))
+}
+
+spec fn are_refused(
+  first: Int,
+  last: Int,
+  moments: [Moment],
+  digits: Int,
+  within: Percent?,
+) -> Bool {
+  every points in first..=last { is_refused(points, moments, digits, within) }
+}
+
+spec fn is_refused(points: Int, moments: [Moment], digits: Int, within: Percent?) -> Bool {
+  opaque
+  any refusal: Refusal { refusal.is_justified(moments, points, digits, within) }
+}
+
+spec fn Refusal.is_justified(
+  self,
+  moments: [Moment],
+  points: Int,
+  digits: Int,
+  within: Percent?,
+) -> Bool {
+  :too_wide(wide) = self else return @names_first_failure(moments, points)
+  within == some(wide.limit) and any found: Ranged {
+    found.is_for(moments, points, digits) and wide.is_first_in(found)
+  }
+}
+
+spec fn WidePoint.is_first_in(self, found: Ranged) -> Bool {
+  @rank < found.ranges.size
+    and found.ranges[@rank] == @range
+    and not found.is_narrow(@rank, @limit)
+    and every rank in 0..@rank { found.is_narrow(rank, @limit) }
 }
 
 spec fn Refusal.names_first_failure(self, moments: [Moment], points: Int) -> Bool {
