@@ -47,7 +47,6 @@ pub proof fn between_meets_conditions(set: Common, least: Common, most: Common, 
     order = count - 1
     between_meets_conditions(set, least, most, order)
     if order >= 2 { next_is_best(set.numerators, order) }
-    prove is_best(best(set.numerators, order), set.numerators, order)
     condition_carries_over(set, if order % 2 == 0 { most } else { least }, order)
   }
 }
@@ -97,11 +96,9 @@ proof fn next_is_best(moments: [Integer], order: Int) {
   raised = if order % 2 == 0 { [0] + later } else { later }
   next = mixed(p, raised, q, earlier + [0])
   prove next == best(moments, order)
-  prove next[next.size - 1] > 0
   prove alternates(raised)
   prove every j in 0..next.size { alternated(next.size - 1 - j, next[j]) >= 0 } by {
     prove alternated(next.size - 1 - j, (earlier + [0])[j]) <= 0
-    prove alternated(next.size - 1 - j, raised[j]) >= 0
   }
 
   prove every shift in order % 2..order - order / 2 {
@@ -109,7 +106,6 @@ proof fn next_is_best(moments: [Integer], order: Int) {
   } by {
     products.products_are_linear(next, p, raised, q, earlier + [0], [], moments, shift)
     products.leading_zero_adds_nothing(earlier + [0], [], moments, shift)
-    prove plain_average(earlier + [0], moments, shift) == plain_average(earlier, moments, shift)
     prove plain_average(raised, moments, shift)
       == plain_average(later, moments, shift + 1 - order % 2)
   }
@@ -129,7 +125,6 @@ proof fn condition_carries_over(set: Common, extreme: Common, order: Int) {
   products_lean(a, a, set, extreme, order % 2, order)
   prove trial.square_average(set.numerators, order) > 0
   products.only_leading_term_counts(a, a, set.numerators, order % 2)
-  prove pivot(set.numerators, order) > 0
   margin = Ratio { top: pivot(set.numerators, order), bottom: trial.leading() }
   conditions.pivot_sets_margin(trial, margin, set.numerators, order)
 }

@@ -99,10 +99,8 @@ fn rounded_root(
   claim rounds_root(ratio_of(result.value), coefficients, around, digits, rounding)
 
   var found = Root(coefficients, around, rank)
-  spec first = found.bounds
   exact = found.stand_in(digits)
   printed = numeral.rounded(exact, digits, rounding)
-  proof interval.inside_is_transitive(found.bounds, first, around)
   prove every span: Span {
     if span.is_inside(found.bounds) and span.is_like(ratio_of(exact), digits + 1) {
       span.is_inside(around) and span.rounds_to(ratio_of(printed.value), digits, rounding)

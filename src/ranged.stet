@@ -58,6 +58,7 @@ pub fn most_points(moments: [Moment], digits: Digits, within: Percent?) -> Choic
         :too_wide(_) => points - 1
       }
 
+      // The counts that are skipped need the moment that failed, and so get the same refusal.
       prove every count in fewer + 1..=points { is_refused(count, moments, digits, within) } by {
         prove refusal.is_justified(moments, count, digits, within)
       }
@@ -142,6 +143,7 @@ fn refusal_at(moments: [Moment], order: Size) -> Refusal {
     proof possible.extremes_decide(moments, unsupported.order)
     :unsupported(unsupported)
   } else {
+    // The extreme sets meet the earlier conditions, and so all the others do.
     proof possible.extremes_decide(moments, order)
     :in_doubt(order)
   }

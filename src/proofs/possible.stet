@@ -72,7 +72,6 @@ proof fn refusal_is_for_pick(
         and any_fails(moments, refusal.order)
     }
   } by {
-    prove begins(set, moments, pick)
     picked_is_possible(set, moments, pick)
   }
 }
@@ -88,13 +87,10 @@ proof fn picked_is_possible(set: Common, moments: [Moment], pick: Pick) {
     value = ratio_of(value_in(pick, moments[k], k))
     ratio.order_is_transitive(low, ratio_of(moments[k].written), high)
     ratio.order_is_transitive(low, value, item(set, k))
-    ratio.order_is_transitive(item(set, k), value, high)
   }
 }
 
 proof fn middle_is_between(x: Ratio, reach: Ratio) {
   require reach.top > 0
   claim is_between(x, minus(x, reach), plus(x, reach))
-
-  prove reach.top * x.bottom * x.bottom > 0
 }
