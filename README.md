@@ -29,7 +29,7 @@ $ echo '1 2.5e-5 6e-10 2e-14' | ./quadrature
 quadrature: the moments support only 1 of 2 points: the variance must be positive, but m2 is about 2.50e-11 too small
 ```
 
-Moments are decimals (`12`, `0.25`, `1.5e-6`) or fractions of whole numbers (`-3/4`), of any length, and are taken as exact. White space separates them. An exponent has to be from -100000 to 100000, even in a moment that's 0 or isn't used, though a printed number's may be larger. The first bad word is named, with no wait for the moments before it.
+Moments are decimals (`12`, `0.25`, `1.5e-6`) or fractions of whole numbers (`-3/4`), of any length, and are taken as exact, unless you give `--rounded`. White space separates them. An exponent has to be from -100000 to 100000, even in a moment that's 0 or isn't used, though a printed number's may be larger. The first bad word is named, with no wait for the moments before it.
 
 A `#` that's a word by itself begins a comment, which may hold anything and ends with its line. Outside a comment, any other word with a `#` in it is refused, such as `#N/A`, `1.#INF` or `#note`:
 
@@ -40,41 +40,77 @@ quadrature: line 4: m3 isn't a decimal or a fraction: #N/A (only a # on its own 
 
 | Option | Meaning |
 |-|-|
-| `-n`, `--points N` | How many points. The default is one for each two moments. |
+| `-n`, `--points N` | How many points. The default is one for each two moments, or with `--rounded`, the most that wouldn't be refused. |
 | `-d`, `--digits N` | Significant digits in each point and weight, from 1 to 1000000. The default is 15. |
 | `--positive` | Refuse moments that would put a point at 0 or below. Use it for sizes. |
 | `--exact-errors` | Print the errors as exact fractions, and not to three digits. |
+| `--rounded N` | The decimal moments are rounded to N significant digits, from 1 to 1000. Give each point a range. It implies `--positive`. |
+| `--within P` | With `--rounded`, refuse points unless each range is within P% of its point. P is above 0, such as `5` or `0.25`. |
 
-It exits with 0 for a rule, 1 if the moments can't support one, 2 for bad input or a bad option, and 3 if the output couldn't be written. A reader that goes away, as `head` does, ends it quietly with 141.
+It exits with 0 for a rule, 1 if the moments can't support one or it misses `--within`, 2 for bad input or a bad option, and 3 if the output couldn't be written. A reader that goes away, as `head` does, ends it quietly with 141.
+
+## Rounded moments
+With `--rounded N`, each decimal moment may be off by up to half a unit in its Nth significant digit, however many digits it's written with. With N = 3, `1` stands for 0.995 to 1.005. A fraction, such as `1/1`, is exact. Any choice of values within these is a *possible set*.
+
+```
+$ cat spray
+1.000000e9 2.009105e4 4.073336e-1 8.333801e-6 1.720605e-10 3.584795e-15 7.536897e-20 1.599065e-24
+$ ./quadrature spray --rounded 7 --digits 4
+quadrature: using 3 points, since the moments support only 3 of 4 points: the Hankel determinant of m0 to m6 must be positive, but rounding leaves that in doubt
+point     weight   bracket-low  bracket-high  least     most
+1.738e-5  2.530e8  1.738e-5     1.739e-5      1.718e-5  1.755e-5
+2.051e-5  6.454e8  2.050e-5     2.051e-5      2.029e-5  2.073e-5
+2.420e-5  1.017e8  2.419e-5     2.420e-5      2.395e-5  2.449e-5
+...
+```
+
+The rule and its errors are still for the moments as written. `least` and `most` are the lowest and highest that the point is for any possible set, rounded down and up to as many digits as the points have. Neighbors' ranges may overlap. **Weights get no range,** though rounding moves them too.
+
+Points are refused unless every possible set supports them. With `--within P`, they're also refused if a printed `least` or `most` is more than P% from its printed point:
+
+```
+$ ./quadrature spray --rounded 7 --digits 4 --within 1 --points 3
+quadrature: point 1 of 3 isn't within 1%: it may be from 1.718e-5 to 1.755e-5
+```
+
+Without `--points`, you get the most points that wouldn't be refused. If that's fewer than one for each two moments, standard error says why there isn't one more, and the exit code is still 0. If every count would be refused, you get the refusal for 1 point.
 
 ## How it works
 1. `orthogonal` derives each orthogonal polynomial from the two before it, in whole numbers with common factors taken out. Each step needs one more Hankel determinant to be positive.
 2. `isolation` separates the last polynomial's roots by Sturm counts, and `root` narrows each by sign tests in multiword fixed point (`interval`), adding bits until the sign is certain.
 3. `weight` puts positive bounds on each exact weight, and narrows them until they round alike. An exact tie is settled by algebra.
 4. `rule` checks the printed rule in exact arithmetic, and `errors` works out what it leaves.
+5. With `--rounded`, `ranged` does step 1 for the two possible sets whose moments are alternately high and low (`possible`), and `range` rounds their points outward. Chebyshev and Markov showed that those are the extremes.
 
 On four cores, 5 points take 4 ms, or half a second at 100,000 digits. The uniform distribution takes 30 ms for 100 points and 20 s for 1,000. Long, irregular moments cost more: 80 points from 170-digit moments take 2 s.
+
+`--rounded` takes up to about three times as long. Without `--points`, each count that `--within` refuses costs a rule of its own. So a P that `--digits` is too coarse to meet is the slowest case: half a minute for 300 points of the uniform distribution.
 
 ## What's proved and what's tested
 The proofs cover every run that finishes. None says that a run does finish, or that it never stops at one of its own checks.
 
-**Proved,** with the main claims in `solution`, `rule`, `input`, `literal` and `report`:
+**Proved,** with the main claims in `solution`, `rule`, `input`, `literal`, `report`, `possible` and `ranged`:
 - **Reading.** Given the input's lines, each word before a line's first lone `#` is read, in order, as exactly the number that it spells. They're refused just when some word isn't a decimal or a fraction, or has an exponent outside -100000 to 100000. The first such word is the one that's found, with which moment it is and which of those is wrong, and no long number or power of ten is worked out first. `notation` says what a number is, without using the reader. Finding where the lines end, and so where a comment ends, is only tested. So is putting the word, its line number and the hint in the message.
 - **Refusing.** The 2n moments that n points need are refused just when a condition fails, and any later ones aren't checked. The first that fails is the one that's found, with exactly how far its moment is from its bound. Putting that in the message, to three digits, is only tested. The conditions are that each moment is there and that squares of polynomials have positive averages, as do x times those squares with `--positive` (`conditions`).
 - **Points.** The polynomial that's derived has degree n and is exactly orthogonal under the moments. Each printed point is one of its roots, rounded to nearest with ties to even, to at least the digits that were asked for. With `--positive`, no root and no printed point is 0 or below.
 - **Weights.** Each printed weight is the exact weight at its own point, rounded the same way to the digits that were asked for. The fixed-point bounds on it hold, and the formula that they bound equals the Gaussian weight for the moments (`lagrange`).
 - **Errors.** Each is exactly the sum of weight × point^k, less the moment, with the numbers that the printed digits spell. An error or a relative error prints as exactly that fraction, or else rounded away from 0 to three digits, so it's never understated.
+- **Rounded moments.** A decimal's ends are half a unit in its Nth digit from it, and a fraction's are the fraction. Every possible set meets the conditions for the points that are given (`markov`). A refusal for want of support names the first condition that any possible set fails, and it's only put down to rounding if the moments as written meet that condition. The rule and its errors are the ones that `--positive` gives.
+- **Ranges.** Each `least` is that same point of one alternating set, rounded down to the points' digits, and each `most` is that of the other, rounded up. That no other possible set goes further isn't proved here, but is listed below.
+- **How many points.** Supported points are refused just when a printed `least` or `most` is more than P% from its printed point, and the lowest such point is the one that's found. Without `--points`, every larger count has such a refusal or lacks support, and the reason that's kept is the one for one more point. How many digits the points get, which that percentage depends on, is only tested.
 
 **Checked on every run,** in exact arithmetic. It's proved that no rule can be built without passing:
 - The proved lower bound on each exact weight is above 0, and so is each printed weight.
 - There are n brackets, in order, and none touches another.
 - The polynomial changes sign across each bracket, or is 0 at an end, so each has exactly one Gaussian point. Each has its printed point too.
+- With `--rounded`, each alternating set's polynomial changes sign across n intervals that are in order, so no range is given another point's end.
 
 **Where the proofs stop.** The prover has no irrational numbers. So a claim about a root is about every fraction in a range where the polynomial changes sign, and these steps are left to the textbook:
 - Such a range has a root, and what's proved of the fractions around it holds for the root too.
 - A polynomial of degree n has at most n roots, so a bracket's root is the one that its point rounds.
 - Gauss's theorem: those roots and weights reproduce m0 to m(2n-1).
 - The conditions hold just when some distribution of n or more points has the moments.
+- Chebyshev and Markov's theorem on roots: each point of a possible set is between that point of the two alternating sets. It's also tested, against every set that has each moment at an end and some in between, for up to 4 points.
 
 **Only tested,** against an independent model, rules that are known in closed form, and generated distributions:
 - The search always finishes, and passes its checks. That rests on `isolation`, whose answers are checked and not proved.
