@@ -84,7 +84,7 @@ Without `--points`, you get the most points that wouldn't be refused. If that's 
 
 On four cores, 5 points take 4 ms, or half a second at 100,000 digits. The uniform distribution takes 30 ms for 100 points and 20 s for 1,000. Long, irregular moments cost more: 80 points from 170-digit moments take 2 s.
 
-`--rounded` takes up to about three times as long. Without `--points`, each count that `--within` refuses costs a rule of its own. So a P that `--digits` is too coarse to meet is the slowest case: half a minute for 300 points of the uniform distribution.
+`--rounded` takes about three times as long, or more if it has to settle for fewer points. Without `--points`, each count that `--within` refuses costs a rule of its own. So a P that `--digits` is too coarse to meet is the slowest case: half a minute for 300 points of the uniform distribution.
 
 ## What's proved and what's tested
 The proofs cover every run that finishes. None says that a run does finish, or that it never stops at one of its own checks.
@@ -95,7 +95,7 @@ The proofs cover every run that finishes. None says that a run does finish, or t
 - **Points.** The polynomial that's derived has degree n and is exactly orthogonal under the moments. Each printed point is one of its roots, rounded to nearest with ties to even, to at least the digits that were asked for. With `--positive`, no root and no printed point is 0 or below.
 - **Weights.** Each printed weight is the exact weight at its own point, rounded the same way to the digits that were asked for. The fixed-point bounds on it hold, and the formula that they bound equals the Gaussian weight for the moments (`lagrange`).
 - **Errors.** Each is exactly the sum of weight × point^k, less the moment, with the numbers that the printed digits spell. An error or a relative error prints as exactly that fraction, or else rounded away from 0 to three digits, so it's never understated.
-- **Rounded moments.** A decimal's ends are half a unit in its Nth digit from it, and a fraction's are the fraction. Every possible set meets the conditions for the points that are given (`markov`). A refusal for want of support names the first condition that any possible set fails, and it's only put down to rounding if the moments as written meet that condition. The rule and its errors are the ones that `--positive` gives.
+- **Rounded moments.** A decimal may be off by just half a unit in its Nth digit, and a fraction or a 0 not at all. Every possible set meets the conditions for the points that are given (`markov`). A refusal for want of support names the first condition that any possible set fails, and it's only put down to rounding if the moments as written meet that condition. The rule and its errors are the ones that `--positive` gives.
 - **Ranges.** Each `least` is that same point of one alternating set, rounded down to the points' digits, and each `most` is that of the other, rounded up. That no other possible set goes further isn't proved here, but is listed below.
 - **How many points.** Supported points are refused just when a printed `least` or `most` is more than P% from its printed point, and the lowest such point is the one that's found. Without `--points`, every larger count has such a refusal or lacks support, and the reason that's kept is the one for one more point. How many digits the points get, which that percentage depends on, is only tested.
 
