@@ -1,10 +1,11 @@
-// Reads a list of moments. White space separates them, and a # that's a word by itself begins a
-// comment, which ends with its line.
+// Reads a list of moments. White space or a comma separates them, and a # that's a word by itself
+// begins a comment, which ends with its line.
 import big
 import ./fraction { Fraction }
 import ./literal { Flaw, Literal }
 import ./notation { denotes, has_exponent_beyond, is_number }
 import ./ratio { ratio_of }
+import ./row
 
 const max_exponent = 100_000
 
@@ -27,9 +28,12 @@ const other_line_ends: List<Text> = [
 pub data Moments { values: List<Fraction>, is_decimal: List<Bool> }
   where values.size == is_decimal.size
 
+// An empty cell is a bad word with no text.
 pub data BadWord { line_number: Int, order: Size, word: Text, flaw: Flaw }
 
 pub fn BadWord.message(self) -> Text {
+  if @word.is_empty() { return "line {@line_number}: m{@order} is an empty cell" }
+
   complaint = match @flaw {
     :not_a_number => "isn't a decimal or a fraction"
     :large_exponent => "has an exponent outside -{max_exponent} to {max_exponent}"
@@ -64,10 +68,10 @@ fn parse_lines(lines: [Str]) -> Moments {
   for index, line in lines {
     invariant are_scanned(words_of(lines[..index]), numbers)
 
-    words = line.words().list()
+    words = row.words(line)
     spec earlier = words_of(lines[..index])
-    for at, word in words[..words.find("#") else words.size] {
-      invariant are_scanned(earlier + line.bytes.word_list()[..at], numbers)
+    for at, word in words {
+      invariant are_scanned(earlier + row.words_from(line, false)[..at], numbers)
 
       number = literal.scan(word, max_exponent) catch flaw {
         fail BadWord { line_number: index + 1, order: numbers.size, word, flaw }
@@ -83,14 +87,7 @@ fn parse_lines(lines: [Str]) -> Moments {
   }
 }
 
-// A line is cut into words before its comment is looked for, so no word can be cut short.
-spec fn words_of(lines: [Str]) -> [List<u8>] {
-  lines.flat_map(line => before_comment(line.bytes.word_list()))
-}
-
-spec fn before_comment(words: [List<u8>]) -> [List<u8>] {
-  words[..words.find(['#']) else words.size]
-}
+spec fn words_of(lines: [Str]) -> [List<u8>] { lines.flat_map(line => row.words_from(line, false)) }
 
 spec fn are_denoted(words: [List<u8>], moments: Moments) -> Bool {
   words.size == moments.values.size and every i in 0..words.size {

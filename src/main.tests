@@ -1,5 +1,5 @@
 // These tests run the real main on a simulated machine.
-import server/scenarios { CommandResult, run_command, start_command }
+import server/scenarios { CommandResult, run_command, start_command, write_file }
 
 const uniform = "# uniform on 0 to 1\n1 1/2\n1/3 0.25  # m2 and m3\n"
 
@@ -205,8 +205,8 @@ test "names the first condition that fails" with scenarios {
 
 test "refuses bad input and bad options" with scenarios {
   with_tool(() => {
-    expect run_command("", input: "1\n\n2 1,5")
-      == failure(2, "line 3: m2 isn't a decimal or a fraction: 1,5")
+    expect run_command("", input: "1\n\n2 1;5")
+      == failure(2, "line 3: m2 isn't a decimal or a fraction: 1;5")
     expect run_command("", input: "x".repeat(41))
       == failure(2, "line 1: m0 isn't a decimal or a fraction: {"x".repeat(40)}...")
     expect run_command("x") == failure(2, "\"x\": no such file or folder")
@@ -361,6 +361,9 @@ test "exactly the percentage is fine, and a refusal repeats it as it was typed" 
   with_tool(() => {
     expect run_command("--rounded 2 --within 2.5 -d 3", input: "1/1 2\n")
       == CommandResult { stdout }
+
+    // In a row too, only the 2 is rounded.
+    expect run_command("--rounded 2 -d 3", input: "1/1,2") == CommandResult { stdout }
     for typed in ["2.40", "02.4{"9".repeat(2000)}"] {
       expect run_command("--rounded 2 --within {typed} -d 3", input: "1/1 2\n")
         == failure(1, "point 1 of 1 isn't within {typed}%: it may be from 1.95 to 2.05")
@@ -407,8 +410,15 @@ test "without --points, --within uses as many as are within it" with scenarios {
     """
 
   with_tool(() => {
-    expect run_command("--rounded 7 --within 1 -d 4", input: spray)
-      == CommandResult { stdout, stderr: "quadrature: using 2 points, since {spray_too_wide}\n" }
+    printed = CommandResult {
+      stdout,
+      stderr: "quadrature: using 2 points, since {spray_too_wide}\n",
+    }
+
+    expect run_command("--rounded 7 --within 1 -d 4", input: spray) == printed
+
+    write_file("spray.csv", "# m0,m1,m2,m3,m4,m5,m6,m7\r\n{spray.words().list().join(",")}\r\n")
+    expect run_command("spray.csv --rounded 7 --within 1 -d 4") == printed
   })
 }
 
@@ -476,5 +486,91 @@ test "the note on extra digits comes second, and only for the printed rule" with
     // Two points would need extra digits, but one doesn't.
     expect run_command("--rounded 9 -d 1 --within 1", input: "2/1 18/1 162.08 1460.16").stderr
       == "quadrature: using 1 point, since point 1 of 2 isn't within 1%: it may be from 8.7 to 8.9\n"
+  })
+}
+
+test "commas separate moments, as white space does" with scenarios {
+  stdout = """
+    point     weight     bracket-low  bracket-high
+    0.415775  0.711093   0.415774     0.415775
+    2.29428   0.278518   2.29428      2.29429
+    6.28995   0.0103893  6.28994      6.28995
+
+    moment  error     relative-error
+    m0      3.00e-7   3.00e-7
+    m1      1.15e-6   1.15e-6
+    m2      3.57e-6   1.79e-6
+    m3      1.87e-5   3.12e-6
+    m4      0.000122  5.07e-6
+    m5      0.000832  6.93e-6
+
+    """
+
+  with_tool(() => {
+    for separator in [",", ", ", " , ", "\t,\t", ",\n", " "] {
+      moments = ["1", "1", "2", "6", "24", "120"].join(separator)
+      expect run_command("-d 6", input: "{moments}\n") == CommandResult { stdout }
+    }
+  })
+}
+
+test "a row may have signs, fractions and a comment with a comma" with scenarios {
+  stdout = """
+    point     weight  bracket-low  bracket-high
+    -0.78868  1.0000  -0.78868     -0.78867
+    -0.21132  1.0000  -0.21133     -0.21132
+
+    moment  error     relative-error
+    m0      0         0
+    m1      0         0
+    m2      5.62e-6   8.43e-6
+    m3      -8.43e-6  -1.69e-5
+
+    """
+
+  with_tool(() => {
+    expect run_command("-d 5", input: "2, -1 , 2/3,\t-1/2 # m0 to m3, from run 7\n")
+      == CommandResult { stdout }
+  })
+}
+
+test "a row that can't support its points is refused as any list is" with scenarios {
+  reason = "the variance must be positive, but m2 is about 2.50e-11 too small"
+  with_tool(() => {
+    expect run_command("", input: "1,2.5e-5,6e-10,2e-14\n")
+      == failure(1, "the moments support only 1 of 2 points: {reason}")
+  })
+}
+
+test "a bad word in a row is named alone" with scenarios {
+  hint = "(only a # on its own begins a comment)"
+  (moments, place, ending) = each(
+    ("1,1,NaN,6", "line 1: m2", "NaN"),
+    ("# inlet, cell 12\n1,1,2,#N/A,24,120\n", "line 2: m3", "#N/A {hint}"),
+    ("1,x,#N/A", "line 1: m1", "x"),
+    ("1,1,#,6", "line 1: m2", "# {hint}"),
+    ("1;1;2;6\n", "line 1: m0", "1;1;2;6"),
+    ("\"1\",\"1\"", "line 1: m0", "\"1\""),
+    ("m0,m1\n1,1\n", "line 1: m0", "m0"),
+  )
+
+  with_tool(() => {
+    expect run_command("", input: moments)
+      == failure(2, "{place} isn't a decimal or a fraction: {ending}")
+  })
+}
+
+test "an empty cell is refused, since skipping it would move the later moments" with scenarios {
+  (moments, place) = each(
+    ("1,,2,6,24\n", "line 1: m1"),
+    (",1,2,6,24\n", "line 1: m0"),
+    ("1,1,2,6, ,,720\n", "line 1: m4"),
+    ("1,1\n,6\n", "line 2: m2"),
+    ("1,1,, # no m2\n\n6\n", "line 1: m2"),
+    ("1,,x\n", "line 1: m1"),
+  )
+
+  with_tool(() => {
+    expect run_command("-n 1", input: moments) == failure(2, "{place} is an empty cell")
   })
 }

@@ -1,0 +1,49 @@
+// Cuts a line into words. Commas divide it into cells, and white space separates a cell's words.
+
+// The words outside the line's comment. An empty cell that a comma ends gives an empty word, so
+// that the words after it keep their places.
+pub fn words(line: Str) -> List<Str> {
+  from line
+  claim result.map(word => word.bytes) == words_from(line, false)
+
+  var found = List<Str>(), rest = line, is_after_comma = false
+  loop {
+    (cell, after) = rest.cut(',')
+    in_cell = cell.words().list()
+    mark = in_cell.find("#") else in_cell.size
+
+    // A # that touches its comma, or fills a cell, stands where a moment should. As a comment, it
+    // would hide the rest of the row.
+    is_stray = mark == in_cell.size - 1 and (cell.ends_with("#") or is_after_comma and mark == 0)
+    if after is some(next) and (mark == in_cell.size or is_stray) {
+      if in_cell.is_empty() { found.push("") } else { found.extend(in_cell) }
+      rest = next
+      is_after_comma = true
+    } else {
+      found.extend(in_cell[..mark])
+      return found
+    }
+  }
+}
+
+// A cell is cut into words before its comment is looked for, so no word can be cut short.
+pub spec fn words_from(text: [u8], is_after_comma: Bool) -> [List<u8>] {
+  decreases text.size
+
+  (cell, after) = text.cut(',')
+  in_cell = cell.word_list()
+  rest = after else return before_comment(in_cell)
+  if has_comment(cell, is_after_comma) { return before_comment(in_cell) }
+  (if in_cell.size == 0 { [[]] } else { in_cell }) + words_from(rest, true)
+}
+
+// A comment begins in this cell, and so takes in the comma that would end it.
+spec fn has_comment(cell: [u8], is_after_comma: Bool) -> Bool {
+  in_cell = cell.word_list()
+  mark = in_cell.find(['#']) else return false
+  mark + 1 < in_cell.size or not (cell.ends_with(['#']) or is_after_comma and in_cell == [['#']])
+}
+
+spec fn before_comment(words: [List<u8>]) -> [List<u8>] {
+  words[..words.find(['#']) else words.size]
+}
