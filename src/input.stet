@@ -57,21 +57,31 @@ pub fn parse_moments(input: [u8]) -> Moments {
 
 fn parse_lines(lines: [Str]) -> Moments {
   // No moment is lost, added or moved. Input is refused just if it has a bad word, and the first
-  // of those is named.
+  // of those is named. Empty cells are only left out if no word comes after them.
   claim if succeeds {
-    are_denoted(words_of(lines), result) and are_moments(words_of(lines))
+    are_denoted(unpadded(words_of(lines)), result) and are_moments(unpadded(words_of(lines)))
   }
 
-  claim if fails bad { bad.is_first_in(words_of(lines)) }
+  claim if fails bad { bad.is_first_in(unpadded(words_of(lines))) }
 
   var numbers = List<Literal>()
+  var first_empty_line: Int? = none
   for index, line in lines {
-    invariant are_scanned(words_of(lines[..index]), numbers)
+    invariant are_read(words_of(lines[..index]), numbers, first_empty_line)
 
     words = row.words(line)
     spec earlier = words_of(lines[..index])
     for at, word in words {
-      invariant are_scanned(earlier + row.words_from(line, false)[..at], numbers)
+      invariant are_read(earlier + row.words_from(line, false)[..at], numbers, first_empty_line)
+
+      if word.is_empty() {
+        if first_empty_line is none { first_empty_line = index + 1 }
+        continue
+      }
+
+      if first_empty_line is some(line_number) {
+        fail BadWord { line_number, order: numbers.size, word: "", flaw: :not_a_number }
+      }
 
       number = literal.scan(word, max_exponent) catch flaw {
         fail BadWord { line_number: index + 1, order: numbers.size, word, flaw }
@@ -88,6 +98,21 @@ fn parse_lines(lines: [Str]) -> Moments {
 }
 
 spec fn words_of(lines: [Str]) -> [List<u8>] { lines.flat_map(line => row.words_from(line, false)) }
+
+// Leaves off the empty cells at the end, with which a spreadsheet fills out a short row.
+spec fn unpadded(words: [List<u8>]) -> [List<u8>] {
+  claim result.size <= words.size and result == words[..result.size]
+  claim every i in result.size..words.size { words[i].size == 0 }
+  claim result.size == 0 or words[result.size - 1].size > 0
+
+  last = words.last() else return []
+  if last.size == 0 { unpadded(words[..words.size - 1]) } else { words }
+}
+
+spec fn are_read(words: [List<u8>], numbers: [Literal], first_empty_line: Int?) -> Bool {
+  are_scanned(unpadded(words), numbers)
+    and (first_empty_line is none) == (numbers.size == words.size)
+}
 
 spec fn are_denoted(words: [List<u8>], moments: Moments) -> Bool {
   words.size == moments.values.size and every i in 0..words.size {

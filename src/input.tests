@@ -18,18 +18,19 @@ table Remark | characters: Str {
   tab        | "\t"
   number     | "7"
   mark       | "#"
+  comma      | ","
   word       | "µm"
   angstrom   | "Å"
   ellipsis   | "…"
 }
 
-data Line { moments: List<i16>, comment: List<Remark>?, end: LineEnd }
+data Line { moments: List<i16>, comma: Comma?, comment: List<Remark>?, end: LineEnd }
 
 // Each line begins with a space, so that an empty one can't join a CR and an LF into one line end.
 fn written(lines: [Line]) -> Text {
   var text = ""
   for line in lines {
-    text.add(" " + line.moments.map(moment => "{moment}").join(" "))
+    text.add(" " + line.moments.map(moment => "{moment}").join(line.comma?.characters else " "))
     if line.comment is some(remarks) {
       text.add(" # " + remarks.map(remark => remark.characters).join(""))
     }
@@ -105,4 +106,39 @@ test "an exponent is judged by its size, however it's written" {
 
 test "a moment is a fraction just if it's written with a slash" {
   expect parse_moments("1 1/1 # 2\n2.5 -6/3 1e3").is_decimal == [true, false, true, false, true]
+}
+
+table Comma | characters: Str {
+  bare      | ","
+  spaced    | ", "
+  apart     | " , "
+  tabbed    | "\t,\t"
+}
+
+// What a spreadsheet may save in a cell.
+type Cell = whole(i16) | fraction(i16) | empty | mark | error
+
+fn Cell.text(self) -> Text {
+  match self {
+    :whole(n) => "{n}"
+    :fraction(n) => "{n}/7"
+    :empty => ""
+    :mark => "#"
+    :error => "#N/A"
+  }
+}
+
+test "a row's moments each keep their cell's place, or the first bad cell is named" (
+  cells: List<(Cell, Comma)>,
+) {
+  input = "1," + cells.map(((cell, comma)) => cell.text() + comma.characters).join("")
+  var texts: List<Text> = ["1"] + cells.map(((cell, _)) => cell.text())
+  while texts[texts.size - 1].is_empty() { _ = texts.pop() }
+  if texts.find_where(text => text.is_empty() or text.has('#')) is some(order) {
+    refusal = BadWord { line_number: 1, order, word: texts[order], flaw: :not_a_number }
+    expect parse_moments(input) fails refusal
+  } else {
+    expect parse_moments(input).values == texts.map(text => number(text))
+    expect parse_moments(input).is_decimal == texts.map(text => not text.has('/'))
+  }
 }

@@ -574,3 +574,13 @@ test "an empty cell is refused, since skipping it would move the later moments" 
     expect run_command("-n 1", input: moments) == failure(2, "{place} is an empty cell")
   })
 }
+
+test "empty cells after the last moment move nothing, and are ignored" with scenarios {
+  ending = each(",", ",,,\r\n,,,,,,\r\n", ", ,# run 7,,x\n")
+  with_tool(() => {
+    expect run_command("-d 2", input: "# uniform,,,\n1,1/2,1/3,1/4{ending}")
+      == CommandResult { stdout: uniform_rule }
+    expect run_command("", input: ending)
+      == failure(1, "the moments support only 0 of 1 point: m0 is missing")
+  })
+}
