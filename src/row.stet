@@ -1,4 +1,5 @@
 // Cuts a line into words. Commas divide it into cells, and white space separates a cell's words.
+part proofs/row
 
 // The words outside the line's comment. An empty cell that a comma ends gives an empty word, so
 // that the words after it keep their places.
@@ -8,6 +9,9 @@ pub fn words(line: Str) -> List<Str> {
 
   var found = List<Str>(), rest = line, is_after_comma = false
   loop {
+    invariant words_from(line, false)
+      == found.map(word => word.bytes) + words_from(rest, is_after_comma)
+
     (cell, after) = rest.cut(',')
     in_cell = cell.words().list()
     mark = in_cell.find("#") else in_cell.size
@@ -46,4 +50,36 @@ spec fn has_comment(cell: [u8], is_after_comma: Bool) -> Bool {
 
 spec fn before_comment(words: [List<u8>]) -> [List<u8>] {
   words[..words.find(['#']) else words.size]
+}
+
+// A comma gives the words that a space would, apart from empty cells. A row is only read otherwise
+// if it has a stray #, which is no moment.
+pub proof fn commas_are_spaces(text: [u8], is_after_comma: Bool) {
+  require not words_from(text, is_after_comma).has(['#'])
+  claim words_from(text, is_after_comma).filter(word => word.size > 0)
+    == before_comment(spaced(text).word_list())
+  decreases text.size
+
+  (cell, after) = text.cut(',')
+  prove spaced(cell) == cell
+  if after is some(rest) {
+    prove spaced(text) == cell + [' '] + spaced(rest)
+    space_joins_words(cell, spaced(rest))
+    if not has_comment(cell, is_after_comma) { commas_are_spaces(rest, true) }
+  }
+}
+
+spec fn spaced(text: [u8]) -> [u8] {
+  text.map(c => if c == ',' { ' ' } else { c })
+}
+
+// If white space and a lone # leave no comma in a line's words, they alone decide what those are.
+pub proof fn commas_in_comments_change_nothing(line: [u8]) {
+  require every word in before_comment(line.word_list()) { not word.has(',') }
+  claim words_from(line, false) == before_comment(line.word_list())
+
+  if line.cut(',') is (cell, some(rest)) {
+    prove line == cell + [','] + rest
+    comma_is_in_a_word(cell, rest)
+  }
 }
