@@ -29,13 +29,20 @@ $ echo '1 2.5e-5 6e-10 2e-14' | ./quadrature
 quadrature: the moments support only 1 of 2 points: the variance must be positive, but m2 is about 2.50e-11 too small
 ```
 
-Moments are decimals (`12`, `0.25`, `1.5e-6`) or fractions of whole numbers (`-3/4`), of any length, and are taken as exact, unless you give `--rounded`. White space separates them. An exponent has to be from -100000 to 100000, even in a moment that's 0 or isn't used, though a printed number's may be larger. The first bad word is named, with no wait for the moments before it.
+Moments are decimals (`12`, `0.25`, `1.5e-6`) or fractions of whole numbers (`-3/4`), of any length, and are taken as exact, unless you give `--rounded`. White space or commas separate them. An exponent has to be from -100000 to 100000, even in a moment that's 0 or isn't used, though a printed number's may be larger. The first bad word is named, with no wait for the moments before it.
 
 A `#` that's a word by itself begins a comment, which may hold anything and ends with its line. Outside a comment, any other word with a `#` in it is refused, such as `#N/A`, `1.#INF` or `#note`:
 
 ```
 $ printf '1\n1\n2\n#N/A\n24\n120\n' | ./quadrature
 quadrature: line 4: m3 isn't a decimal or a fraction: #N/A (only a # on its own begins a comment)
+```
+
+`1,1,2,6`, `1, 1, 2, 6` and `1 , 1 , 2 , 6` are each m0 to m3. **A comma is never part of a number,** so `2,5` and `1,000` are two moments each. Semicolons, quotes and headings are refused. So is a cell that's just `#`, as in `1,1,#,6`, which would hide the moments after it. An empty cell would move them, so it's refused too, unless only empty cells and comments come after it:
+
+```
+$ echo '1,1,,6,24,120' | ./quadrature
+quadrature: line 1: m2 is an empty cell
 ```
 
 | Option | Meaning |
@@ -89,8 +96,9 @@ On four cores, 5 points take 4 ms, or half a second at 100,000 digits. The unifo
 ## What's proved and what's tested
 The proofs cover every run that finishes. None says that a run does finish, or that it never stops at one of its own checks.
 
-**Proved,** with the main claims in `solution`, `rule`, `input`, `literal`, `report`, `possible` and `ranged`:
-- **Reading.** Given the input's lines, each word before a line's first lone `#` is read, in order, as exactly the number that it spells. They're refused just when some word isn't a decimal or a fraction, or has an exponent outside -100000 to 100000. The first such word is the one that's found, with which moment it is and which of those is wrong, and no long number or power of ten is worked out first. `notation` says what a number is, without using the reader. Finding where the lines end, and so where a comment ends, is only tested. So is putting the word, its line number and the hint in the message.
+**Proved,** with the main claims in `solution`, `rule`, `input`, `row`, `literal`, `report`, `possible` and `ranged`:
+- **Reading.** Given the input's lines, each word outside a comment is read, in order, as exactly the number that it spells. They're refused just when some word isn't a decimal or a fraction, has an exponent outside -100000 to 100000, or comes after an empty cell. The first bad word or empty cell is the one that's found, with which moment it is and which of those is wrong, and no long number or power of ten is worked out first. `notation` says what a number is, without using the reader. Finding where the lines end, and so where a comment ends, is only tested. So is putting the word, its line number and the hint in the message.
+- **Commas.** A line has the words that it would have with spaces for its commas, apart from its empty cells, unless a `#` beside a comma is taken as a bad word. A line with no comma outside its comment has just the words that white space separates, up to the first lone `#`.
 - **Refusing.** The 2n moments that n points need are refused just when a condition fails, and any later ones aren't checked. The first that fails is the one that's found, with exactly how far its moment is from its bound. Putting that in the message, to three digits, is only tested. The conditions are that each moment is there and that squares of polynomials have positive averages, as do x times those squares with `--positive` (`conditions`).
 - **Points.** The polynomial that's derived has degree n and is exactly orthogonal under the moments. Each printed point is one of its roots, rounded to nearest with ties to even, to at least the digits that were asked for. With `--positive`, no root and no printed point is 0 or below.
 - **Weights.** Each printed weight is the exact weight at its own point, rounded the same way to the digits that were asked for. The fixed-point bounds on it hold, and the formula that they bound equals the Gaussian weight for the moments (`lagrange`).

@@ -14,6 +14,7 @@ import ./solution { Solution }
 
 // Turns a distribution's moments m0, m1, m2, ... into Gaussian sample points and weights. Reads
 // them from FILE or standard input, as exact decimals or fractions: 1, 2.5e-6 or 3/4.
+// White space or commas separate them.
 // --rounded implies --positive, and without --points it gives the most that wouldn't be refused.
 data Options {
   file: cli.FileOrDash?,

@@ -34,6 +34,9 @@ def refusal(text, *arguments):
 # A refusal doesn't wait for the moments before it, which would take minutes to work out.
 slow_moments = "1e100000\n" * 300_000
 assert "line 300001: m300000 has an exponent outside" in refusal(slow_moments + "1e100001")
+slow_row = slow_moments.replace("\n", ",")
+assert "line 1: m300000 has an exponent outside" in refusal(slow_row + "1e100001")
+assert "line 1: m300000 is an empty cell" in refusal(slow_row + "," * 1_000_000 + "1")
 assert "--digits must be" in refusal(slow_moments, "--digits=1000001")
 assert "--rounded must be" in refusal(slow_moments, "--rounded=1001")
 assert "--within must be" in refusal(slow_moments, "--rounded=7", "--within=0")

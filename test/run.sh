@@ -30,6 +30,7 @@ expect_text err 'no such file or folder'
 
 expect_exit 0 "$PROGRAM" --help
 expect_text out usage
+expect_text out commas
 expect_text out '--rounded N'
 expect_text out '--within P'
 
