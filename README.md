@@ -94,34 +94,36 @@ On four cores, 5 points take 4 ms, or half a second at 100,000 digits. The unifo
 `--rounded` takes about three times as long, or more if it has to settle for fewer points. Without `--points`, each count that `--within` refuses costs a rule of its own. So a P that `--digits` is too coarse to meet is the slowest case: half a minute for 300 points of the uniform distribution.
 
 ## What's proved and what's tested
-The proofs cover every run that finishes. None says that a run does finish, or that it never stops at one of its own checks.
+The proofs cover every run that finishes. None says that a run does finish, or that it never stops at one of its own checks. They start from the input's lines and the options' values, and end at the numbers to print. The code that hands those over and prints them is only tested.
 
 **Proved,** with the main claims in `solution`, `rule`, `input`, `row`, `literal`, `report`, `possible` and `ranged`:
-- **Reading.** Given the input's lines, each word outside a comment is read, in order, as exactly the number that it spells. They're refused just when some word isn't a decimal or a fraction, has an exponent outside -100000 to 100000, or comes after an empty cell. The first bad word or empty cell is the one that's found, with which moment it is and which of those is wrong, and no long number or power of ten is worked out first. `notation` says what a number is, without using the reader. Finding where the lines end, and so where a comment ends, is only tested. So is putting the word, its line number and the hint in the message.
-- **Commas.** A line has the words that it would have with spaces for its commas, apart from its empty cells, unless a `#` beside a comma is taken as a bad word. A line with no comma outside its comment has just the words that white space separates, up to the first lone `#`.
-- **Refusing.** The 2n moments that n points need are refused just when a condition fails, and any later ones aren't checked. The first that fails is the one that's found, with exactly how far its moment is from its bound. Putting that in the message, to three digits, is only tested. The conditions are that each moment is there and that squares of polynomials have positive averages, as do x times those squares with `--positive` (`conditions`).
-- **Points.** The polynomial that's derived has degree n and is exactly orthogonal under the moments. Each printed point is one of its roots, rounded to nearest with ties to even, to at least the digits that were asked for. With `--positive`, no root and no printed point is 0 or below.
-- **Weights.** Each printed weight is the exact weight at its own point, rounded the same way to the digits that were asked for. The fixed-point bounds on it hold, and the formula that they bound equals the Gaussian weight for the moments (`lagrange`).
-- **Errors.** Each is exactly the sum of weight × point^k, less the moment, with the numbers that the printed digits spell. An error or a relative error prints as exactly that fraction, or else rounded away from 0 to three digits, so it's never understated.
-- **Rounded moments.** A decimal may be off by just half a unit in its Nth digit, and a fraction or a 0 not at all. Every possible set meets the conditions for the points that are given (`markov`). A refusal for want of support names the first condition that any possible set fails, and it's only put down to rounding if the moments as written meet that condition. The rule and its errors are the ones that `--positive` gives.
-- **Ranges.** Each `least` is that same point of one alternating set, rounded down to the points' digits, and each `most` is that of the other, rounded up. That no other possible set goes further isn't proved here, but is listed below.
-- **How many points.** Supported points are refused just when a printed `least` or `most` is more than P% from its printed point, and the lowest such point is the one that's found. Without `--points`, every larger count has such a refusal or lacks support, and the reason that's kept is the one for one more point. How many digits the points get, which that percentage depends on, is only tested.
+- **Reading.** Each word outside a comment is read, in order, as exactly the number that it spells. Input is refused just when a word isn't a decimal or a fraction, has an exponent outside -100000 to 100000, or comes after an empty cell. The first such fault is the one that's found, with which moment it is, before any long number is worked out. A cell only counts as empty if a comma ends it. So a moment that's missing at the end of a line, or left as a blank line, isn't noticed, and the later ones move down a place.
+- **Commas.** Commas separate a line's words just as spaces do, apart from empty cells and a `#` beside a comma, which may be refused. A line with no comma outside its comment is split at white space, up to the first lone `#`.
+- **Refusing.** n points are refused just when one of the first 2n moments is missing or fails its condition. The first that does is the one that's found, with exactly how much too small it is. Later moments aren't checked. The conditions are that a polynomial's square has a positive average, and with `--positive`, that x times that square does too.
+- **Points.** The exact points are the roots of a polynomial of degree n that's exactly orthogonal under your moments. Each printed point is one of them, rounded to nearest with ties to even, to at least the digits that you asked for. With `--positive`, every point is above 0, both exact and printed.
+- **Weights.** Each printed weight is the exact Gaussian weight of its point, rounded the same way to the digits that you asked for.
+- **Errors.** Each is exactly the sum of weight × point^k, less the moment, using the printed digits. An error or a relative error prints as exactly that fraction, or else rounded away from 0 to three digits, so it's never understated. With `--rounded` and no `--points`, that the errors are passed on unchanged from the chosen rule is only tested.
+- **Rounded moments.** A decimal may be off by just half a unit in its Nth digit, and a fraction or a 0 not at all. Every possible set meets the conditions for the points that you get. If some set doesn't, the first condition that any set fails is the one that's found. Rounding is only blamed if the moments as written meet that condition. The points and weights are those of the moments as written.
+- **Ranges.** Two of the possible sets have moments that are alternately high and low. Each `least` is the matching point of one, rounded down to the points' digits, and each `most` is that of the other, rounded up. That no other possible set goes further isn't proved here: see "Where the proofs stop".
+- **How many points.** `--within P` refuses points just when a printed `least` or `most` is more than P% from its printed point, and finds the lowest such point. With `--rounded` and no `--points`, every larger count would be refused, and the reason that's kept is the one for one more point. Whether the points get extra digits, which can change that percentage, is only tested.
 
 **Checked on every run,** in exact arithmetic. It's proved that no rule can be built without passing:
-- The proved lower bound on each exact weight is above 0, and so is each printed weight.
+- Each weight is above 0, both exact and printed.
 - There are n brackets, in order, and none touches another.
-- The polynomial changes sign across each bracket, or is 0 at an end, so each has exactly one Gaussian point. Each has its printed point too.
-- With `--rounded`, each alternating set's polynomial changes sign across n intervals that are in order, so no range is given another point's end.
+- The polynomial changes sign across each bracket, or is 0 at an end, so each holds exactly one exact point. Each holds its printed point too.
+- With `--rounded`, the points of each of those two sets are separate and in order, so no range is given another point's end.
 
-**Where the proofs stop.** The prover has no irrational numbers. So a claim about a root is about every fraction in a range where the polynomial changes sign, and these steps are left to the textbook:
-- Such a range has a root, and what's proved of the fractions around it holds for the root too.
+**Where the proofs stop.** The prover has no irrational numbers. So a claim about a root is about every fraction in an interval where the polynomial changes sign, and these steps are left to the textbook:
+- Such an interval has a root, and what's proved of the fractions around it holds for the root too.
 - A polynomial of degree n has at most n roots, so a bracket's root is the one that its point rounds.
 - Gauss's theorem: those roots and weights reproduce m0 to m(2n-1).
 - The conditions hold just when some distribution of n or more points has the moments.
-- Chebyshev and Markov's theorem on roots: each point of a possible set is between that point of the two alternating sets. It's also tested, against every set that has each moment at an end and some in between, for up to 4 points.
+- Chebyshev and Markov's theorem: no possible set has a point outside its range. It's also tested for up to 4 points, against every set that has each moment at its lowest or highest, and some in between.
 
 **Only tested,** against an independent model, rules that are known in closed form, and generated distributions:
-- The search always finishes, and passes its checks. That rests on `isolation`, whose answers are checked and not proved.
+- The search for the points always finishes, and passes its checks.
 - Brackets are no wider than they need be, and points and brackets get extra digits only when they need them.
-- How a number is laid out, such as its trailing zeros and when it has an exponent, and that exact errors are in lowest terms.
-- Decoding the input into lines, how long a refusal takes, the options with their defaults and limits, placing the cells in the tables, the wording of messages, and the exit codes.
+- Where the input's lines end, and so where a comment ends.
+- The options, with their defaults and limits, and the exit codes.
+- The layout of the tables and of each number, such as its trailing zeros and when it has an exponent, and that exact errors are in lowest terms.
+- Messages, including the bad word, line number or amount in them, and how long a refusal takes.
