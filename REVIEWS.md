@@ -23,3 +23,28 @@ These follow the rules as written, or need sizes that a modeler is unlikely to a
 ### What's called proved
 - With `--rounded` and no `--points`, no claim covers the errors. In a scratch copy, `most_points` still proved when it returned no errors at all. The program's errors were right in every run. README.md now says that this is only tested.
 - The claims on empty cells count only a cell that a comma ends (item 3). README.md's list now says so.
+
+## 2027-01-09, at 90ef74b: no bug found
+
+### What I tried
+- 1,000 gamma, lognormal and histogram sets of up to 14 points, rounded to between 3 and 40 digits, with some moments left as fractions.
+  - Each of the 474 refusals of moments taken as exact had the order and amount that exact elimination gives.
+  - Each range held the point of the moments before rounding, and those of two corners, by eigenvalues at 200 digits.
+  - Without `--points`, with and without `--within`, the rule and the reason matched those from asking for each count in turn. The other numbers matched those of `--positive`.
+- Weights that tie or nearly tie at irrational points, for hangs and panics: the semicircle up to 511 points, geometric weights, and mirrored histograms. None took over a second.
+- Other spellings of the options, odd file names, a terminal, a slow named pipe, non-blocking streams, Latin-1 comments, Fortran's exponents, and a file of three million moments.
+- The gaps that README.md and NOTES.md name, and that the last review doesn't list.
+
+### For the owner to decide
+These follow the rules as written, or need sizes that a modeler is unlikely to ask for. Worst first.
+
+1. **A range can miss the true point if moments are saved to a fixed number of decimal places.** `1.000000 0.104603 0.011972 0.001499` is a lognormal with median 0.1 and sigma 0.3, as `%f` prints it. `--rounded 7 --within 0.01 -d 6` passes, and puts the first point from 0.0842449 to 0.0842483, with no warning. It's really 0.0843086. m3 has just four significant digits, and the range from `--rounded 4` does hold the point. Should a decimal that's written with fewer than N digits get a warning?
+2. **Without `--rounded`, rounding noise can become a size.** `1.000000e0 2.010025e-5 4.080805e-10 8.368223e-15 1.733259e-19 3.626075e-24 7.662191e-29 1.635355e-33` is a lognormal with median 2e-5 and sigma 0.1, to seven digits. With `--positive -d 4` its fourth point is 0.0001102, with exit code 0 and no warning. Before rounding, that point is 2.618e-5. `--rounded 7` rightly stops at three points. Should long decimals get a hint about that option?
+3. **`--within` can pass while the weights are far less certain.** README.md's `spray` passes `--rounded 7 --within 1.5 -d 4` with three points. The third weight prints as 1.017e8, but is 7.938e7 for one possible set and 1.248e8 for another, which is over 20% each way. README.md says that weights get no range, but not that they can move so much more than the points.
+4. **A cell with a space in it is two moments.** A spreadsheet can save a number that way, with a space between thousands or as a mixed fraction.
+   - `1,20,800,48 000` with `-d 4` gives the points -64.61 and 24.73, with exit code 0 and no warning. With `48000` they're 11.72 and 68.28. `--positive` happens to refuse this example.
+   - `1,2 1/2,12 1/2,93 3/4` with `--rounded 7 -d 4` gives one point, 2.000, with exit code 0 and the ordinary note about using fewer points. The mean that was meant is 2.5.
+5. **A row with one cell too many or too few at its start gives a rule for something else.** Both of these have exit code 0, with `--rounded 7 -d 4`.
+   - `spray` without its m0 gives 1.750e-5, 2.065e-5 and 2.437e-5, with no warning. Those are within 1% of the right points, but the weights add up to 2.0e4, and not 1e9.
+   - `spray` after a step number, as in `1000,1.000000e9,...`, gives one point, 1.000e6, with the ordinary note about using fewer points.
+6. **Getting back every bin of a long histogram is slow.** Take sizes of 1e-6 × 1.05^i, to 12 decimal places, with counts of 100 + i, and two exact moments for each bin. 100 bins take 10 s, and 150 take 70 s. Asking the 100 bins for 10 points takes 0.02 s. README.md says that irregular moments cost more, but its example is 2 s.
