@@ -584,3 +584,22 @@ test "empty cells after the last moment move nothing, and are ignored" with scen
       == failure(1, "the moments support only 0 of 1 point: m0 is missing")
   })
 }
+
+test "input with a comma is refused unless it's one row, with a moment in each cell"
+    with scenarios {
+  (arguments, moments, place) = each(
+    ("--rounded 3 -d 4", "1,25E+09\n2,51E+04\n5,09E-01\n1,04E-05\n", "line 2: m2"),
+    ("--positive", "1,1,2,6\n30,300,6000,180000\n", "line 2: m4"),
+    ("--positive -n 2", "# two cells\r\n1,1,2,6\r\n30,300,6000,180000\r\n", "line 3: m4"),
+    ("-d 4", "1,1,\n6,24,120\n", "line 2: m2"),
+    ("-d 4", "1,1,#\n6,24,120\n", "line 2: m2"),
+    ("-d 4", "1,20,800,48 000\n", "line 1: m4"),
+    ("", "1 1 2 6,\n", "line 1: m1"),
+    ("", "1\n1\n2\n6\n,,,\n", "line 2: m1"),
+  )
+
+  rule = "input with commas must be one row, with a comma between each two moments"
+  with_tool(() => {
+    expect run_command(arguments, input: moments) == failure(2, "{place} is out of place: {rule}")
+  })
+}
