@@ -142,3 +142,103 @@ test "a row's moments each keep their cell's place, or the first bad cell is nam
     expect parse_moments(input).is_decimal == texts.map(text => not text.has('/'))
   }
 }
+
+// What may stand between two words.
+table Spacer | characters: Str {
+  space      | " "
+  tab        | "\t"
+  comma      | ","
+  line_end   | "\n"
+  comment    | " # a,,b\t\tc\n"
+}
+
+type Gap = List<Spacer> where 1 <= it.size <= 4
+
+table Sample | characters: Str | complaint: Str? {
+  whole      | "7"             | none
+  fraction   | "1/2"           | none
+  letter     | "x"             | "isn't a decimal or a fraction"
+  huge       | "1e100001"      | "has an exponent outside -100000 to 100000"
+}
+
+// An input, as each word with the gap before it, and then what ends it.
+data Layout { entries: List<(List<Spacer>, Sample)>, ending: List<Spacer> }
+
+fn spelled(gap: [Spacer]) -> Text { gap.map(spacer => spacer.characters).join("") }
+
+// A model of the rules in README.md. It works from the gaps, and never cuts up any text.
+fn Layout.refusal(self) -> Text? {
+  var line = 1, first_out_of_place: Text? = none
+  for order, (gap, word) in @entries {
+    first_line = line
+    var is_cell_empty = order == 0
+    for spacer in gap {
+      if spacer is :comma and is_cell_empty { return "line {line}: m{order} is an empty cell" }
+      if spacer is :line_end | :comment { line += 1 }
+      if spacer is not :space | :tab { is_cell_empty = true }
+    }
+
+    if word.complaint is some(complaint) {
+      return "line {line}: m{order} {complaint}: {word.characters}"
+    }
+
+    if order > 0 and (line > first_line or not gap.has(:comma)) and first_out_of_place is none {
+      first_out_of_place = "line {line}: m{order} is out of place: "
+        + "input with commas must be one row, with a comma between each two moments"
+    }
+  }
+
+  has_comma = @ending.has(:comma) or @entries.any(((gap, _)) => gap.has(:comma))
+  if has_comma { first_out_of_place } else { none }
+}
+
+fn refusal_of(input: Str) -> Text? {
+  _ = parse_moments(input) catch e { return e.message() }
+  none
+}
+
+fn Layout.check(self) {
+  input = @entries.map(((gap, word)) => spelled(gap) + word.characters).join("") + spelled(@ending)
+  expect (input, refusal_of(input)) == (input, @refusal())
+  if @refusal() is none {
+    expect parse_moments(input)
+      == parse_moments(@entries.map(((_, word)) => word.characters).join(" "))
+  }
+}
+
+test "any layout is refused as the rules say, or else read as it is with spaces" (
+  start: List<Spacer>,
+  entries: List<(Gap, Sample)>,
+  ending: List<Spacer>,
+) {
+  var layout = Layout { entries: [(start, :whole)], ending }
+  for (gap, word) in entries { layout.entries.push((gap, word)) }
+  layout.check()
+}
+
+// Returns every gap of up to this many spacers, beginning with the empty one.
+fn gaps_up_to(size: Size) -> List<List<Spacer>> {
+  var gaps: List<List<Spacer>> = [[]]
+  if size == 0 { return gaps }
+  for rest in gaps_up_to(size - 1) {
+    for spacer in Spacer.all { gaps.push([spacer] + rest) }
+  }
+
+  gaps
+}
+
+// A generated layout nearly always has a fault near its start, which hides the later gaps.
+test "so is every short gap, at each place in a row, a line or a column" {
+  usual: List<Spacer> = [each(Spacer.comma, Spacer.space, Spacer.line_end)]
+  last = each(Sample.all)
+  for gap in gaps_up_to(4) {
+    plain = Layout { entries: [([], :whole), (usual, :fraction), (usual, last)], ending: [] }
+    Layout { ..plain, ending: gap }.check()
+    for order in 0..3 {
+      if order > 0 and gap.is_empty() { continue }
+      var layout = copy plain
+      layout.entries[order].0 = gap
+      layout.check()
+    }
+  }
+}
