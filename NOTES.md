@@ -1,10 +1,7 @@
 # Notes
 
 ## Open questions about the spec
-- Should an empty cell be skipped, as extra white space is? Skipping the one in `1,,2,6` would move m2 to m1, against rule 7. So it's refused if any word comes after it.
-- Should a cell that's just `#` begin a comment? In `1,1,#,6` that would drop m3, against rule 7. So it's a bad word.
-- Does anyone write decimal commas, or commas between thousands? They used to be refused. Now `2,5` and `1,000` are two moments each, by rule 12, even in a list that otherwise has spaces or line ends between its moments.
-- Does a row ever go on over several lines? `1,1,` and then `2,6` is taken for m0 to m3, so a single empty cell at the end of a line isn't noticed.
+None.
 
 ## Rules that must always hold
 1. The rule is the Gaussian one for my moments: before rounding, n points reproduce m0 to m(2n-1) exactly, however severe the cancellation.
@@ -18,7 +15,7 @@
 9. With `--rounded`, whatever my moments were before rounding, they support the points that I get, and each of their Gaussian points is from its `least` to its `most`.
 10. No range is wider than its digits need, and I'm never given fewer points than the rules for `--rounded` and `--within` allow.
 11. Apart from `least` and `most`, a rule of K points with `--rounded` has just the numbers that `--positive --points K` gives.
-12. Moments with commas between them get just the answer that they get with spaces between them. An empty cell, or one that's just `#`, isn't a moment, and falls under rule 7.
+12. Input with commas gets a rule only if it's one row with one moment in each cell, and then just the answer that it gets with spaces. An empty cell, or one that's just `#`, isn't a moment, and falls under rule 7.
 13. Input with no comma outside its comments gets just the answer that it got before commas were read.
 
 ## Other rules
@@ -36,10 +33,11 @@
 - White space within a line is a space or a tab. A no-break space is part of a word, even beside a `#`.
 - A cell is empty if a comma ends it, and there's only white space back to the comma before or the start of the line. Empty cells after the last word are ignored, as in `1,1,2,6,,`. Any other gets exit code 2, with its line and which moment it is, even if that moment isn't used.
 - A comment may come straight after a comma, as in `1,1,# note`. A `#` is a bad word if a comma comes straight after it, or if it's alone between two commas, with or without white space.
+- A comma counts wherever it is outside a comment, so `1 1 2 6,` is refused, and so is a column with a line of commas after it. A moment that's out of place is named with its own line.
 - A word is only blamed for its exponent if it's otherwise a decimal. So `1.2.3e999999` isn't a decimal or a fraction, and `1e999999#` gets the hint about comments.
 - A message repeats at most 40 bytes of a bad word. It ends with the hint about comments just when the word has a `#`, even in the part that's left out.
 - Moments beyond the first 2n only have to be numbers, with exponents within the limit. They aren't otherwise checked or reported on, so `1 1 2 6 -5` gives two points, with no warning.
-- A bad word or a bad option is refused before the moments are judged, so rule 5 is about input that has neither.
+- A bad word, an empty cell, a moment that's out of place or a bad option is refused before the moments are judged, so rule 5 is about input that has none of those.
 - Conditions are tried in the order of the moments, so a bad moment is named before a later one that's missing. One that rounding leaves in doubt is named before a later one that fails as written.
 - With `--rounded`, a whole number such as `12` is a decimal, and so is rounded. A decimal 0 has no significant digit, and is taken as exact. No sizes above 0 have such a moment, so it's refused either way.
 - `--within` takes `.5` and `5.`, and a percentage of 100 or more. It takes no sign, exponent, fraction or `%`.

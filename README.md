@@ -29,7 +29,7 @@ $ echo '1 2.5e-5 6e-10 2e-14' | ./quadrature
 quadrature: the moments support only 1 of 2 points: the variance must be positive, but m2 is about 2.50e-11 too small
 ```
 
-Moments are decimals (`12`, `0.25`, `1.5e-6`) or fractions of whole numbers (`-3/4`), of any length, and are taken as exact, unless you give `--rounded`. White space or commas separate them. An exponent has to be from -100000 to 100000, even in a moment that's 0 or isn't used, though a printed number's may be larger. The first bad word is named, with no wait for the moments before it.
+Moments are decimals (`12`, `0.25`, `1.5e-6`) or fractions of whole numbers (`-3/4`), of any length, and are taken as exact, unless you give `--rounded`. White space separates them, over any number of lines, or else they're one row with commas. An exponent has to be from -100000 to 100000, even in a moment that's 0 or isn't used, though a printed number's may be larger. The first bad word is named, with no wait for the moments before it.
 
 A `#` that's a word by itself begins a comment, which may hold anything and ends with its line. Outside a comment, any other word with a `#` in it is refused, such as `#N/A`, `1.#INF` or `#note`:
 
@@ -38,7 +38,16 @@ $ printf '1\n1\n2\n#N/A\n24\n120\n' | ./quadrature
 quadrature: line 4: m3 isn't a decimal or a fraction: #N/A (only a # on its own begins a comment)
 ```
 
-`1,1,2,6`, `1, 1, 2, 6` and `1 , 1 , 2 , 6` are each m0 to m3. **A comma is never part of a number,** so `2,5` and `1,000` are two moments each. Semicolons, quotes and headings are refused. So is a cell that's just `#`, as in `1,1,#,6`, which would hide the moments after it. An empty cell would move them, so it's refused too, unless only empty cells and comments come after it:
+`1,1,2,6`, `1, 1, 2, 6` and `1 , 1 , 2 , 6` are each m0 to m3. **A comma is never part of a number,** so `2,5` and `1,000` are two moments each. Semicolons, quotes and headings are refused. So is a cell that's just `#`, as in `1,1,#,6`, which would hide the moments after it.
+
+**Input with a comma is one row.** If there's any comma outside the comments, all the moments must be on one line, with a comma between each two. The first that isn't is named, even if it isn't used. A bad word, a bad exponent or an empty cell is named ahead of it, wherever that is.
+
+```
+$ printf '1,1,2,6\n30,300,6000,180000\n' | ./quadrature
+quadrature: line 2: m4 is out of place: input with commas must be one row, with a comma between each two moments
+```
+
+**An empty cell is refused,** since it would move the later moments, unless only empty cells and comments come after it:
 
 ```
 $ echo '1,1,,6,24,120' | ./quadrature

@@ -1,5 +1,5 @@
-// Reads a list of moments. White space or a comma separates them, and a # that's a word by itself
-// begins a comment, which ends with its line.
+// Reads a list of moments. White space separates them, or else they're one row with commas. A #
+// that's a word by itself begins a comment, which ends with its line.
 import big
 import ./fraction { Fraction }
 import ./literal { Flaw, Literal }
@@ -43,6 +43,14 @@ pub fn BadWord.message(self) -> Text {
   "line {@line_number}: m{@order} {complaint}: {excerpt(@word)}{hint}"
 }
 
+// A moment that isn't on m0's line or has no comma before it, in input that has commas.
+pub data OutOfPlace { line_number: Int, order: Size }
+
+pub fn OutOfPlace.message(self) -> Text {
+  "line {@line_number}: m{@order} is out of place: "
+    + "input with commas must be one row, with a comma between each two moments"
+}
+
 pub fn parse_moments(input: [u8]) -> Moments {
   // A refusal never waits for a long number or a power of ten to be worked out.
   claim if fails {
@@ -56,13 +64,19 @@ pub fn parse_moments(input: [u8]) -> Moments {
 }
 
 fn parse_lines(lines: [Str]) -> Moments {
-  // No moment is lost, added or moved. Input is refused just if it has a bad word, and the first
-  // of those is named. Empty cells are only left out if no word comes after them.
+  // No moment is lost, added or moved. If the input has a bad word, the first of those is named.
+  // Empty cells are only left out if no word comes after them.
   claim if succeeds {
     are_denoted(unpadded(words_of(lines)), result) and are_moments(unpadded(words_of(lines)))
   }
 
-  claim if fails bad { bad.is_first_in(unpadded(words_of(lines))) }
+  claim if fails BadWord(bad) { bad.is_first_in(unpadded(words_of(lines))) }
+
+  // Input with a comma has to be one row. That's the only other reason to refuse it.
+  claim if succeeds and has_commas(lines) { begins_with_row(lines, result.values.size) }
+  claim if fails OutOfPlace(moment) {
+    are_moments(unpadded(words_of(lines))) and moment.is_first_in(lines)
+  }
 
   var numbers = List<Literal>()
   var first_empty_line: Int? = none
@@ -91,10 +105,52 @@ fn parse_lines(lines: [Str]) -> Moments {
     }
   }
 
+  if lines.any(line => row.has_comma(line)) { check_one_row(lines) }
+
   Moments {
     values: numbers.map(number => number.value()),
     is_decimal: numbers.map(number => number.is_decimal()),
   }
+}
+
+fn check_one_row(lines: [Str]) {
+  proved require has_commas(lines)
+  claim if succeeds { begins_with_row(lines, word_count(lines)) }
+  claim if fails moment { moment.is_first_in(lines) }
+
+  var earlier = 0
+  for index, line in lines {
+    invariant earlier == word_count(lines[..index]) and begins_with_row(lines, earlier)
+
+    count = row.words(line).count(word => not word.is_empty())
+    in_place = if earlier == 0 { row.separated_count(line) } else { 0 }
+    if count > in_place {
+      fail OutOfPlace { line_number: index + 1, order: earlier + in_place }
+    }
+
+    earlier += count
+  }
+}
+
+spec fn has_commas(lines: [Str]) -> Bool { lines.any(line => row.is_divided(line)) }
+
+// Empty cells aren't counted.
+spec fn word_count(lines: [Str]) -> Int { words_of(lines).count(word => word.size > 0) }
+
+// The first `count` words are on one line, with a comma between each two.
+spec fn begins_with_row(lines: [Str], count: Int) -> Bool {
+  count == 0 or any index in 0..lines.size {
+    word_count(lines[..index]) == 0
+      and count <= word_count(lines[..index + 1])
+      and row.are_separated(lines[index], count)
+  }
+}
+
+spec fn OutOfPlace.is_first_in(self, lines: [Str]) -> Bool {
+  has_commas(lines)
+    and @order < word_count(lines)
+    and begins_with_row(lines, @order)
+    and not begins_with_row(lines, @order + 1)
 }
 
 spec fn words_of(lines: [Str]) -> [List<u8>] { lines.flat_map(line => row.words_from(line, false)) }

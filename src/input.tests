@@ -24,13 +24,13 @@ table Remark | characters: Str {
   ellipsis   | "…"
 }
 
-data Line { moments: List<i16>, comma: Comma?, comment: List<Remark>?, end: LineEnd }
+data Line { moments: List<i16>, comment: List<Remark>?, end: LineEnd }
 
 // Each line begins with a space, so that an empty one can't join a CR and an LF into one line end.
 fn written(lines: [Line]) -> Text {
   var text = ""
   for line in lines {
-    text.add(" " + line.moments.map(moment => "{moment}").join(line.comma?.characters else " "))
+    text.add(" " + line.moments.map(moment => "{moment}").join(" "))
     if line.comment is some(remarks) {
       text.add(" # " + remarks.map(remark => remark.characters).join(""))
     }
@@ -49,7 +49,13 @@ test "just the moments outside comments are read, however the lines end" (lines:
 test "a bad word is named by its line and its order, however the lines end" (lines: List<Line>) {
   order = lines.sum(line => line.moments.size)
   refusal = BadWord { line_number: lines.size + 1, order, word: "x", flaw: :not_a_number }
-  expect parse_moments(written(lines) + "x") fails refusal
+  expect parse_moments(written(lines) + "x") fails BadWord(refusal)
+}
+
+test "a row ends with its line, however that ends" {
+  end = each(LineEnd.all).characters
+  expect parse_moments("# m0,m1{end}1, 2 # a,b{end},,{end}").values == [number("1"), number("2")]
+  expect parse_moments("1,2,{end}3") fails OutOfPlace { line_number: 2, order: 2 }
 }
 
 // What words are made of. Any of them can stand on either side of a #.
@@ -74,7 +80,7 @@ test "each word outside a comment is read whole, or else the first bad one is na
       if word != "7".repeat(word.size) {
         order = moments.size
         refusal = BadWord { line_number: index + 1, order, word, flaw: :not_a_number }
-        expect parse_moments(input) fails refusal
+        expect parse_moments(input) fails BadWord(refusal)
         return
       }
 
@@ -100,7 +106,7 @@ test "an exponent is judged by its size, however it's written" {
     expect parse_moments("1 {word}").values == [number("1"), number(word)]
   } else {
     refusal = BadWord { line_number: 1, order: 1, word, flaw: :large_exponent }
-    expect parse_moments("1 {word} x") fails refusal
+    expect parse_moments("1 {word} x") fails BadWord(refusal)
   }
 }
 
@@ -136,7 +142,7 @@ test "a row's moments each keep their cell's place, or the first bad cell is nam
   while texts[texts.size - 1].is_empty() { _ = texts.pop() }
   if texts.find_where(text => text.is_empty() or text.has('#')) is some(order) {
     refusal = BadWord { line_number: 1, order, word: texts[order], flaw: :not_a_number }
-    expect parse_moments(input) fails refusal
+    expect parse_moments(input) fails BadWord(refusal)
   } else {
     expect parse_moments(input).values == texts.map(text => number(text))
     expect parse_moments(input).is_decimal == texts.map(text => not text.has('/'))
@@ -193,7 +199,13 @@ fn Layout.refusal(self) -> Text? {
 }
 
 fn refusal_of(input: Str) -> Text? {
-  _ = parse_moments(input) catch e { return e.message() }
+  _ = parse_moments(input) catch e {
+    return match e {
+      BadWord(word) => word.message()
+      OutOfPlace(moment) => moment.message()
+    }
+  }
+
   none
 }
 

@@ -14,7 +14,7 @@ import ./solution { Solution }
 
 // Turns a distribution's moments m0, m1, m2, ... into Gaussian sample points and weights. Reads
 // them from FILE or standard input, as exact decimals or fractions: 1, 2.5e-6 or 3/4.
-// White space or commas separate them.
+// White space separates them, or else they're one row with commas between them.
 // --rounded implies --positive, and without --points it gives the most that wouldn't be refused.
 data Options {
   file: cli.FileOrDash?,
@@ -52,7 +52,14 @@ fn read_moments(file: cli.FileOrDash?) -> Moments {
     fail Failure { outcome: :bad_input, message: "{e}" }
   }
 
-  input.parse_moments(text) catch e { fail Failure { outcome: :bad_input, message: e.message() } }
+  input.parse_moments(text) catch e {
+    message = match e {
+      input.BadWord(word) => word.message()
+      input.OutOfPlace(moment) => moment.message()
+    }
+
+    fail Failure { outcome: :bad_input, message }
+  }
 }
 
 fn run(options: Options) {

@@ -507,7 +507,7 @@ test "commas separate moments, as white space does" with scenarios {
     """
 
   with_tool(() => {
-    for separator in [",", ", ", " , ", "\t,\t", ",\n", " "] {
+    for separator in [",", ", ", " , ", "\t,\t", " "] {
       moments = ["1", "1", "2", "6", "24", "120"].join(separator)
       expect run_command("-d 6", input: "{moments}\n") == CommandResult { stdout }
     }

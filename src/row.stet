@@ -14,20 +14,50 @@ pub fn words(line: Str) -> List<Str> {
 
     (cell, after) = rest.cut(',')
     in_cell = cell.words().list()
-    mark = in_cell.find("#") else in_cell.size
-
-    // A # that touches its comma, or fills a cell, stands where a moment should. As a comment, it
-    // would hide the rest of the row.
-    is_stray = mark == in_cell.size - 1 and (cell.ends_with("#") or is_after_comma and mark == 0)
-    if after is some(next) and (mark == in_cell.size or is_stray) {
+    if after is some(next) and not hides_comma(cell, in_cell, is_after_comma) {
       if in_cell.is_empty() { found.push("") } else { found.extend(in_cell) }
       rest = next
       is_after_comma = true
     } else {
-      found.extend(in_cell[..mark])
+      found.extend(in_cell[..in_cell.find("#") else in_cell.size])
       return found
     }
   }
+}
+
+// Whether the line has a comma outside its comment.
+pub fn has_comma(line: Str) -> Bool {
+  claim result == is_divided(line)
+
+  line.cut(',') is (cell, some(_)) and not hides_comma(cell, cell.words().list(), false)
+}
+
+// How many words can be taken from the start of the line, with a comma between each two.
+pub fn separated_count(line: Str) -> Size {
+  claim every count: Int { are_separated(line, count) == (count <= result) }
+
+  cells = line.split(',').list()
+  if cells.find_where(cell => cell.words().count() != 1) is some(at) { at + 1 } else { cells.size }
+}
+
+// Whether the comma after a cell is in a comment. `in_cell` is the cell's words.
+fn hides_comma(cell: Str, in_cell: [Str], is_after_comma: Bool) -> Bool {
+  mark = in_cell.find("#") else return false
+
+  // A # that touches its comma, or fills a cell, stands where a moment should. As a comment, it
+  // would hide the rest of the row.
+  is_stray = mark == in_cell.size - 1 and (cell.ends_with("#") or is_after_comma and mark == 0)
+  not is_stray
+}
+
+pub spec fn is_divided(line: [u8]) -> Bool {
+  line.cut(',') is (cell, some(_)) and not has_comment(cell, false)
+}
+
+// Each of the line's first words has a cell to itself, up to the last, which begins the next cell.
+pub spec fn are_separated(line: [u8], count: Int) -> Bool {
+  cells = line.parts(',')
+  count <= cells.size and every at in 0..count - 1 { cells[at].word_list().size == 1 }
 }
 
 // A cell is cut into words before its comment is looked for, so no word can be cut short.
