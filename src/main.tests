@@ -603,3 +603,33 @@ test "input with a comma is refused unless it's one row, with a moment in each c
     expect run_command(arguments, input: moments) == failure(2, "{place} is out of place: {rule}")
   })
 }
+
+test "a blank line or two tabs between words is an empty cell" with scenarios {
+  (moments, place) = each(
+    ("1\n1\n\n6\n24\n120\n", "line 3: m2"),
+    ("1\t1\t\t6\t24\t120\n", "line 1: m2"),
+    ("1\r\n \t\r\n\r\n# m2\r\n2\r\n", "line 2: m1"),
+    ("1 \t \t 2", "line 1: m1"),
+    ("1,1\t\t6", "line 1: m2"),
+    ("1,1\n\n6", "line 2: m2"),
+    ("1\n\n2 1;5", "line 2: m1"),
+    ("1\t\t#N/A", "line 1: m1"),
+    ("1\t\t#,2", "line 1: m1"),
+  )
+
+  with_tool(() => {
+    expect run_command("-d 4", input: moments) == failure(2, "{place} is an empty cell")
+  })
+}
+
+test "other blank lines and tabs move nothing, and are ignored" with scenarios {
+  moments = each(
+    "\n \n# uniform\n\n1\n1/2\n#\n1/3\n1/4\n\n# the end\n\t\n",
+    "\t\t1\t1/2\t\t\n\t\t1/3 \t 1/4\t\t# m2\t\tm3",
+    "\n1\t\t,\t\t1/2,1/3,1/4\n\n,,,\n",
+  )
+
+  with_tool(() => {
+    expect run_command("-d 2", input: moments) == CommandResult { stdout: uniform_rule }
+  })
+}
