@@ -52,6 +52,16 @@ test "a bad word is named by its line and its order, however the lines end" (lin
   expect parse_moments(written(lines) + "x") fails BadWord(refusal)
 }
 
+test "a blank line is an empty cell, however the lines end" {
+  (first, second) = (each(LineEnd.all).characters, each(LineEnd.all).characters)
+  expect parse_moments("1{first} {second}2") fails BadWord {
+    line_number: 2,
+    order: 1,
+    word: "",
+    ..,
+  }
+}
+
 test "a row ends with its line, however that ends" {
   end = each(LineEnd.all).characters
   expect parse_moments("# m0,m1{end}1, 2 # a,b{end},,{end}").values == [number("1"), number("2")]
@@ -172,16 +182,29 @@ data Layout { entries: List<(List<Spacer>, Sample)>, ending: List<Spacer> }
 
 fn spelled(gap: [Spacer]) -> Text { gap.map(spacer => spacer.characters).join("") }
 
+fn empty_cell(line: Int, order: Int) -> Text { "line {line}: m{order} is an empty cell" }
+
 // A model of the rules in README.md. It works from the gaps, and never cuts up any text.
 fn Layout.refusal(self) -> Text? {
   var line = 1, first_out_of_place: Text? = none
   for order, (gap, word) in @entries {
     first_line = line
-    var is_cell_empty = order == 0
+    var is_cell_empty = order == 0, is_line_blank = false
     for spacer in gap {
-      if spacer is :comma and is_cell_empty { return "line {line}: m{order} is an empty cell" }
-      if spacer is :line_end | :comment { line += 1 }
-      if spacer is not :space | :tab { is_cell_empty = true }
+      if spacer is :comma and is_cell_empty or spacer is :line_end and is_line_blank and order > 0 {
+        return empty_cell(line, order)
+      }
+
+      if spacer is :space | :tab { continue }
+      is_cell_empty = true
+      is_line_blank = spacer is :line_end | :comment
+      if is_line_blank { line += 1 }
+    }
+
+    if order > 0
+        and gap.all(spacer => spacer is :space | :tab)
+        and gap.count(spacer => spacer is :tab) >= 2 {
+      return empty_cell(line, order)
     }
 
     if word.complaint is some(complaint) {
