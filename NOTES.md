@@ -16,7 +16,8 @@ None.
 10. No range is wider than its digits need, and I'm never given fewer points than the rules for `--rounded` and `--within` allow.
 11. Apart from `least` and `most`, a rule of K points with `--rounded` has just the numbers that `--positive --points K` gives.
 12. Input with commas gets a rule only if it's one row with one moment in each cell, and then just the answer that it gets with spaces. An empty cell, or one that's just `#`, isn't a moment, and falls under rule 7.
-13. Input with no comma outside its comments gets just the answer that it got before commas were read.
+13. Input with no empty cell, and no comma outside its comments, gets just the rule that it got before commas were read.
+14. A blank line or an empty cell between tabs never moves a later moment down.
 
 ## Other rules
 - The list begins with m0, the total weight. That's 1 for plain averages, and may be any positive number, such as droplets per cubic meter. A list that begins with m1 usually isn't refused, and gives the rule for another distribution.
@@ -31,7 +32,8 @@ None.
 - The relative error is the error over the moment's absolute value, and is `-` for a moment of 0.
 - A line ends at LF, CR LF, CR alone, or any of Unicode's other line ends: vertical tab, form feed, U+0085, U+2028 and U+2029.
 - White space within a line is a space or a tab. A no-break space is part of a word, even beside a `#`.
-- A cell is empty if a comma ends it, and there's only white space back to the comma before or the start of the line. Empty cells after the last word are ignored, as in `1,1,2,6,,`. Any other gets exit code 2, with its line and which moment it is, even if that moment isn't used.
+- Empty cells after the last word are ignored, as in `1,1,2,6,,`. The first of any others gets exit code 2, with its line and which moment it is, even if that moment isn't used.
+- Two tabs are an empty cell even with spaces between them. Any two line ends in a row make a blank line, so a column whose lines end in CR CR LF is refused.
 - A comment may come straight after a comma, as in `1,1,# note`. A `#` is a bad word if a comma comes straight after it, or if it's alone between two commas, with or without white space.
 - A comma counts wherever it is outside a comment, so `1 1 2 6,` is refused, and so is a column with a line of commas after it. A moment that's out of place is named with its own line.
 - A word is only blamed for its exponent if it's otherwise a decimal. So `1.2.3e999999` isn't a decimal or a fraction, and `1e999999#` gets the hint about comments.

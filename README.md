@@ -54,6 +54,11 @@ $ echo '1,1,,6,24,120' | ./quadrature
 quadrature: line 1: m2 is an empty cell
 ```
 
+Each of these is an empty cell:
+- A comma with only white space back to the comma before it, or to the start of its line.
+- A line with nothing but spaces and tabs, after the first moment. A line with a comment isn't blank.
+- Two or more tabs between neighboring words on one line, with no comma between those words. Tabs that indent a line, end it, or come before its comment are harmless.
+
 | Option | Meaning |
 |-|-|
 | `-n`, `--points N` | How many points. The default is one for each two moments, or with `--rounded`, the most that wouldn't be refused. |

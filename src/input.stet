@@ -83,10 +83,11 @@ fn parse_lines(lines: [Str]) -> Moments {
   for index, line in lines {
     invariant are_read(words_of(lines[..index]), numbers, first_empty_line)
 
-    words = row.words(line)
+    is_empty_cell = line.trim().is_empty() and not numbers.is_empty()
+    words: List<Str> = if is_empty_cell { [""] } else { row.words(line) }
     spec earlier = words_of(lines[..index])
     for at, word in words {
-      invariant are_read(earlier + row.words_from(line, false)[..at], numbers, first_empty_line)
+      invariant are_read(earlier + words_after(earlier, line)[..at], numbers, first_empty_line)
 
       if word.is_empty() {
         if first_empty_line is none { first_empty_line = index + 1 }
@@ -153,7 +154,17 @@ spec fn OutOfPlace.is_first_in(self, lines: [Str]) -> Bool {
     and not begins_with_row(lines, @order + 1)
 }
 
-spec fn words_of(lines: [Str]) -> [List<u8>] { lines.flat_map(line => row.words_from(line, false)) }
+spec fn words_of(lines: [Str]) -> [List<u8>] {
+  last = lines.last() else return []
+  earlier = words_of(lines[..lines.size - 1])
+  earlier + words_after(earlier, last)
+}
+
+// A blank line is an empty cell, if a word has come before it.
+spec fn words_after(earlier: [List<u8>], line: [u8]) -> [List<u8>] {
+  is_blank = every c in line { c.is_space() }
+  if is_blank and unpadded(earlier).size > 0 { [[]] } else { row.words_from(line, false) }
+}
 
 // Leaves off the empty cells at the end, with which a spreadsheet fills out a short row.
 spec fn unpadded(words: [List<u8>]) -> [List<u8>] {

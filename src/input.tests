@@ -26,13 +26,15 @@ table Remark | characters: Str {
 
 data Line { moments: List<i16>, comment: List<Remark>?, end: LineEnd }
 
-// Each line begins with a space, so that an empty one can't join a CR and an LF into one line end.
+// A line that would be blank gets a comment, so that it isn't an empty cell.
 fn written(lines: [Line]) -> Text {
   var text = ""
   for line in lines {
     text.add(" " + line.moments.map(moment => "{moment}").join(" "))
     if line.comment is some(remarks) {
       text.add(" # " + remarks.map(remark => remark.characters).join(""))
+    } else if line.moments.is_empty() {
+      text.add("#")
     }
 
     text.add(line.end.characters)
@@ -82,13 +84,28 @@ test "each word outside a comment is read whole, or else the first bad one is na
 ) {
   texts = lines.map(line => line.map(piece => piece.characters).join(""))
   input = texts.join("\n")
-  var moments = List<Fraction>()
+  var moments = List<Fraction>(), first_empty_line: Int? = none
   for index, text in texts {
-    for word in text.replace("\t", " ").split(' ') {
-      if word == "" { continue }
+    if text.is_blank() and not moments.is_empty() {
+      first_empty_line = first_empty_line else index + 1
+    }
+
+    var tabs = 0, is_after_word = false
+    for word in text.replace("\t", " \t ").split(' ') {
+      if word == "\t" { tabs += 1 }
+      if word.is_blank() { continue }
       if word == "#" { break }
+      if is_after_word and tabs >= 2 { first_empty_line = first_empty_line else index + 1 }
+      tabs = 0
+      is_after_word = true
+      order = moments.size
+      if first_empty_line is some(line_number) {
+        refusal = BadWord { line_number, order, word: "", flaw: :not_a_number }
+        expect parse_moments(input) fails BadWord(refusal)
+        return
+      }
+
       if word != "7".repeat(word.size) {
-        order = moments.size
         refusal = BadWord { line_number: index + 1, order, word, flaw: :not_a_number }
         expect parse_moments(input) fails BadWord(refusal)
         return

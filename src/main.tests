@@ -205,7 +205,7 @@ test "names the first condition that fails" with scenarios {
 
 test "refuses bad input and bad options" with scenarios {
   with_tool(() => {
-    expect run_command("", input: "1\n\n2 1;5")
+    expect run_command("", input: "1\n#\n2 1;5")
       == failure(2, "line 3: m2 isn't a decimal or a fraction: 1;5")
     expect run_command("", input: "x".repeat(41))
       == failure(2, "line 1: m0 isn't a decimal or a fraction: {"x".repeat(40)}...")

@@ -1,8 +1,10 @@
 // Cuts a line into words. Commas divide it into cells, and white space separates a cell's words.
 part proofs/row
 
-// The words outside the line's comment. An empty cell that a comma ends gives an empty word, so
-// that the words after it keep their places.
+const white_space = ascii_set_where(c => c.is_space())
+
+// The words outside the line's comment. An empty cell that a comma ends, or that's between tabs,
+// gives an empty word, so that the words after it keep their places.
 pub fn words(line: Str) -> List<Str> {
   from line
   claim result.map(word => word.bytes) == words_from(line, false)
@@ -15,11 +17,16 @@ pub fn words(line: Str) -> List<Str> {
     (cell, after) = rest.cut(',')
     in_cell = cell.words().list()
     if after is some(next) and not hides_comma(cell, in_cell, is_after_comma) {
-      if in_cell.is_empty() { found.push("") } else { found.extend(in_cell) }
+      if in_cell.is_empty() {
+        found.push("")
+      } else {
+        found.append(with_empty_cells(cell, in_cell))
+      }
+
       rest = next
       is_after_comma = true
     } else {
-      found.extend(in_cell[..in_cell.find("#") else in_cell.size])
+      found.append(with_empty_cells(cell, in_cell[..in_cell.find("#") else in_cell.size]))
       return found
     }
   }
@@ -50,6 +57,23 @@ fn hides_comma(cell: Str, in_cell: [Str], is_after_comma: Bool) -> Bool {
   not is_stray
 }
 
+// Takes the first words of a text, and puts an empty one wherever two or more tabs separate them.
+fn with_empty_cells(text: Str, first_words: [Str]) -> List<Str> {
+  from first_words
+  proved require first_words.map(word => word.bytes).is_prefix_of(text.bytes.word_list())
+  claim result.map(word => word.bytes) == tabbed_words(text, first_words.size, false)
+
+  var found = List<Str>(), rest = text.bytes
+  for at, word in first_words {
+    start = rest.skip(0, white_space)
+    if at > 0 and rest[..start].count(c => c == '\t') >= 2 { found.push("") }
+    found.push(word)
+    rest = rest[start + word.size..]
+  }
+
+  found
+}
+
 pub spec fn is_divided(line: [u8]) -> Bool {
   line.cut(',') is (cell, some(_)) and not has_comment(cell, false)
 }
@@ -66,9 +90,24 @@ pub spec fn words_from(text: [u8], is_after_comma: Bool) -> [List<u8>] {
 
   (cell, after) = text.cut(',')
   in_cell = cell.word_list()
-  rest = after else return before_comment(in_cell)
-  if has_comment(cell, is_after_comma) { return before_comment(in_cell) }
-  (if in_cell.size == 0 { [[]] } else { in_cell }) + words_from(rest, true)
+  if after is some(rest) and not has_comment(cell, is_after_comma) {
+    (if in_cell.size == 0 { [[]] } else { tabbed_words(cell, in_cell.size, false) })
+      + words_from(rest, true)
+  } else {
+    tabbed_words(cell, before_comment(in_cell).size, false)
+  }
+}
+
+// The text's first `count` words. Two or more tabs between neighbors are an empty word.
+spec fn tabbed_words(text: [u8], count: Int, is_after_word: Bool) -> [List<u8>] {
+  decreases text.size
+
+  start = text.word_start(0)
+  if count <= 0 or start == text.size { return [] }
+  end = text.word_end(start + 1)
+  (if is_after_word and text[..start].count_of('\t') >= 2 { [[]] } else { [] })
+    + [text[start..end]]
+    + tabbed_words(text[end..], count - 1, true)
 }
 
 // A comment begins in this cell, and so takes in the comma that would end it.
@@ -106,7 +145,7 @@ spec fn spaced(text: [u8]) -> [u8] {
 // If white space and a lone # leave no comma in a line's words, they alone decide what those are.
 pub proof fn commas_in_comments_change_nothing(line: [u8]) {
   require every word in before_comment(line.word_list()) { not word.has(',') }
-  claim words_from(line, false) == before_comment(line.word_list())
+  claim words_from(line, false) == tabbed_words(line, before_comment(line.word_list()).size, false)
 
   if line.cut(',') is (cell, some(rest)) {
     prove line == cell + [','] + rest

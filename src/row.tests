@@ -9,6 +9,12 @@ test "an empty cell keeps its place" {
   expect words("{blank},2,3") == ["", "2", "3"]
 }
 
+test "two or more tabs between words leave an empty cell, unless a comma is there too" {
+  tabs = each("\t\t", " \t \t ", "\t\t\t")
+  expect words("1{tabs}3\t4,5{tabs}7") == ["1", "", "3", "4", "5", "", "7"]
+  expect words("{tabs}1{tabs},{tabs}2{tabs}{each("", "# a{tabs}b")}") == ["1", "2"]
+}
+
 test "a comment may follow a comma, and may hold commas" {
   comment = each(" # a,,b", " # , 3", " # #,3", ",# a, b", ", # a", ",# # ,3", ",#")
   expect words("1,2{comment}") == ["1", "2"]

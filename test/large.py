@@ -37,6 +37,9 @@ assert "line 300001: m300000 has an exponent outside" in refusal(slow_moments + 
 slow_row = slow_moments.replace("\n", ",")
 assert "line 1: m300000 has an exponent outside" in refusal(slow_row + "1e100001")
 assert "line 1: m300000 is an empty cell" in refusal(slow_row + "," * 1_000_000 + "1")
+assert "line 300001: m300000 is an empty cell" in refusal(slow_moments + "\n" * 1_000_000 + "1")
+slow_tabs = slow_moments.replace("\n", "\t")
+assert "line 1: m300000 is an empty cell" in refusal(slow_tabs + "\t" * 1_000_000 + "1")
 assert "line 1: m300001 is out of place" in refusal(slow_row + "48 000")
 assert "line 2: m300000 is out of place" in refusal(slow_row + "\n1")
 assert "line 2: m1 is out of place" in refusal(slow_moments + ",")
