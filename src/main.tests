@@ -633,3 +633,49 @@ test "other blank lines and tabs move nothing, and are ignored" with scenarios {
     expect run_command("-d 2", input: moments) == CommandResult { stdout: uniform_rule }
   })
 }
+
+fn short_note(digits: Int, names: Str) -> Text {
+  "quadrature: written with fewer than {digits} digits: {names} "
+    + "(the ranges take the missing digits to be zeros)\n"
+}
+
+test "--rounded names the decimals that are written with too few digits" with scenarios {
+  stdout = """
+    point      weight    bracket-low  bracket-high  least      most
+    0.0842466  0.713149  0.0842465    0.0842466     0.0842449  0.0842483
+    0.155212   0.286851  0.155211     0.155212      0.155208   0.155215
+
+    moment  error    relative-error
+    m0      0        0
+    m1      9.60e-8  9.18e-7
+    m2      2.77e-8  2.31e-6
+    m3      6.19e-9  4.13e-6
+
+    """
+
+  with_tool(() => {
+    expect run_command("--rounded 7 -d 6", input: "1.000000 0.104603 0.011972 0.001499\n")
+      == CommandResult { stdout, stderr: short_note(7, "m1 m2 m3") }
+  })
+}
+
+test "a fraction isn't named, and nor is a decimal that the rule doesn't use" with scenarios {
+  moments = "\n\t\t1/1\t1.00\t\t# m0, m1\n#\n2.0e0 6.000\t\t\n24 120\n\n"
+  stdout = """
+    point  weight  bracket-low  bracket-high  least  most
+    0.586  0.854   0.585        0.586         0.568  0.604
+    3.41   0.146   3.41         3.42          3.37   3.46
+
+    moment  error     relative-error
+    m0      0         0
+    m1      -0.00170  -0.00170
+    m2      -0.00904  -0.00452
+    m3      -0.0390   -0.00650
+
+    """
+
+  with_tool(() => {
+    expect run_command("--rounded 3 -n 2 -d 3", input: moments)
+      == CommandResult { stdout, stderr: short_note(3, "m2") }
+  })
+}
