@@ -679,3 +679,33 @@ test "a fraction isn't named, and nor is a decimal that the rule doesn't use" wi
       == CommandResult { stdout, stderr: short_note(3, "m2") }
   })
 }
+
+// How a decimal is spelled. Its significant digits are a 7 and then `later`.
+data Spelling { has_sign: Bool, zeros: Few, later: Figures, point: u8?, exponent: Exponent }
+type Few = Int where 0 <= it <= 4
+type Figures = List<Few> where it.size <= 8
+
+table Exponent | characters: Str {
+  absent       | ""
+  short        | "e9"
+  long         | "E-0010"
+}
+
+fn Spelling.text(self) -> Text {
+  var text = "0".repeat(@zeros) + "7" + @later.map(figure => "{figure}").join("")
+  if @point is some(at) { text.insert(Int(at) % (text.size + 1), ".") }
+  "{if @has_sign { "+" } else { "" }}{text}{@exponent.characters}"
+}
+
+test "a decimal is named just if it has too few digits, however it's spelled" (spelling: Spelling)
+    with scenarios {
+  count = spelling.later.size + 1
+  with_tool(() => {
+    for (moments, name) in [("{spelling.text()} 1/3 5", "m0"), ("1/3,{spelling.text()},5", "m1")] {
+      enough = run_command("--rounded {count}", input: moments)
+      expect enough.exit_code == 0 and enough.stderr == ""
+      too_few = run_command("--rounded {count + 1}", input: moments)
+      expect too_few.exit_code == 0 and too_few.stderr == short_note(count + 1, name)
+    }
+  })
+}

@@ -281,6 +281,15 @@ def check_range(cells, rank, polynomials, digits):
     assert any(root_versus(p, rank, below_most) > 0 for p in polynomials)
 
 
+def short_decimals(words, precision):
+    """Names the decimals that have too few digits. A Decimal keeps just the digits that count."""
+    return " ".join(
+        f"m{order}"
+        for order, word in enumerate(words)
+        if "/" not in word and len(Decimal(word).as_tuple().digits) < precision
+    )
+
+
 def check_rounded_count(words, n, precision, digits, within, generator):
     """Checks a run with --points. Returns it, and its refusal if it has one."""
     options = [f"--points={n}", f"--digits={digits}"]
@@ -294,7 +303,12 @@ def check_rounded_count(words, n, precision, digits, within, generator):
         refusal = f"the moments support only {order // 2} of {counted(n)}: {condition(order)}, but {reason}"
     else:
         exact = run(words, *options, "--positive")
-        assert (ran.returncode, ran.stderr) == (0, exact.stderr)
+        short = short_decimals(words[: 2 * n], precision)
+        note = (
+            f"quadrature: written with fewer than {precision} digits: {short} "
+            "(the ranges take the missing digits to be zeros)\n"
+        )
+        assert (ran.returncode, ran.stderr) == (0, exact.stderr + (note if short else ""))
         rows, error_rows = tables(ran.stdout)
         assert [[row[:4] for row in rows], error_rows] == tables(exact.stdout)
         point_digits = int(exact.stderr.split()[-2]) if exact.stderr else digits
@@ -305,6 +319,7 @@ def check_rounded_count(words, n, precision, digits, within, generator):
             share = max(abs(Fraction(end) / Fraction(point) - 1) for end in [least, most])
             if within and not refusal and 100 * share > Fraction(within):
                 refusal = f"point {rank + 1} of {n} isn't within {within}%: it may be from {least} to {most}"
+                refusal += f" (taking the missing digits of {short} to be zeros)" if short else ""
 
     limited = run(words, *options, f"--rounded={precision}", f"--within={within}") if within else ran
     expected = (1, "", f"quadrature: {refusal}\n") if refusal else (0, ran.stdout, ran.stderr)
@@ -366,7 +381,7 @@ def main():
     assert 10 < crowded < 290, "the cases should have both crowded and separate points"
 
     refusals = [check_rounded(generator) for _ in range(120)]
-    for kind in ["in doubt", "too small", "isn't within"]:
+    for kind in ["in doubt", "too small", "isn't within", "missing digits"]:
         assert any(kind in refusal for counts in refusals for refusal in counts), kind
     assert any(counts[0] and not counts[-1] for counts in refusals), "some should skip a refused count"
 
