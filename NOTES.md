@@ -1,7 +1,7 @@
 # Notes
 
 ## Open questions about the spec
-None.
+- Should a refusal by `--within` name short decimals? The note on them is only for a printed rule and the moments that it uses. But that refusal quotes a range too, also when it's the reason for fewer points, and rule 15 covers every range. So it ends with `(taking the missing digits of m2 m3 to be zeros)`, if the refused points use any.
 
 ## Rules that must always hold
 1. The rule is the Gaussian one for my moments: before rounding, n points reproduce m0 to m(2n-1) exactly, however severe the cancellation.
@@ -18,6 +18,7 @@ None.
 12. Input with commas gets a rule only if it's one row with one moment in each cell, and then just the answer that it gets with spaces. An empty cell, or one that's just `#`, isn't a moment, and falls under rule 7.
 13. Input with no empty cell, and no comma outside its comments, gets just the rule that it got before commas were read.
 14. A blank line or an empty cell between tabs never moves a later moment down.
+15. I never get a range that rests on digits I didn't write without being told which moments lack them.
 
 ## Other rules
 - The list begins with m0, the total weight. That's 1 for plain averages, and may be any positive number, such as droplets per cubic meter. A list that begins with m1 usually isn't refused, and gives the rule for another distribution.
@@ -42,5 +43,6 @@ None.
 - A bad word, an empty cell, a moment that's out of place or a bad option is refused before the moments are judged, so rule 5 is about input that has none of those.
 - Conditions are tried in the order of the moments, so a bad moment is named before a later one that's missing. One that rounding leaves in doubt is named before a later one that fails as written.
 - With `--rounded`, a whole number such as `12` is a decimal, and so is rounded. A decimal 0 has no significant digit, and is taken as exact. No sizes above 0 have such a moment, so it's refused either way.
+- The note on short decimals is written before the tables, so it's there even if the output is cut off. Only a message that the output is incomplete can follow it.
 - `--within` takes `.5` and `5.`, and a percentage of 100 or more. It takes no sign, exponent, fraction or `%`.
 - `--within` judges the printed digits, so too few `--digits` can cost points, even if every moment is a fraction.

@@ -87,12 +87,23 @@ point     weight   bracket-low  bracket-high  least     most
 
 The rule and its errors are still for the moments as written. `least` and `most` are the lowest and highest that the point is for any possible set, rounded down and up to as many digits as the points have. Neighbors' ranges may overlap. **Weights get no range,** though rounding moves them too.
 
+**Short decimals are named.** A range takes any digits that a decimal lacks to be zeros, and may miss the true point if they weren't. So the last line on standard error lists each decimal that the rule uses and that's written with fewer than N digits, if there are any. The rule and the exit code aren't affected.
+
+```
+$ echo '1.000000 0.104603 0.011972 0.001499' | ./quadrature --rounded 7 > rule
+quadrature: written with fewer than 7 digits: m1 m2 m3 (the ranges take the missing digits to be zeros)
+```
+
+Digits are counted from the first that isn't 0 to the last before any exponent: `0.0150` and `1.50e9` have three, and `1` has one. Fractions are never listed.
+
 Points are refused unless every possible set supports them. With `--within P`, they're also refused if a printed `least` or `most` is more than P% from its printed point:
 
 ```
 $ ./quadrature spray --rounded 7 --digits 4 --within 1 --points 3
 quadrature: point 1 of 3 isn't within 1%: it may be from 1.718e-5 to 1.755e-5
 ```
+
+If the refused points use short decimals, that message ends by naming them.
 
 Without `--points`, you get the most points that wouldn't be refused. If that's fewer than one for each two moments, standard error says why there isn't one more, and the exit code is still 0. If every count would be refused, you get the refusal for 1 point.
 

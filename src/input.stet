@@ -3,7 +3,7 @@
 import big
 import ./fraction { Fraction }
 import ./literal { Flaw, Literal }
-import ./notation { denotes, has_exponent_beyond, is_number }
+import ./notation { denotes, has_digit_count, has_exponent_beyond, is_number }
 import ./ratio { ratio_of }
 import ./row
 
@@ -24,9 +24,27 @@ const other_line_ends: List<Text> = [
   "\u{2029}",
 ]
 
-// For each moment, `is_decimal` says whether it was written as a decimal, and not as a fraction.
-pub data Moments { values: List<Fraction>, is_decimal: List<Bool> }
-  where values.size == is_decimal.size
+// `digit_counts` has the significant digits that each decimal is written with, and none for each
+// fraction.
+pub data Moments { values: List<Fraction>, digit_counts: List<Size?> }
+  where values.size == digit_counts.size
+
+// Returns the orders of the decimals that these points use, and that have fewer digits than this.
+pub fn Moments.short_decimals(self, points: Int, digits: Int) -> List<Int> {
+  claim every order: Int {
+    result.has(order)
+      == (0 <= order < min(2 * points, @values.size)
+        and @digit_counts[order] is some(count)
+        and count < digits)
+  }
+
+  var orders = List<Int>()
+  for order, written in @digit_counts {
+    if order / 2 < points and written is some(count) and count < digits { orders.push(order) }
+  }
+
+  orders
+}
 
 // An empty cell is a bad word with no text.
 pub data BadWord { line_number: Int, order: Size, word: Text, flaw: Flaw }
@@ -110,7 +128,7 @@ fn parse_lines(lines: [Str]) -> Moments {
 
   Moments {
     values: numbers.map(number => number.value()),
-    is_decimal: numbers.map(number => number.is_decimal()),
+    digit_counts: numbers.map(number => number.digit_count()),
   }
 }
 
@@ -183,13 +201,14 @@ spec fn are_read(words: [List<u8>], numbers: [Literal], first_empty_line: Int?) 
 
 spec fn are_denoted(words: [List<u8>], moments: Moments) -> Bool {
   words.size == moments.values.size and every i in 0..words.size {
-    denotes(words[i], ratio_of(moments.values[i])) and moments.is_decimal[i] != words[i].has('/')
+    denotes(words[i], ratio_of(moments.values[i]))
+      and has_digit_count(words[i], moments.digit_counts[i])
   }
 }
 
 spec fn are_scanned(words: [List<u8>], numbers: [Literal]) -> Bool {
   words.size == numbers.size and are_moments(words) and every i in 0..words.size {
-    denotes(words[i], numbers[i].ratio()) and numbers[i].is_decimal() != words[i].has('/')
+    denotes(words[i], numbers[i].ratio()) and has_digit_count(words[i], numbers[i].digit_count())
   }
 }
 

@@ -138,7 +138,12 @@ test "an exponent is judged by its size, however it's written" {
 }
 
 test "a moment is a fraction just if it's written with a slash" {
-  expect parse_moments("1 1/1 # 2\n2.5 -6/3 1e3").is_decimal == [true, false, true, false, true]
+  expect parse_moments("1 1/1 # 2\n2.5 -6/3 1e3").digit_counts == [1, none, 2, none, 1]
+}
+
+test "a decimal's digits run from the first that isn't 0 to the last before any exponent" {
+  expect parse_moments("0.0150 1.50e9 1 1200 -001.0 .05E+10 10. 0.00").digit_counts
+    == [3, 3, 1, 4, 2, 1, 2, 0]
 }
 
 table Comma | characters: Str {
@@ -172,7 +177,8 @@ test "a row's moments each keep their cell's place, or the first bad cell is nam
     expect parse_moments(input) fails BadWord(refusal)
   } else {
     expect parse_moments(input).values == texts.map(text => number(text))
-    expect parse_moments(input).is_decimal == texts.map(text => not text.has('/'))
+    expect parse_moments(input).digit_counts.map(count => count is none)
+      == texts.map(text => text.has('/'))
   }
 }
 

@@ -4,7 +4,8 @@ import big { Integer }
 import system
 import ./fraction { Fraction }
 import ./notation {
-  DecimalNumber, Quotient, are_digits, denotes, has_exponent_beyond, is_number, signed,
+  DecimalNumber, Quotient, are_digits, denotes, has_digit_count, has_exponent_beyond, is_number,
+  signed,
 }
 import ./ratio { Ratio, ratio_of }
 
@@ -25,12 +26,16 @@ pub fn scan(text: Str, max_exponent: Size) -> Literal {
     every value: Ratio { denotes(text, value) == (value == result.ratio()) }
   }
 
-  claim if succeeds { result.is_decimal() != text.has('/') }
+  claim if succeeds { has_digit_count(text, result.digit_count()) }
 
   if text.has('/') { scan_quotient(text) } else { scan_decimal(text, max_exponent) }
 }
 
-pub fn Literal.is_decimal(self) -> Bool { self is :decimal(_, _, _, _) }
+// How many significant digits a decimal is written with. It's none for a fraction.
+pub fn Literal.digit_count(self) -> Size? {
+  :decimal(_, whole, places, _) = self else return none
+  "{whole}{places}".trim_start_chars("0").size
+}
 
 pub fn Literal.value(self) -> Fraction {
   claim ratio_of(result) == @ratio()

@@ -65,10 +65,10 @@ fn read_moments(file: cli.FileOrDash?) -> Moments {
 fn run(options: Options) {
   moments = read_moments(options.file)
   if options.rounded is some(digits) {
-    found = solve_rounded(possible.before_rounding(moments, digits), options)
-    print_tables(found.solution, found.ranges, moments.values, options)
+    found = solve_rounded(moments, digits, options)
+    print_tables(found.solution, found.ranges, moments, options)
   } else {
-    print_tables(solve_exact(moments.values, options), none, moments.values, options)
+    print_tables(solve_exact(moments.values, options), none, moments, options)
   }
 }
 
@@ -80,31 +80,44 @@ fn solve_exact(moments: [Fraction], options: Options) -> Solution {
   }
 }
 
-fn solve_rounded(moments: [possible.Moment], options: Options) -> Ranged {
+fn solve_rounded(written: Moments, rounded: RoundedOption, options: Options) -> Ranged {
+  moments = possible.before_rounding(written, rounded)
   if options.points is some(points) {
     return ranged.solve(moments, points, options.digits, options.within) catch e {
-      fail Failure { outcome: :unsupported, message: report.ranged_refusal(e, points) }
+      fail Failure { outcome: :unsupported, message: reason(e, points, written, rounded) }
     }
   }
 
   choice = ranged.most_points(moments, options.digits, options.within) catch e {
-    fail Failure { outcome: :unsupported, message: report.ranged_refusal(e, 1) }
+    fail Failure { outcome: :unsupported, message: reason(e, 1, written, rounded) }
   }
 
   if choice.one_more is some(refusal) {
-    tell(report.fewer_points(choice.found.ranges.size, refusal))
+    points = choice.found.ranges.size
+    tell(report.fewer_points(points, reason(refusal, points + 1, written, rounded)))
   }
 
   take choice.found
 }
 
-fn print_tables(found: Solution, ranges: List<Range>?, moments: [Fraction], options: Options) {
+fn reason(refusal: ranged.Refusal, points: Int, written: Moments, rounded: RoundedOption) -> Text {
+  report.ranged_refusal(refusal, points, written.short_decimals(points, rounded))
+}
+
+fn print_tables(found: Solution, ranges: List<Range>?, moments: Moments, options: Options) {
   if found.rule.point_digits > options.digits {
     tell("two points would print alike, so the points have {found.rule.point_digits} digits")
   }
 
+  // This comes before the tables, so that a reader that leaves early, as `head` does, can't lose
+  // it.
+  if options.rounded is some(digits) {
+    short = moments.short_decimals(found.rule.nodes.size, digits)
+    if not short.is_empty() { tell(report.short_decimals(short, digits)) }
+  }
+
   style: report.ErrorStyle = if options.exact_errors { :exact } else { :short }
-  error_table = report.error_table(found.errors, moments, style)
+  error_table = report.error_table(found.errors, moments.values, style)
   io.with_stdout(add => add("{report.rule_table(found.rule, ranges)}\n{error_table}")) catch e {
     fail Failure { outcome: :output_lost, message: "the output is incomplete: {e}" }
   }

@@ -273,7 +273,7 @@ test "with --rounded, a fraction is exact and unused moments aren't judged" with
 
   with_tool(() => {
     expect run_command("--rounded 3 -n 2 -d 3 --exact-errors", input: "1/1 1 2.5371 10 -5 0\n")
-      == CommandResult { stdout }
+      == CommandResult { stdout, stderr: short_note(3, "m1 m3") }
   })
 }
 
@@ -308,7 +308,9 @@ test "a range has as many digits as the printed points" with scenarios {
     ran = run_command("--rounded 9 -n 2 -d 1", input: "2 23 265 3059")
     expect ran.stdout.lines()[1..3].map(line => line.words().list()[4..].join(" "))
       == ["10 12", "11 13"]
-    expect ran.stderr == "quadrature: two points would print alike, so the points have 2 digits\n"
+    expect ran.stderr
+      == "quadrature: two points would print alike, so the points have 2 digits\n"
+        + short_note(9, "m0 m1 m2 m3")
   })
 }
 
@@ -358,15 +360,18 @@ test "exactly the percentage is fine, and a refusal repeats it as it was typed" 
 
     """
 
+  printed = CommandResult { stdout, stderr: short_note(2, "m1") }
   with_tool(() => {
-    expect run_command("--rounded 2 --within 2.5 -d 3", input: "1/1 2\n")
-      == CommandResult { stdout }
+    expect run_command("--rounded 2 --within 2.5 -d 3", input: "1/1 2\n") == printed
 
     // In a row too, only the 2 is rounded.
-    expect run_command("--rounded 2 -d 3", input: "1/1,2") == CommandResult { stdout }
+    expect run_command("--rounded 2 -d 3", input: "1/1,2") == printed
     for typed in ["2.40", "02.4{"9".repeat(2000)}"] {
+      refusal = "point 1 of 1 isn't within {typed}%: it may be from 1.95 to 2.05"
+      expect run_command("--rounded 2 --within {typed} -d 3", input: "1/1 2.0\n")
+        == failure(1, refusal)
       expect run_command("--rounded 2 --within {typed} -d 3", input: "1/1 2\n")
-        == failure(1, "point 1 of 1 isn't within {typed}%: it may be from 1.95 to 2.05")
+        == failure(1, "{refusal} (taking the missing digits of m1 to be zeros)")
     }
   })
 }
@@ -436,8 +441,10 @@ test "the reason for fewer points is the refusal of just one more" with scenario
   reason = "the moments support only 1 of 2 points: the variance must be positive, but is 0"
   with_tool(() => {
     for moments in ["1 2 4 8\n", "1 2 4 8 16 32 64 128"] {
-      expect run_command("--rounded 7", input: moments)
-        == CommandResult { stdout, stderr: "quadrature: using 1 point, since {reason}\n" }
+      expect run_command("--rounded 7", input: moments) == CommandResult {
+        stdout,
+        stderr: "quadrature: using 1 point, since {reason}\n{short_note(7, "m0 m1")}",
+      }
     }
   })
 }
@@ -481,11 +488,13 @@ test "the note on extra digits comes second, and only for the printed rule" with
       "quadrature: using 2 points, since the moments support only 2 of 3 points: "
         + "the Hankel determinant of m0 to m4 must be positive, but is 0",
       "quadrature: two points would print alike, so the points have 2 digits",
+      short_note(9, "m0 m1 m2 m3").trim(),
     ]
 
     // Two points would need extra digits, but one doesn't.
     expect run_command("--rounded 9 -d 1 --within 1", input: "2/1 18/1 162.08 1460.16").stderr
-      == "quadrature: using 1 point, since point 1 of 2 isn't within 1%: it may be from 8.7 to 8.9\n"
+      == "quadrature: using 1 point, since point 1 of 2 isn't within 1%: it may be from 8.7 to 8.9 "
+        + "(taking the missing digits of m2 m3 to be zeros)\n"
   })
 }
 
@@ -677,6 +686,15 @@ test "a fraction isn't named, and nor is a decimal that the rule doesn't use" wi
   with_tool(() => {
     expect run_command("--rounded 3 -n 2 -d 3", input: moments)
       == CommandResult { stdout, stderr: short_note(3, "m2") }
+  })
+}
+
+test "short decimals are named even if the reader goes away" with scenarios {
+  with_tool(() => {
+    process = start_command("uniform --rounded 3")
+    process.close_output()
+    expect process.wait_for_exit(1m) == 141
+    expect process.stderr() == short_note(3, "m0 m3")
   })
 }
 

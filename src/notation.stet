@@ -22,6 +22,14 @@ pub spec fn has_exponent_beyond(text: [u8], limit: Int) -> Bool {
   }
 }
 
+// The text is a decimal that's written with this many significant digits, or for none, a fraction.
+pub spec fn has_digit_count(text: [u8], count: Int?) -> Bool {
+  opaque
+  (count is none) == text.has('/') and every written: DecimalNumber {
+    if written.spells(text) { count == some(written.digit_count()) }
+  }
+}
+
 // A fraction of whole numbers, such as -3/4.
 pub spec data Quotient { sign: List<u8>, top: List<u8>, bottom: List<u8> }
 
@@ -69,6 +77,13 @@ pub spec fn DecimalNumber.spells(self, text: [u8]) -> Bool {
 pub spec fn DecimalNumber.value(self) -> Ratio {
   figures = signed(@sign, value_of_digits(@whole + @places, 10))
   ratio.scaled(figures, 10, (parsed_int(@exponent) else 0) - @places.size)
+}
+
+// How many digits there are from the first that isn't 0 to the last before any exponent.
+pub spec fn DecimalNumber.digit_count(self) -> Int {
+  figures = @whole + @places
+  first = figures.find_where(c => c != '0') else return 0
+  figures.size - first
 }
 
 pub spec fn is_sign(text: [u8]) -> Bool { text == [] or text == ['+'] or text == ['-'] }

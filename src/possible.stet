@@ -54,12 +54,12 @@ pub spec fn any_fails(moments: [Moment], order: Int) -> Bool {
 
 pub fn before_rounding(moments: Moments, digits: Digits) -> List<Moment> {
   claim result.size == moments.values.size and every k in 0..result.size {
-    result[k].stands_for(moments.values[k], moments.is_decimal[k], digits)
+    result[k].stands_for(moments.values[k], moments.digit_counts[k] is not none, digits)
   }
 
   List.filled_by(
     moments.values.size,
-    k => widened(moments.values[k], moments.is_decimal[k], digits),
+    k => widened(moments.values[k], moments.digit_counts[k] is not none, digits),
   )
 }
 

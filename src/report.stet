@@ -87,7 +87,8 @@ pub fn refusal(unsupported: Unsupported, points: Int) -> Text {
   too_few(order, points, condition)
 }
 
-pub fn ranged_refusal(refused: Refusal, points: Int) -> Text {
+// `short` is the orders of the decimals that the points use, and that have too few digits.
+pub fn ranged_refusal(refused: Refusal, points: Int, short: [Int]) -> Text {
   match refused {
     :unsupported(unsupported) => refusal(unsupported, points)
     :in_doubt(order) => too_few(
@@ -97,12 +98,24 @@ pub fn ranged_refusal(refused: Refusal, points: Int) -> Text {
     )
     :too_wide(wide) => "point {wide.rank + 1} of {points} isn't within {wide.limit.typed}%: "
       + "it may be from {wide.range.least.text} to {wide.range.most.text}"
+      + if short.is_empty() {
+        ""
+      } else {
+        " (taking the missing digits of {names(short)} to be zeros)"
+      }
   }
 }
 
-pub fn fewer_points(points: Int, one_more: Refusal) -> Text {
-  "using {points.with_noun("point", "points")}, since {ranged_refusal(one_more, points + 1)}"
+pub fn fewer_points(points: Int, reason: Str) -> Text {
+  "using {points.with_noun("point", "points")}, since {reason}"
 }
+
+pub fn short_decimals(orders: [Int], digits: Int) -> Text {
+  "written with fewer than {digits} digits: {names(orders)} "
+    + "(the ranges take the missing digits to be zeros)"
+}
+
+fn names(orders: [Int]) -> Text { orders.map(order => "m{order}").join(" ") }
 
 fn too_few(order: Size, points: Int, condition: Str) -> Text {
   asked = points.with_noun("point", "points")

@@ -67,4 +67,5 @@ assert len(nodes(uniform, 15, "--rounded=7")) == 5
 # A refusal repeats a range in full, however long it is.
 arguments = [os.environ["PROGRAM"], "--rounded=2", "--within=1", "--digits=100000"]
 ran = subprocess.run(arguments, input="1/1 2", capture_output=True, text=True, timeout=120)
-assert ran.returncode == 1 and ran.stderr.endswith(f"from 1.95{'0' * 99_997} to 2.05{'0' * 99_997}\n")
+ending = f"from 1.95{'0' * 99_997} to 2.05{'0' * 99_997} (taking the missing digits of m1 to be zeros)\n"
+assert ran.returncode == 1 and ran.stderr.endswith(ending)
