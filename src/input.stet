@@ -7,6 +7,8 @@ import ./notation { denotes, has_digit_count, has_exponent_beyond, is_number }
 import ./ratio { ratio_of }
 import ./row
 
+part proofs/input
+
 const max_exponent = 100_000
 
 // How much of a bad word a message repeats.
@@ -104,6 +106,9 @@ fn parse_lines(lines: [Str]) -> Moments {
     is_empty_cell = line.trim().is_empty() and not numbers.is_empty()
     words: List<Str> = if is_empty_cell { [""] } else { row.words(line) }
     spec earlier = words_of(lines[..index])
+    prove words.map(word => word.bytes) == words_after(earlier, line)
+    prove words_of(lines[..index + 1]) == earlier + words_after(earlier, line)
+    proof earlier_words_stay(lines, index + 1)
     for at, word in words {
       invariant are_read(earlier + words_after(earlier, line)[..at], numbers, first_empty_line)
 
@@ -124,6 +129,7 @@ fn parse_lines(lines: [Str]) -> Moments {
     }
   }
 
+  proof moments_are_counted(words_of(lines))
   if lines.any(line => row.has_comma(line)) { check_one_row(lines) }
 
   Moments {
@@ -143,7 +149,18 @@ fn check_one_row(lines: [Str]) {
 
     count = row.words(line).count(word => not word.is_empty())
     in_place = if earlier == 0 { row.separated_count(line) } else { 0 }
+    prove word_count(lines[..index + 1]) == earlier + count
     if count > in_place {
+      proof word_count_grows(lines, index + 1, lines.size)
+      prove if earlier == 0 {
+        row.are_separated(line, in_place) and not row.are_separated(line, in_place + 1)
+      }
+
+      prove begins_with_row(lines, earlier + in_place)
+      proof if begins_with_row(lines, earlier + in_place + 1) {
+        row_ends_with_first_line(lines, index, earlier + in_place + 1)
+      }
+
       fail OutOfPlace { line_number: index + 1, order: earlier + in_place }
     }
 

@@ -65,7 +65,14 @@ fn with_empty_cells(text: Str, first_words: [Str]) -> List<Str> {
 
   var found = List<Str>(), rest = text.bytes
   for at, word in first_words {
+    invariant first_words[at..].map(word => word.bytes).is_prefix_of(rest.word_list())
+    invariant tabbed_words(text, first_words.size, false)
+      == found.map(word => word.bytes) + tabbed_words(rest, first_words.size - at, at > 0)
+
     start = rest.skip(0, white_space)
+    prove start == rest.word_start(0)
+    prove word.bytes == rest.word_list()[0]
+    prove start + word.size == rest.word_end(start + 1)
     if at > 0 and rest[..start].count(c => c == '\t') >= 2 { found.push("") }
     found.push(word)
     rest = rest[start + word.size..]
@@ -100,14 +107,17 @@ pub spec fn words_from(text: [u8], is_after_comma: Bool) -> [List<u8>] {
 
 // The text's first `count` words. Two or more tabs between neighbors are an empty word.
 spec fn tabbed_words(text: [u8], count: Int, is_after_word: Bool) -> [List<u8>] {
+  claim if 0 <= count <= text.word_list().size {
+    result.filter(word => word.size > 0) == text.word_list()[..count]
+  }
+
   decreases text.size
 
   start = text.word_start(0)
   if count <= 0 or start == text.size { return [] }
   end = text.word_end(start + 1)
-  (if is_after_word and text[..start].count_of('\t') >= 2 { [[]] } else { [] })
-    + [text[start..end]]
-    + tabbed_words(text[end..], count - 1, true)
+  found = [text[start..end]] + tabbed_words(text[end..], count - 1, true)
+  if is_after_word and text[..start].count(c => c == '\t') >= 2 { [[]] + found } else { found }
 }
 
 // A comment begins in this cell, and so takes in the comma that would end it.
@@ -150,5 +160,28 @@ pub proof fn commas_in_comments_change_nothing(line: [u8]) {
   if line.cut(',') is (cell, some(rest)) {
     prove line == cell + [','] + rest
     comma_is_in_a_word(cell, rest)
+    prove has_comment(cell, false)
+    prove before_comment(cell.word_list()) == before_comment(line.word_list())
+    later_text_moves_no_tab(cell, [','] + rest, before_comment(cell.word_list()).size, false)
+  }
+}
+
+// No comma outside a comment goes unnoticed, and none inside one makes a row.
+pub proof fn only_comments_hide_commas(line: [u8]) {
+  claim is_divided(line) == any word in before_comment(line.word_list()) { word.has(',') }
+
+  if line.cut(',') is (cell, some(rest)) {
+    prove line == cell + [','] + rest
+    comma_is_in_a_word(cell, rest)
+    words_have_no_other_bytes(cell, ',')
+    if has_comment(cell, false) {
+      mark = before_comment(cell.word_list()).size
+      prove mark < cell.word_list().size and cell.word_list()[mark] == ['#']
+      if mark + 1 == cell.word_list().size { last_word_ends_text(cell) }
+      prove line.word_list()[..mark + 1] == cell.word_list()[..mark + 1]
+      prove before_comment(line.word_list()) == before_comment(cell.word_list())
+    }
+  } else {
+    words_have_no_other_bytes(line, ',')
   }
 }

@@ -28,3 +28,44 @@ proof fn comma_is_in_a_word(cell: [u8], rest: [u8]) {
     comma_is_in_a_word(cell[end..], rest)
   }
 }
+
+// Another word follows those that are taken, so they all end within `text`.
+proof fn later_text_moves_no_tab(text: [u8], later: [u8], count: Int, is_after_word: Bool) {
+  require count < text.word_list().size
+  claim tabbed_words(text + later, count, is_after_word) == tabbed_words(text, count, is_after_word)
+  decreases text.size
+
+  if count > 0 {
+    joined = text + later
+    start = text.word_start(0)
+    end = text.word_end(start + 1)
+    prove end < text.size
+    prove joined.word_start(0) == start
+    prove joined.word_end(start + 1) == end
+    prove joined[end..] == text[end..] + later
+    prove joined[..start] == text[..start] and joined[start..end] == text[start..end]
+    later_text_moves_no_tab(text[end..], later, count - 1, true)
+  }
+}
+
+proof fn words_have_no_other_bytes(text: [u8], byte: u8) {
+  require not text.has(byte)
+  claim every word in text.word_list() { not word.has(byte) }
+  decreases text.size
+
+  start = text.word_start(0)
+  if start < text.size {
+    words_have_no_other_bytes(text[text.word_end(start + 1)..], byte)
+  }
+}
+
+proof fn last_word_ends_text(text: [u8]) {
+  claim if text.size > 0 and not text[text.size - 1].is_space() {
+    text.word_list().last() is some(word) and text.ends_with(word)
+  }
+
+  decreases text.size
+
+  start = text.word_start(0)
+  if start < text.size { last_word_ends_text(text[text.word_end(start + 1)..]) }
+}

@@ -1,0 +1,47 @@
+part of input
+
+proof fn earlier_words_stay(lines: [Str], count: Int) {
+  require 0 <= count <= lines.size
+  claim words_of(lines[..count]).is_prefix_of(words_of(lines))
+  decreases lines.size
+
+  if count < lines.size { earlier_words_stay(lines[..lines.size - 1], count) }
+}
+
+proof fn word_count_grows(lines: [Str], first: Int, last: Int) {
+  require 0 <= first <= last <= lines.size
+  claim word_count(lines[..first]) <= word_count(lines[..last])
+
+  earlier_words_stay(lines[..last], first)
+  prove lines[..last][..first] == lines[..first]
+}
+
+proof fn row_ends_with_first_line(lines: [Str], index: Int, count: Int) {
+  require 0 <= index < lines.size, word_count(lines[..index + 1]) > 0, count > 0
+  require begins_with_row(lines, count)
+  claim if word_count(lines[..index]) == 0 {
+    row.are_separated(lines[index], count)
+  } else {
+    count <= word_count(lines[..index])
+  }
+
+  prove every other in 0..index {
+    word_count(lines[..other + 1]) <= word_count(lines[..index])
+  } by {
+    word_count_grows(lines, other + 1, index)
+  }
+
+  prove every other in index + 1..lines.size { word_count(lines[..other]) > 0 } by {
+    word_count_grows(lines, index + 1, other)
+  }
+}
+
+proof fn moments_are_counted(words: [List<u8>]) {
+  require are_moments(unpadded(words))
+  claim words.count(word => word.size > 0) == unpadded(words).size
+
+  size = unpadded(words).size
+  prove every word in words[..size] { word.size > 0 }
+  prove words[..size].count(word => word.size > 0) == size
+  prove words[size..].count(word => word.size > 0) == 0
+}
