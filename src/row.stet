@@ -173,13 +173,9 @@ pub proof fn only_comments_hide_commas(line: [u8]) {
   if line.cut(',') is (cell, some(rest)) {
     prove line == cell + [','] + rest
     comma_is_in_a_word(cell, rest)
-    words_have_no_other_bytes(cell, ',')
     if has_comment(cell, false) {
       mark = before_comment(cell.word_list()).size
-      prove mark < cell.word_list().size and cell.word_list()[mark] == ['#']
       if mark + 1 == cell.word_list().size { last_word_ends_text(cell) }
-      prove line.word_list()[..mark + 1] == cell.word_list()[..mark + 1]
-      prove before_comment(line.word_list()) == before_comment(cell.word_list())
     }
   } else {
     words_have_no_other_bytes(line, ',')

@@ -11,9 +11,6 @@ proof fn earlier_words_stay(lines: [Str], count: Int) {
 proof fn word_count_grows(lines: [Str], first: Int, last: Int) {
   require 0 <= first <= last <= lines.size
   claim word_count(lines[..first]) <= word_count(lines[..last])
-
-  earlier_words_stay(lines[..last], first)
-  prove lines[..last][..first] == lines[..first]
 }
 
 proof fn row_ends_with_first_line(lines: [Str], index: Int, count: Int) {
@@ -31,17 +28,10 @@ proof fn row_ends_with_first_line(lines: [Str], index: Int, count: Int) {
     word_count_grows(lines, other + 1, index)
   }
 
-  prove every other in index + 1..lines.size { word_count(lines[..other]) > 0 } by {
-    word_count_grows(lines, index + 1, other)
-  }
+  prove every other in index + 1..lines.size { word_count(lines[..other]) > 0 }
 }
 
 proof fn moments_are_counted(words: [List<u8>]) {
   require are_moments(unpadded(words))
   claim words.count(word => word.size > 0) == unpadded(words).size
-
-  size = unpadded(words).size
-  prove every word in words[..size] { word.size > 0 }
-  prove words[..size].count(word => word.size > 0) == size
-  prove words[size..].count(word => word.size > 0) == 0
 }

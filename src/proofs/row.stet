@@ -39,11 +39,7 @@ proof fn later_text_moves_no_tab(text: [u8], later: [u8], count: Int, is_after_w
     joined = text + later
     start = text.word_start(0)
     end = text.word_end(start + 1)
-    prove end < text.size
-    prove joined.word_start(0) == start
     prove joined.word_end(start + 1) == end
-    prove joined[end..] == text[end..] + later
-    prove joined[..start] == text[..start] and joined[start..end] == text[start..end]
     later_text_moves_no_tab(text[end..], later, count - 1, true)
   }
 }
