@@ -34,7 +34,8 @@ pub fn scan(text: Str, max_exponent: Size) -> Literal {
 // How many significant digits a decimal is written with. It's none for a fraction.
 pub fn Literal.digit_count(self) -> Size? {
   :decimal(_, whole, places, _) = self else return none
-  "{whole}{places}".trim_start_chars("0").size
+  before_point = whole.trim_start_chars("0").size
+  if before_point > 0 { before_point + places.size } else { places.trim_start_chars("0").size }
 }
 
 pub fn Literal.value(self) -> Fraction {
