@@ -16,7 +16,7 @@
 10. No range is wider than its digits need, and I'm never given fewer points than the rules for `--rounded` and `--within` allow.
 11. Apart from `least` and `most`, a rule of K points with `--rounded` has just the numbers that `--positive --points K` gives.
 12. Input with commas gets a rule only if it's one row with one moment in each cell, and then just the answer that it gets with spaces. An empty cell, or one that's just `#`, isn't a moment, and falls under rule 7.
-13. Input with no empty cell, and no comma outside its comments, gets just the rule that it got before commas were read.
+13. Input with no empty cell, and no comma outside its comments, gets just the rule and exit code that it got before commas were read.
 14. A blank line or an empty cell between tabs never moves a later moment down.
 15. I never get a range that rests on digits I didn't write without being told which moments lack them.
 

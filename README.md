@@ -40,7 +40,7 @@ quadrature: line 4: m3 isn't a decimal or a fraction: #N/A (only a # on its own 
 
 `1,1,2,6`, `1, 1, 2, 6` and `1 , 1 , 2 , 6` are each m0 to m3. **A comma is never part of a number,** so `2,5` and `1,000` are two moments each. Semicolons, quotes and headings are refused. So is a cell that's just `#`, as in `1,1,#,6`, which would hide the moments after it.
 
-**Input with a comma is one row.** If there's any comma outside the comments, all the moments must be on one line, with a comma between each two. The first that isn't is named, even if it isn't used. A bad word, a bad exponent or an empty cell is named ahead of it, wherever that is.
+**Input with a comma is one row.** If there's any comma outside the comments, all the moments must be on one line, with a comma between each two. The first moment that has no comma before it, or isn't on m0's line, is named, even if it isn't used. A bad word, a bad exponent or an empty cell is named ahead of it, wherever that is.
 
 ```
 $ printf '1,1,2,6\n30,300,6000,180000\n' | ./quadrature
@@ -58,6 +58,13 @@ Each of these is an empty cell:
 - A comma with only white space back to the comma before it, or to the start of its line.
 - A line with nothing but spaces and tabs, after the first moment. A line with a comment isn't blank.
 - Two or more tabs between neighboring words on one line, with no comma between those words. Tabs that indent a line, end it, or come before its comment are harmless.
+
+**What can't be noticed.** These can still give a rule for other moments than you meant, with no warning:
+- In input without commas, a second distribution, or a number with a space in it, such as `48 000`. Each is read as more moments.
+- A cell too many or too few at the start, such as a step number or a missing m0, even if a blank line or a tab is left in m0's place.
+- A file that's cut short, even inside its last number.
+- A moment that's missing with no empty cell in its place. In input without commas, that includes one that leaves only a comment, or tabs at the start or the end of a line.
+- Commas inside numbers, if the input still makes one row, as `1,20,800,48,000` does.
 
 | Option | Meaning |
 |-|-|
@@ -122,14 +129,16 @@ On four cores, 5 points take 4 ms, or half a second at 100,000 digits. The unifo
 The proofs cover every run that finishes. None says that a run does finish, or that it never stops at one of its own checks. They start from the input's lines and the options' values, and end at the numbers to print. The code that hands those over and prints them is only tested.
 
 **Proved,** with the main claims in `solution`, `rule`, `input`, `row`, `literal`, `report`, `possible` and `ranged`:
-- **Reading.** Each word outside a comment is read, in order, as exactly the number that it spells. Input is refused just when a word isn't a decimal or a fraction, has an exponent outside -100000 to 100000, or comes after an empty cell. The first such fault is the one that's found, with which moment it is, before any long number is worked out. A cell only counts as empty if a comma ends it. So a moment that's missing at the end of a line, or left as a blank line, isn't noticed, and the later ones move down a place.
-- **Commas.** Commas separate a line's words just as spaces do, apart from empty cells and a `#` beside a comma, which may be refused. A line with no comma outside its comment is split at white space, up to the first lone `#`.
+- **Reading.** Each word outside a comment is read, in order, as exactly the number that it spells. Input is refused if a word isn't a decimal or a fraction, has an exponent outside -100000 to 100000, or comes after an empty cell of any of the three kinds. The first such fault is the one that's found, with which moment it is. No refusal waits for a long number to be worked out.
+- **One row.** Input with none of those faults is refused just when it has a comma outside its comments, and its moments aren't all on one line with a comma between each two. The first moment that's out of place is the one that's found.
+- **Commas.** Commas separate a line's words just as spaces do, apart from empty cells and a `#` beside a comma, which may be refused. A line with no comma outside its comment is split at white space, up to the first lone `#`, apart from empty cells between tabs.
 - **Refusing.** n points are refused just when one of the first 2n moments is missing or fails its condition. The first that does is the one that's found, with exactly how much too small it is. Later moments aren't checked. The conditions are that a polynomial's square has a positive average, and with `--positive`, that x times that square does too.
 - **Points.** The exact points are the roots of a polynomial of degree n that's exactly orthogonal under your moments. Each printed point is one of them, rounded to nearest with ties to even, to at least the digits that you asked for. With `--positive`, every point is above 0, both exact and printed.
 - **Weights.** Each printed weight is the exact Gaussian weight of its point, rounded the same way to the digits that you asked for.
 - **Errors.** Each is exactly the sum of weight × point^k, less the moment, using the printed digits. An error or a relative error prints as exactly that fraction, or else rounded away from 0 to three digits, so it's never understated. With `--rounded` and no `--points`, that the errors are passed on unchanged from the chosen rule is only tested.
 - **Rounded moments.** A decimal may be off by just half a unit in its Nth digit, and a fraction or a 0 not at all. Every possible set meets the conditions for the points that you get. If some set doesn't, the first condition that any set fails is the one that's found. Rounding is only blamed if the moments as written meet that condition. The points and weights are those of the moments as written.
 - **Ranges.** Two of the possible sets have moments that are alternately high and low. Each `least` is the matching point of one, rounded down to the points' digits, and each `most` is that of the other, rounded up. That no other possible set goes further isn't proved here: see "Where the proofs stop".
+- **Short decimals.** Each decimal's digits are counted as above. The list for n points has just those of the first 2n moments that are decimals with fewer than N digits. That it's in order, is made for the right count of points and is printed with every range is only tested.
 - **How many points.** `--within P` refuses points just when a printed `least` or `most` is more than P% from its printed point, and finds the lowest such point. With `--rounded` and no `--points`, every larger count would be refused, and the reason that's kept is the one for one more point. Whether the points get extra digits, which can change that percentage, is only tested.
 
 **Checked on every run,** in exact arithmetic. It's proved that no rule can be built without passing:
