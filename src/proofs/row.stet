@@ -36,10 +36,8 @@ proof fn later_text_moves_no_tab(text: [u8], later: [u8], count: Int, is_after_w
   decreases text.size
 
   if count > 0 {
-    joined = text + later
     start = text.word_start(0)
     end = text.word_end(start + 1)
-    prove joined.word_end(start + 1) == end
     later_text_moves_no_tab(text[end..], later, count - 1, true)
   }
 }
