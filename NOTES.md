@@ -1,39 +1,29 @@
 # Notes
 
-## Open questions about the spec
-- Should a refusal by `--within` name short decimals? The note on them is only for a printed rule and the moments that it uses. But that refusal quotes a range too, also when it's the reason for fewer points, and rule 15 covers every range. So it ends with `(taking the missing digits of m2 m3 to be zeros)`, if the refused points use any.
-
 ## Rules that must always hold
 1. The rule is the Gaussian one for my moments: before rounding, n points reproduce m0 to m(2n-1) exactly, however severe the cancellation.
 2. Each point lies in its own bracket, and the brackets are in order and never touch.
 3. No weight is zero or negative.
 4. Every digit of a point or a weight is right: it's the exact value, rounded to nearest.
-5. If my moments can't support the points that I asked for, I get no rule, and I'm told the first condition that fails. If they can, I'm never refused, unless they miss my `--within`. With `--rounded`, "my moments" here are every possible set.
+5. If my moments can't support the points that I asked for, I get no rule, and I'm told the first condition that fails. If they can, I'm never refused or given fewer points, unless they miss my `--within`. With `--rounded`, "my moments" here are every possible set.
 6. The reported errors are what I get if I use the printed digits in exact arithmetic.
-7. No moment is ever dropped, cut short or moved: each word outside a comment is read as exactly the number that it spells, or I get no rule and the word is named.
+7. No moment is ever dropped, cut short or moved. Each word outside a comment is read as exactly the number that it spells, whether commas or spaces separate the words, or else I get no rule and the fault is named. An empty cell before a moment is such a fault, whether commas, tabs or a blank line make it. So is a cell that's just `#`, and so is input with commas that isn't one row with one moment in each cell.
 8. An exponent or a count of digits that's over its limit is refused at once.
-9. With `--rounded`, whatever my moments were before rounding, they support the points that I get, and each of their Gaussian points is from its `least` to its `most`.
-10. No range is wider than its digits need, and I'm never given fewer points than the rules for `--rounded` and `--within` allow.
-11. Apart from `least` and `most`, a rule of K points with `--rounded` has just the numbers that `--positive --points K` gives.
-12. Input with commas gets a rule only if it's one row with one moment in each cell, and then just the answer that it gets with spaces. An empty cell, or one that's just `#`, isn't a moment, and falls under rule 7.
-13. Input with no empty cell, and no comma outside its comments, gets just the rule and exit code that it got before commas were read.
-14. A blank line or an empty cell between tabs never moves a later moment down.
-15. I never get a range that rests on digits I didn't write without being told which moments lack them.
+9. With `--rounded`, whatever my moments were before rounding, each of their Gaussian points is from its `least` to its `most`, and no range is wider than its digits need.
+10. Apart from `least` and `most`, a rule of K points with `--rounded` has just the numbers that `--positive --points K` gives.
+11. I never get a range that rests on digits I didn't write without being told which moments lack them. That includes a range that a refusal by `--within` quotes, also as the reason for fewer points.
 
 ## Other rules
 - The list begins with m0, the total weight. That's 1 for plain averages, and may be any positive number, such as droplets per cubic meter. A list that begins with m1 usually isn't refused, and gives the rule for another distribution.
 - Only `--positive`, or `--rounded`, which implies it, refuses a point at 0 or below. Without them, `1 1 2 3` gives a point at -0.618, with no warning.
-- Digits are significant digits, and not decimal places.
 - If two points would print alike, all the points get more digits.
-- A value that's exactly halfway rounds to the even digit.
 - Trailing zeros are printed, as they're significant. Zero is `0`. A number gets an exponent if it's below 0.0001, or would need zeros that aren't significant.
 - A bracket is one unit of the last digit wide, or has equal ends if the point is exact. If two brackets would touch, they all get more digits, and each still reaches to its printed point.
 - Extra digits, for points or brackets, are the first of 1, 2, 4, 8, ... that's enough. Weights never get any. Extra digits in the points are announced on standard error, and the exit code is still 0.
-- A three-digit error is rounded away from 0, so it's never understated.
 - The relative error is the error over the moment's absolute value, and is `-` for a moment of 0.
 - A line ends at LF, CR LF, CR alone, or any of Unicode's other line ends: vertical tab, form feed, U+0085, U+2028 and U+2029.
 - White space within a line is a space or a tab. A no-break space is part of a word, even beside a `#`.
-- Empty cells after the last word are ignored, as in `1,1,2,6,,`. The first of any others gets exit code 2, with its line and which moment it is, even if that moment isn't used.
+- Of the empty cells that are refused, the first is named, even if its moment isn't used.
 - Two tabs are an empty cell even with spaces between them. Any two line ends in a row make a blank line, so a column whose lines end in CR CR LF is refused.
 - A comment may come straight after a comma, as in `1,1,# note`. A `#` is a bad word if a comma comes straight after it, or if it's alone between two commas, with or without white space.
 - A comma counts wherever it is outside a comment, so `1 1 2 6,` is refused, and so is a column with a line of commas after it. A moment that's out of place is named with its own line.
