@@ -167,10 +167,63 @@ test "a moment of 0 has no relative error" with scenarios {
 }
 
 test "says when the points need more digits" with scenarios {
+  stdout = """
+    point  weight  bracket-low  bracket-high
+    11     1       11           11
+    12     1       12           12
+
+    moment  error  relative-error
+    m0      0      0
+    m1      0      0
+    m2      0      0
+    m3      0      0
+
+    """
+
+  stderr = "quadrature: two points would print alike, so the points have 2 digits\n"
   with_tool(() => {
-    ran = run_command("-d 1", input: "2 23 265 3059")
-    expect ran.exit_code == 0 and ran.stdout.contains("\n11 ") and ran.stdout.contains("\n12 ")
-    expect ran.stderr == "quadrature: two points would print alike, so the points have 2 digits\n"
+    expect run_command("-d 1", input: "2 23 265 3059") == CommandResult { stdout, stderr }
+  })
+}
+
+test "brackets that would touch get more digits, with no note" with scenarios {
+  stdout = """
+    point  weight  bracket-low  bracket-high
+    1      1       1.0          1.5
+    2      1       2.0          2.5
+
+    moment  error   relative-error
+    m0      0       0
+    m1      -0.858  -0.223
+    m2      -2.94   -0.371
+    m3      -8.24   -0.478
+
+    """
+
+  with_tool(() => {
+    expect run_command("-d 1", input: "2 27/7 389/49 5913/343\n") == CommandResult { stdout }
+  })
+}
+
+test "a weight that's exactly halfway rounds to the even digit" with scenarios {
+  stdout = """
+    point  weight  bracket-low  bracket-high
+    -1.4   0.12    -1.5         -1.4
+    0      0.75    0            0
+    1.4    0.12    1.4          1.5
+
+    moment  error    relative-error
+    m0      -0.0100  -0.0100
+    m1      0        -
+    m2      -0.0296  -0.0592
+    m3      0        -
+    m4      -0.0781  -0.0781
+    m5      0        -
+
+    """
+
+  with_tool(() => {
+    expect run_command("-d 2", input: "1 0 0.5 0 1 0\n") == CommandResult { stdout }
   })
 }
 
@@ -183,6 +236,11 @@ test "names the first condition that fails" with scenarios {
       "--positive",
       "2 2 4 7.5",
       "1 of 2 points: the Hankel determinant of m1 to m3 must be positive, but m3 is about 0.500 too small",
+    ),
+    (
+      "--positive",
+      "1 1 2 3\n",
+      "1 of 2 points: the Hankel determinant of m1 to m3 must be positive, but m3 is about 1.00 too small",
     ),
     ("", "0 0", "0 of 1 point: the total weight must be positive, but is 0"),
     (
@@ -577,6 +635,7 @@ test "an empty cell is refused, since skipping it would move the later moments" 
     ("1,1\n,6\n", "line 2: m2"),
     ("1,1,, # no m2\n\n6\n", "line 1: m2"),
     ("1,,x\n", "line 1: m1"),
+    ("1,1 2,6,,120\n", "line 1: m4"),  // It's named ahead of m2, which is out of place.
   )
 
   with_tool(() => {
@@ -591,6 +650,13 @@ test "empty cells after the last moment move nothing, and are ignored" with scen
       == CommandResult { stdout: uniform_rule }
     expect run_command("", input: ending)
       == failure(1, "the moments support only 0 of 1 point: m0 is missing")
+  })
+}
+
+test "a padded row may have a byte order mark, and lines that end in CR alone" with scenarios {
+  with_tool(() => {
+    expect run_command("-d 2", input: "\u{feff}# uniform\r1,1/2,1/3,1/4,,\r,,,,,\r")
+      == CommandResult { stdout: uniform_rule }
   })
 }
 
@@ -686,6 +752,25 @@ test "a fraction isn't named, and nor is a decimal that the rule doesn't use" wi
   with_tool(() => {
     expect run_command("--rounded 3 -n 2 -d 3", input: moments)
       == CommandResult { stdout, stderr: short_note(3, "m2") }
+  })
+}
+
+test "the reason for fewer points names the short decimals of the refused ones" with scenarios {
+  stdout = """
+    point  weight  bracket-low  bracket-high  least   most
+    1.000  1.000   1.000        1.000         0.9950  1.005
+
+    moment  error  relative-error
+    m0      0      0
+    m1      0      0
+
+    """
+
+  stderr = "quadrature: using 1 point, since point 1 of 2 isn't within 1%: "
+    + "it may be from 0.5681 to 0.6035 (taking the missing digits of m2 m3 to be zeros)\n"
+  with_tool(() => {
+    expect run_command("--rounded 3 --within 1 -d 4", input: "1/1 1.00 2 6\n")
+      == CommandResult { stdout, stderr }
   })
 }
 
