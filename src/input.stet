@@ -48,27 +48,37 @@ pub fn Moments.short_decimals(self, points: Int, digits: Int) -> List<Int> {
   orders
 }
 
-// An empty cell is a bad word with no text.
-pub data BadWord { line_number: Int, order: Size, word: Text, flaw: Flaw }
+// Why the input is refused. `order` is which moment has the fault.
+pub data BadInput { line_number: Int, order: Size, fault: Fault }
 
-pub fn BadWord.message(self) -> Text {
-  if @word.is_empty() { return "line {@line_number}: m{@order} is an empty cell" }
+pub type Fault =
+  | bad_word(word: Text, flaw: Flaw)
+  | empty_cell    // A word comes after it.
+  | out_of_place  // The input has commas, and this isn't on m0's line or has no comma before it.
 
-  complaint = match @flaw {
+pub fn BadInput.message(self) -> Text {
+  complaint = match @fault {
+    :bad_word(word, flaw) => word_complaint(word, flaw)
+    :empty_cell => "is an empty cell"
+    :out_of_place => "is out of place: "
+      + "input with commas must be one row, with a comma between each two moments"
+  }
+
+  "line {@line_number}: m{@order} {complaint}"
+}
+
+fn word_complaint(word: Str, flaw: Flaw) -> Text {
+  complaint = match flaw {
     :not_a_number => "isn't a decimal or a fraction"
     :large_exponent => "has an exponent outside -{max_exponent} to {max_exponent}"
   }
 
-  hint = if @word.has('#') { " (only a # on its own begins a comment)" } else { "" }
-  "line {@line_number}: m{@order} {complaint}: {excerpt(@word)}{hint}"
+  hint = if word.has('#') { " (only a # on its own begins a comment)" } else { "" }
+  "{complaint}: {excerpt(word)}{hint}"
 }
 
-// A moment that isn't on m0's line or has no comma before it, in input that has commas.
-pub data OutOfPlace { line_number: Int, order: Size }
-
-pub fn OutOfPlace.message(self) -> Text {
-  "line {@line_number}: m{@order} is out of place: "
-    + "input with commas must be one row, with a comma between each two moments"
+fn excerpt(word: Str) -> Text {
+  if word.size <= excerpt_bytes { word } else { "{word.first_bytes(excerpt_bytes)}..." }
 }
 
 pub fn parse_moments(input: [u8]) -> Moments {
@@ -84,18 +94,21 @@ pub fn parse_moments(input: [u8]) -> Moments {
 }
 
 fn parse_lines(lines: [Str]) -> Moments {
-  // No moment is lost, added or moved. If the input has a bad word, the first of those is named.
-  // Empty cells are only left out if no word comes after them.
+  // No moment is lost, added or moved. Empty cells are only left out if no word comes after them.
   claim if succeeds {
     are_denoted(unpadded(words_of(lines)), result) and are_moments(unpadded(words_of(lines)))
   }
 
-  claim if fails BadWord(bad) { bad.is_first_in(unpadded(words_of(lines))) }
-
-  // Input with a comma has to be one row. That's the only other reason to refuse it.
+  // Input with a comma has to be one row.
   claim if succeeds and has_commas(lines) { begins_with_row(lines, result.values.size) }
-  claim if fails OutOfPlace(moment) {
-    are_moments(unpadded(words_of(lines))) and moment.is_first_in(lines)
+
+  // The first bad word or empty cell is named, or if there's none, the first moment out of place.
+  claim if fails bad {
+    if bad.fault is :out_of_place {
+      are_moments(unpadded(words_of(lines))) and is_first_out_of_place(bad.order, lines)
+    } else {
+      bad.is_first_in(unpadded(words_of(lines)))
+    }
   }
 
   var numbers = List<Literal>()
@@ -118,11 +131,11 @@ fn parse_lines(lines: [Str]) -> Moments {
       }
 
       if first_empty_line is some(line_number) {
-        fail BadWord { line_number, order: numbers.size, word: "", flaw: :not_a_number }
+        fail BadInput { line_number, order: numbers.size, fault: :empty_cell }
       }
 
       number = literal.scan(word, max_exponent) catch flaw {
-        fail BadWord { line_number: index + 1, order: numbers.size, word, flaw }
+        fail BadInput { line_number: index + 1, order: numbers.size, fault: :bad_word(word, flaw) }
       }
 
       numbers.push(number)
@@ -141,7 +154,9 @@ fn parse_lines(lines: [Str]) -> Moments {
 fn check_one_row(lines: [Str]) {
   proved require has_commas(lines)
   claim if succeeds { begins_with_row(lines, word_count(lines)) }
-  claim if fails moment { moment.is_first_in(lines) }
+  claim if fails bad {
+    bad.fault is :out_of_place and is_first_out_of_place(bad.order, lines)
+  }
 
   var earlier = 0
   for index, line in lines {
@@ -161,7 +176,7 @@ fn check_one_row(lines: [Str]) {
         row_ends_with_first_line(lines, index, earlier + in_place + 1)
       }
 
-      fail OutOfPlace { line_number: index + 1, order: earlier + in_place }
+      fail BadInput { line_number: index + 1, order: earlier + in_place, fault: :out_of_place }
     }
 
     earlier += count
@@ -182,11 +197,11 @@ spec fn begins_with_row(lines: [Str], count: Int) -> Bool {
   }
 }
 
-spec fn OutOfPlace.is_first_in(self, lines: [Str]) -> Bool {
+spec fn is_first_out_of_place(order: Int, lines: [Str]) -> Bool {
   has_commas(lines)
-    and @order < word_count(lines)
-    and begins_with_row(lines, @order)
-    and not begins_with_row(lines, @order + 1)
+    and order < word_count(lines)
+    and begins_with_row(lines, order)
+    and not begins_with_row(lines, order + 1)
 }
 
 spec fn words_of(lines: [Str]) -> [List<u8>] {
@@ -235,16 +250,13 @@ spec fn are_moments(words: [List<u8>]) -> Bool {
   every word in words { is_moment(word) }
 }
 
-spec fn BadWord.is_first_in(self, words: [List<u8>]) -> Bool {
-  @order < words.size
-    and words[@order] == @word.bytes
-    and are_moments(words[..@order])
-    and match @flaw {
-      :not_a_number => not is_number(@word)
-      :large_exponent => has_exponent_beyond(@word, 100_000)
+spec fn BadInput.is_first_in(self, words: [List<u8>]) -> Bool {
+  @order < words.size and are_moments(words[..@order]) and match @fault {
+    :bad_word(word, flaw) => words[@order] == word.bytes and word.size > 0 and match flaw {
+      :not_a_number => not is_number(word)
+      :large_exponent => has_exponent_beyond(word, 100_000)
     }
-}
-
-fn excerpt(word: Str) -> Text {
-  if word.size <= excerpt_bytes { word } else { "{word.first_bytes(excerpt_bytes)}..." }
+    :empty_cell => words[@order].size == 0
+    :out_of_place => false
+  }
 }

@@ -50,24 +50,21 @@ test "just the moments outside comments are read, however the lines end" (lines:
 
 test "a bad word is named by its line and its order, however the lines end" (lines: List<Line>) {
   order = lines.sum(line => line.moments.size)
-  refusal = BadWord { line_number: lines.size + 1, order, word: "x", flaw: :not_a_number }
-  expect parse_moments(written(lines) + "x") fails BadWord(refusal)
+  refusal = BadInput { line_number: lines.size + 1, order, fault: :bad_word("x", :not_a_number) }
+  expect parse_moments(written(lines) + "x") fails BadInput(refusal)
 }
 
 test "a blank line is an empty cell, however the lines end" {
   (first, second) = (each(LineEnd.all).characters, each(LineEnd.all).characters)
-  expect parse_moments("1{first} {second}2") fails BadWord {
-    line_number: 2,
-    order: 1,
-    word: "",
-    ..,
-  }
+  refusal = BadInput { line_number: 2, order: 1, fault: :empty_cell }
+  expect parse_moments("1{first} {second}2") fails BadInput(refusal)
 }
 
 test "a row ends with its line, however that ends" {
   end = each(LineEnd.all).characters
   expect parse_moments("# m0,m1{end}1, 2 # a,b{end},,{end}").values == [number("1"), number("2")]
-  expect parse_moments("1,2,{end}3") fails OutOfPlace { line_number: 2, order: 2 }
+  refusal = BadInput { line_number: 2, order: 2, fault: :out_of_place }
+  expect parse_moments("1,2,{end}3") fails BadInput(refusal)
 }
 
 // What words are made of. Any of them can stand on either side of a #.
@@ -100,14 +97,14 @@ test "each word outside a comment is read whole, or else the first bad one is na
       is_after_word = true
       order = moments.size
       if first_empty_line is some(line_number) {
-        refusal = BadWord { line_number, order, word: "", flaw: :not_a_number }
-        expect parse_moments(input) fails BadWord(refusal)
+        refusal = BadInput { line_number, order, fault: :empty_cell }
+        expect parse_moments(input) fails BadInput(refusal)
         return
       }
 
       if word != "7".repeat(word.size) {
-        refusal = BadWord { line_number: index + 1, order, word, flaw: :not_a_number }
-        expect parse_moments(input) fails BadWord(refusal)
+        refusal = BadInput { line_number: index + 1, order, fault: :bad_word(word, :not_a_number) }
+        expect parse_moments(input) fails BadInput(refusal)
         return
       }
 
@@ -132,8 +129,8 @@ test "an exponent is judged by its size, however it's written" {
   if is_allowed {
     expect parse_moments("1 {word}").values == [number("1"), number(word)]
   } else {
-    refusal = BadWord { line_number: 1, order: 1, word, flaw: :large_exponent }
-    expect parse_moments("1 {word} x") fails BadWord(refusal)
+    refusal = BadInput { line_number: 1, order: 1, fault: :bad_word(word, :large_exponent) }
+    expect parse_moments("1 {word} x") fails BadInput(refusal)
   }
 }
 
@@ -173,8 +170,10 @@ test "a row's moments each keep their cell's place, or the first bad cell is nam
   var texts: List<Text> = ["1"] + cells.map(((cell, _)) => cell.text())
   while texts[texts.size - 1].is_empty() { _ = texts.pop() }
   if texts.find_where(text => text.is_empty() or text.has('#')) is some(order) {
-    refusal = BadWord { line_number: 1, order, word: texts[order], flaw: :not_a_number }
-    expect parse_moments(input) fails BadWord(refusal)
+    word = texts[order]
+    fault: Fault = if word.is_empty() { :empty_cell } else { :bad_word(word, :not_a_number) }
+    refusal = BadInput { line_number: 1, order, fault }
+    expect parse_moments(input) fails BadInput(refusal)
   } else {
     expect parse_moments(input).values == texts.map(text => number(text))
     expect parse_moments(input).digit_counts.map(count => count is none)
@@ -245,13 +244,7 @@ fn Layout.refusal(self) -> Text? {
 }
 
 fn refusal_of(input: Str) -> Text? {
-  _ = parse_moments(input) catch e {
-    return match e {
-      BadWord(word) => word.message()
-      OutOfPlace(moment) => moment.message()
-    }
-  }
-
+  _ = parse_moments(input) catch e { return e.message() }
   none
 }
 

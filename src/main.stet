@@ -52,14 +52,7 @@ fn read_moments(file: cli.FileOrDash?) -> Moments {
     fail Failure { outcome: :bad_input, message: "{e}" }
   }
 
-  input.parse_moments(text) catch e {
-    message = match e {
-      input.BadWord(word) => word.message()
-      input.OutOfPlace(moment) => moment.message()
-    }
-
-    fail Failure { outcome: :bad_input, message }
-  }
+  input.parse_moments(text) catch e { fail Failure { outcome: :bad_input, message: e.message() } }
 }
 
 fn run(options: Options) {
