@@ -111,19 +111,21 @@ fn parse_lines(lines: [Str]) -> Moments {
     }
   }
 
-  var numbers = List<Literal>()
+  var numbers = List<Literal>(), row_check = RowCheck {}
   var first_empty_line: Int? = none
-  for index, line in lines {
+  for index, text in lines {
     invariant are_read(words_of(lines[..index]), numbers, first_empty_line)
 
-    is_empty_cell = line.trim().is_empty() and not numbers.is_empty()
-    words: List<Str> = if is_empty_cell { [""] } else { row.words(line) }
+    line = row.cut(text)
+    row_check.add_line(line, index + 1)
+    is_empty_cell = line.is_blank and not numbers.is_empty()
+    words: List<Str> = if is_empty_cell { [""] } else { line.words }
     spec earlier = words_of(lines[..index])
-    prove words.map(word => word.bytes) == words_after(earlier, line)
-    prove words_of(lines[..index + 1]) == earlier + words_after(earlier, line)
+    prove words.map(word => word.bytes) == words_after(earlier, text)
+    prove words_of(lines[..index + 1]) == earlier + words_after(earlier, text)
     proof earlier_words_stay(lines, index + 1)
     for at, word in words {
-      invariant are_read(earlier + words_after(earlier, line)[..at], numbers, first_empty_line)
+      invariant are_read(earlier + words_after(earlier, text)[..at], numbers, first_empty_line)
 
       if word.is_empty() {
         if first_empty_line is none { first_empty_line = index + 1 }
@@ -143,7 +145,7 @@ fn parse_lines(lines: [Str]) -> Moments {
   }
 
   proof moments_are_counted(words_of(lines))
-  if lines.any(line => row.has_comma(line)) { check_one_row(lines) }
+  row_check.finish()
 
   Moments {
     values: numbers.map(number => number.value()),
@@ -151,36 +153,27 @@ fn parse_lines(lines: [Str]) -> Moments {
   }
 }
 
-fn check_one_row(lines: [Str]) {
-  proved require has_commas(lines)
-  claim if succeeds { begins_with_row(lines, word_count(lines)) }
-  claim if fails bad {
-    bad.fault is :out_of_place and is_first_out_of_place(bad.order, lines)
-  }
+// Follows whether the lines so far are one row. That's only judged at the end, since any line may
+// have the first comma, and since a bad word or an empty cell is named ahead of it.
+type RowCheck { word_count: Int = 0, has_comma: Bool = false, first_out_of_place: BadInput? = none }
 
-  var earlier = 0
-  for index, line in lines {
-    invariant earlier == word_count(lines[..index]) and begins_with_row(lines, earlier)
-
-    count = row.words(line).count(word => not word.is_empty())
-    in_place = if earlier == 0 { row.separated_count(line) } else { 0 }
-    prove word_count(lines[..index + 1]) == earlier + count
-    if count > in_place {
-      proof word_count_grows(lines, index + 1, lines.size)
-      prove if earlier == 0 {
-        row.are_separated(line, in_place) and not row.are_separated(line, in_place + 1)
-      }
-
-      prove begins_with_row(lines, earlier + in_place)
-      proof if begins_with_row(lines, earlier + in_place + 1) {
-        row_ends_with_first_line(lines, index, earlier + in_place + 1)
-      }
-
-      fail BadInput { line_number: index + 1, order: earlier + in_place, fault: :out_of_place }
+fn RowCheck.add_line(edit self, line: row.Line, line_number: Int) {
+  count = line.word_count()
+  in_place = if @word_count == 0 { line.lone_words + 1 } else { 0 }
+  if count > in_place and @first_out_of_place is none {
+    @first_out_of_place = BadInput {
+      line_number,
+      order: @word_count + in_place,
+      fault: :out_of_place,
     }
-
-    earlier += count
   }
+
+  @word_count += count
+  if line.has_comma { @has_comma = true }
+}
+
+fn RowCheck.finish(self) {
+  if @has_comma and @first_out_of_place is some(bad) { fail bad }
 }
 
 spec fn has_commas(lines: [Str]) -> Bool { lines.any(line => row.is_divided(line)) }
@@ -212,8 +205,11 @@ spec fn words_of(lines: [Str]) -> [List<u8>] {
 
 // A blank line is an empty cell, if a word has come before it.
 spec fn words_after(earlier: [List<u8>], line: [u8]) -> [List<u8>] {
-  is_blank = every c in line { c.is_space() }
-  if is_blank and unpadded(earlier).size > 0 { [[]] } else { row.words_from(line, false) }
+  if row.is_white_space(line) and unpadded(earlier).size > 0 {
+    [[]]
+  } else {
+    row.words_from(line, false)
+  }
 }
 
 // Leaves off the empty cells at the end, with which a spreadsheet fills out a short row.

@@ -1,50 +1,49 @@
-// Cuts a line into words. Commas divide it into cells, and white space separates a cell's words.
+// Cuts one line of the input into words, and leaves out its comment, which begins at a # that's a
+// word by itself. Commas divide the line into cells, and white space separates a cell's words. Two
+// or more tabs between words are an empty cell, as two commas are.
 part proofs/row
 
 const white_space = ascii_set_where(c => c.is_space())
 
-// The words outside the line's comment. An empty cell that a comma ends, or that's between tabs,
-// gives an empty word, so that the words after it keep their places.
-pub fn words(line: Str) -> List<Str> {
-  from line
-  claim result.map(word => word.bytes) == words_from(line, false)
+// What a line has outside its comment.
+pub data Line {
+  // An empty cell gives an empty word, so that the words after it keep their places.
+  words: List<Str>,
+  has_comma: Bool,
+  // How many of the first words each fill a cell that a comma ends: 1 in `1,2`, and 2 in `1,2,`.
+  lone_words: Size,
+  // The line has only white space, and not even a comment.
+  is_blank: Bool,
+}
 
-  var found = List<Str>(), rest = line, is_after_comma = false
+// Empty cells aren't counted.
+pub fn Line.word_count(self) -> Size { @words.count(word => not word.is_empty()) }
+
+pub fn cut(text: Str) -> Line {
+  from text
+  claim result.describes(text)
+
+  var words = List<Str>(), lone_words: Size = 0, rest = text, has_comma = false
   loop {
-    invariant words_from(line, false)
-      == found.map(word => word.bytes) + words_from(rest, is_after_comma)
+    invariant words_from(text, false) == words.map(word => word.bytes) + words_from(rest, has_comma)
 
     (cell, after) = rest.cut(',')
     in_cell = cell.words().list()
-    if after is some(next) and not hides_comma(cell, in_cell, is_after_comma) {
+    if after is some(next) and not hides_comma(cell, in_cell, has_comma) {
+      if in_cell.size == 1 and lone_words == words.size { lone_words += 1 }
       if in_cell.is_empty() {
-        found.push("")
+        words.push("")
       } else {
-        found.append(with_empty_cells(cell, in_cell))
+        words.append(with_empty_cells(cell, in_cell))
       }
 
       rest = next
-      is_after_comma = true
+      has_comma = true
     } else {
-      found.append(with_empty_cells(cell, in_cell[..in_cell.find("#") else in_cell.size]))
-      return found
+      words.append(with_empty_cells(cell, in_cell[..in_cell.find("#") else in_cell.size]))
+      return Line { words, has_comma, lone_words, is_blank: text.trim().is_empty() }
     }
   }
-}
-
-// Whether the line has a comma outside its comment.
-pub fn has_comma(line: Str) -> Bool {
-  claim result == is_divided(line)
-
-  line.cut(',') is (cell, some(_)) and not hides_comma(cell, cell.words().list(), false)
-}
-
-// How many words can be taken from the start of the line, with a comma between each two.
-pub fn separated_count(line: Str) -> Size {
-  claim every count: Int { are_separated(line, count) == (count <= result) }
-
-  cells = line.split(',').list()
-  if cells.find_where(cell => cell.words().count() != 1) is some(at) { at + 1 } else { cells.size }
 }
 
 // Whether the comma after a cell is in a comment. `in_cell` is the cell's words.
@@ -81,11 +80,27 @@ fn with_empty_cells(text: Str, first_words: [Str]) -> List<Str> {
   found
 }
 
+pub spec fn Line.describes(self, text: [u8]) -> Bool {
+  @words.map(word => word.bytes) == words_from(text, false)
+    and @has_comma == is_divided(text)
+    and @is_blank == is_white_space(text)
+    and every count in 0..=words_from(text, false).count(word => word.size > 0) {
+      are_separated(text, count) == (count <= @lone_words + 1)
+    }
+}
+
+pub spec fn is_white_space(text: [u8]) -> Bool {
+  every c in text { c.is_space() }
+}
+
+// The line has a comma outside its comment.
 pub spec fn is_divided(line: [u8]) -> Bool {
   line.cut(',') is (cell, some(_)) and not has_comment(cell, false)
 }
 
 // Each of the line's first words has a cell to itself, up to the last, which begins the next cell.
+// This ignores comments, so claims only ask it about words that come before the comment. Just the
+// cells before the last of those are looked into, and the comment can't have begun in any of them.
 pub spec fn are_separated(line: [u8], count: Int) -> Bool {
   cells = line.parts(',')
   count <= cells.size and every at in 0..count - 1 { cells[at].word_list().size == 1 }
