@@ -105,52 +105,81 @@ fn parse_lines(lines: [Str]) -> Moments {
   // The first bad word or empty cell is named, or if there's none, the first moment out of place.
   claim if fails bad {
     if bad.fault is :out_of_place {
-      are_moments(unpadded(words_of(lines))) and is_first_out_of_place(bad.order, lines)
+      are_moments(unpadded(words_of(lines))) and has_commas(lines) and ends_row(bad.order, lines)
     } else {
       bad.is_first_in(unpadded(words_of(lines)))
     }
   }
 
-  var numbers = List<Literal>(), row_check = RowCheck {}
-  var first_empty_line: Int? = none
+  var scanner = Scanner {}, row_check = RowCheck {}
   for index, text in lines {
-    invariant are_read(words_of(lines[..index]), numbers, first_empty_line)
+    invariant scanner.words == words_of(lines[..index]) and row_check.has_followed(lines, index)
 
     line = row.cut(text)
-    row_check.add_line(line, index + 1)
-    is_empty_cell = line.is_blank and not numbers.is_empty()
-    words: List<Str> = if is_empty_cell { [""] } else { line.words }
-    spec earlier = words_of(lines[..index])
-    prove words.map(word => word.bytes) == words_after(earlier, text)
-    prove words_of(lines[..index + 1]) == earlier + words_after(earlier, text)
+    prove words_of(lines[..index + 1]) == scanner.words + words_added(scanner.words, line)
     proof earlier_words_stay(lines, index + 1)
-    for at, word in words {
-      invariant are_read(earlier + words_after(earlier, text)[..at], numbers, first_empty_line)
-
-      if word.is_empty() {
-        if first_empty_line is none { first_empty_line = index + 1 }
-        continue
-      }
-
-      if first_empty_line is some(line_number) {
-        fail BadInput { line_number, order: numbers.size, fault: :empty_cell }
-      }
-
-      number = literal.scan(word, max_exponent) catch flaw {
-        fail BadInput { line_number: index + 1, order: numbers.size, fault: :bad_word(word, flaw) }
-      }
-
-      numbers.push(number)
-    }
+    proof if row_check.first_out_of_place is none { line_extends_row(lines, index, line) }
+    scanner.add_line(line, index + 1)
+    row_check.add_line(line, index + 1)
   }
 
   proof moments_are_counted(words_of(lines))
   row_check.finish()
-
   Moments {
-    values: numbers.map(number => number.value()),
-    digit_counts: numbers.map(number => number.digit_count()),
+    values: scanner.numbers.map(number => number.value()),
+    digit_counts: scanner.numbers.map(number => number.digit_count()),
   }
+}
+
+// Checks each word, without working out its value. An empty cell is only a fault if a word comes
+// after it, so the scanner remembers the line of the first.
+type Scanner {
+  numbers: List<Literal> = [],
+  first_empty_line: Int? = none,
+  words: ProofOnly<List<List<u8>>> = proof_only([]),  // Each empty cell is an empty word.
+}
+  claim are_read(@words, @numbers, @first_empty_line)
+
+fn Scanner.add_line(edit self, line: row.Line, line_number: Int) {
+  from line
+  spec expected = old @words + words_added(old @words, line)
+  claim if succeeds { @words == expected }
+  claim if fails bad { bad.is_first_in(unpadded(expected)) }
+
+  if line.is_blank {
+    if not @numbers.is_empty() { @add_empty_cell(line_number) }
+    return
+  }
+
+  for at, word in line.words {
+    invariant @words == old @words + line.words.map(word => word.bytes)[..at]
+
+    if word.is_empty() { @add_empty_cell(line_number) } else { @add_word(word, line_number) }
+  }
+}
+
+fn Scanner.add_empty_cell(edit self, line_number: Int) {
+  if @first_empty_line is none { @first_empty_line = line_number }
+  @words = proof_only(@words + [[]])
+}
+
+fn Scanner.add_word(edit self, word: Str, line_number: Int) {
+  from word
+  proved require not word.is_empty()
+  claim if succeeds { @words == old @words + [word.bytes] }
+  claim if fails bad { bad.is_first_in(old @words + [word.bytes]) }
+
+  order = @numbers.size
+  if @first_empty_line is some(empty_line) {
+    fail BadInput { line_number: empty_line, order, fault: :empty_cell }
+  }
+
+  number = literal.scan(word, max_exponent) catch flaw {
+    fail BadInput { line_number, order, fault: :bad_word(word, flaw) }
+  }
+
+  @numbers.push(number)
+  @words = proof_only(@words + [word.bytes])
 }
 
 // Follows whether the lines so far are one row. That's only judged at the end, since any line may
@@ -176,6 +205,17 @@ fn RowCheck.finish(self) {
   if @has_comma and @first_out_of_place is some(bad) { fail bad }
 }
 
+// The check has taken in the first `count` of these lines.
+spec fn RowCheck.has_followed(self, lines: [Str], count: Int) -> Bool {
+  0 <= count <= lines.size
+    and @word_count == word_count(lines[..count])
+    and @has_comma == has_commas(lines[..count])
+    and match @first_out_of_place {
+      none => begins_with_row(lines, @word_count)
+      some(bad) => bad.fault is :out_of_place and ends_row(bad.order, lines)
+    }
+}
+
 spec fn has_commas(lines: [Str]) -> Bool { lines.any(line => row.is_divided(line)) }
 
 // Empty cells aren't counted.
@@ -190,9 +230,9 @@ spec fn begins_with_row(lines: [Str], count: Int) -> Bool {
   }
 }
 
-spec fn is_first_out_of_place(order: Int, lines: [Str]) -> Bool {
-  has_commas(lines)
-    and order < word_count(lines)
+// The word of this order is the first that isn't part of the row.
+spec fn ends_row(order: Int, lines: [Str]) -> Bool {
+  order < word_count(lines)
     and begins_with_row(lines, order)
     and not begins_with_row(lines, order + 1)
 }
@@ -210,6 +250,12 @@ spec fn words_after(earlier: [List<u8>], line: [u8]) -> [List<u8>] {
   } else {
     row.words_from(line, false)
   }
+}
+
+// The same, for a line that's been cut.
+spec fn words_added(earlier: [List<u8>], line: row.Line) -> [List<u8>] {
+  if not line.is_blank { return line.words.map(word => word.bytes) }
+  if unpadded(earlier).size > 0 { [[]] } else { [] }
 }
 
 // Leaves off the empty cells at the end, with which a spreadsheet fills out a short row.

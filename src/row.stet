@@ -23,9 +23,25 @@ pub fn cut(text: Str) -> Line {
   from text
   claim result.describes(text)
 
+  proof lone_words_are_separated(text, false)
+  prove every count in 0..=words_from(text, false).count(word => word.size > 0) {
+    are_separated(text, count) == (count <= lone_count(text, false) + 1)
+  }
+
+  prove text.trim().is_empty() == is_white_space(text)
+  if text.trim().is_empty() {
+    prove not text.has(',')
+    prove words_from(text, false) == []
+    return Line { words: [], has_comma: false, lone_words: 0, is_blank: true }
+  }
+
   var words = List<Str>(), lone_words: Size = 0, rest = text, has_comma = false
   loop {
     invariant words_from(text, false) == words.map(word => word.bytes) + words_from(rest, has_comma)
+    invariant if has_comma { is_divided(text) } else { rest == text }
+    invariant lone_words <= words.size
+    invariant lone_count(text, false)
+      == lone_words + if lone_words == words.size { lone_count(rest, has_comma) } else { 0 }
 
     (cell, after) = rest.cut(',')
     in_cell = cell.words().list()
@@ -40,14 +56,23 @@ pub fn cut(text: Str) -> Line {
       rest = next
       has_comma = true
     } else {
-      words.append(with_empty_cells(cell, in_cell[..in_cell.find("#") else in_cell.size]))
-      return Line { words, has_comma, lone_words, is_blank: text.trim().is_empty() }
+      uncommented = in_cell[..in_cell.find("#") else in_cell.size]
+      prove uncommented.size == before_comment(cell.bytes.word_list()).size
+      prove words_from(rest, has_comma) == tabbed_words(cell, uncommented.size, false)
+      words.append(with_empty_cells(cell, uncommented))
+      prove words.map(word => word.bytes) == words_from(text, false)
+      prove has_comma == is_divided(text)
+      prove lone_words == lone_count(text, false)
+      return Line { words, has_comma, lone_words, is_blank: false }
     }
   }
 }
 
 // Whether the comma after a cell is in a comment. `in_cell` is the cell's words.
 fn hides_comma(cell: Str, in_cell: [Str], is_after_comma: Bool) -> Bool {
+  proved require in_cell.map(word => word.bytes) == cell.bytes.word_list()
+  claim result == has_comment(cell, is_after_comma)
+
   mark = in_cell.find("#") else return false
 
   // A # that touches its comma, or fills a cell, stands where a moment should. As a comment, it

@@ -1,5 +1,33 @@
 part of row
 
+// How many of the first cells each have one word, and end at a comma outside the comment.
+spec fn lone_count(text: [u8], is_after_comma: Bool) -> Int {
+  claim result >= 0
+  decreases text.size
+
+  (cell, some(rest)) = text.cut(',') else return 0
+  if has_comment(cell, is_after_comma) or cell.word_list().size != 1 { return 0 }
+  1 + lone_count(rest, true)
+}
+
+// The lone words and the next are separated. If a word comes after those, it isn't.
+proof fn lone_words_are_separated(text: [u8], is_after_comma: Bool) {
+  spec count = lone_count(text, is_after_comma) + 1
+  claim are_separated(text, count)
+  claim if count < words_from(text, is_after_comma).count(word => word.size > 0) {
+    not are_separated(text, count + 1)
+  }
+
+  decreases text.size
+
+  (cell, after) = text.cut(',')
+  prove text.parts(',')[0] == cell
+  if after is some(rest) {
+    prove text.parts(',') == [cell] + rest.parts(',')
+    lone_words_are_separated(rest, true)
+  }
+}
+
 proof fn space_joins_words(left: [u8], right: [u8]) {
   claim (left + [' '] + right).word_list() == left.word_list() + right.word_list()
   decreases left.size
