@@ -1,10 +1,8 @@
 // Reads a list of moments. White space separates them, or else they're one row with commas. A #
 // that's a word by itself begins a comment, which ends with its line.
 import big
-import ./fraction { Fraction }
 import ./literal { Flaw, Literal }
-import ./notation { denotes, has_digit_count, has_exponent_beyond, is_number }
-import ./ratio { ratio_of }
+import ./notation { denotes, has_exponent_beyond, has_form, is_number }
 import ./row
 
 part proofs/input
@@ -25,28 +23,6 @@ const other_line_ends: List<Text> = [
   "\u{2028}",
   "\u{2029}",
 ]
-
-// `digit_counts` has the significant digits that each decimal is written with, and none for each
-// fraction.
-pub data Moments { values: List<Fraction>, digit_counts: List<Size?> }
-  where values.size == digit_counts.size
-
-// Returns the orders of the decimals that these points use, and that have fewer digits than this.
-pub fn Moments.short_decimals(self, points: Int, digits: Int) -> List<Int> {
-  claim every order: Int {
-    result.has(order)
-      == (0 <= order < min(2 * points, @values.size)
-        and @digit_counts[order] is some(count)
-        and count < digits)
-  }
-
-  var orders = List<Int>()
-  for order, written in @digit_counts {
-    if order / 2 < points and written is some(count) and count < digits { orders.push(order) }
-  }
-
-  orders
-}
 
 // Why the input is refused. `order` is which moment has the fault.
 pub data BadInput { line_number: Int, order: Size, fault: Fault }
@@ -81,26 +57,30 @@ fn excerpt(word: Str) -> Text {
   if word.size <= excerpt_bytes { word } else { "{word.first_bytes(excerpt_bytes)}..." }
 }
 
-pub fn parse_moments(input: [u8]) -> Moments {
-  // A refusal never waits for a long number or a power of ten to be worked out.
-  claim if fails {
-    big.Nat.parse_decimal never called and big.Integer.pow never called
-  }
+// The input's text, with LF for every line end. The moments that are read from it borrow it.
+pub type Source { text: Text }
 
+pub fn Source.new(input: [u8]) -> Source {
   var text = input.utf8_lossy()
   for line_end in other_line_ends { text = text.replace(line_end, "\n") }
 
-  parse_lines(text.trim_prefix("\u{feff}").lines())
+  Source { text }
 }
 
-fn parse_lines(lines: [Str]) -> Moments {
+// Checks the whole input, and leaves it to the caller to work out the moments' values.
+pub fn Source.moments(self) -> List<Literal> {
+  // A refusal never waits for a long number or a power of ten to be worked out.
+  claim big.Nat.parse_decimal never called and big.Integer.pow never called
+
+  parse_lines(@text.trim_prefix("\u{feff}").lines())
+}
+
+fn parse_lines(lines: [Str]) -> List<Literal> {
   // No moment is lost, added or moved. Empty cells are only left out if no word comes after them.
-  claim if succeeds {
-    are_denoted(unpadded(words_of(lines)), result) and are_moments(unpadded(words_of(lines)))
-  }
+  claim if succeeds { are_scanned(unpadded(words_of(lines)), result) }
 
   // Input with a comma has to be one row.
-  claim if succeeds and has_commas(lines) { begins_with_row(lines, result.values.size) }
+  claim if succeeds and has_commas(lines) { begins_with_row(lines, result.size) }
 
   // The first bad word or empty cell is named, or if there's none, the first moment out of place.
   claim if fails bad {
@@ -125,10 +105,7 @@ fn parse_lines(lines: [Str]) -> Moments {
 
   proof moments_are_counted(words_of(lines))
   row_check.finish()
-  Moments {
-    values: scanner.numbers.map(number => number.value()),
-    digit_counts: scanner.numbers.map(number => number.digit_count()),
-  }
+  take scanner.numbers
 }
 
 // Checks each word, without working out its value. An empty cell is only a fault if a word comes
@@ -273,16 +250,9 @@ spec fn are_read(words: [List<u8>], numbers: [Literal], first_empty_line: Int?) 
     and (first_empty_line is none) == (numbers.size == words.size)
 }
 
-spec fn are_denoted(words: [List<u8>], moments: Moments) -> Bool {
-  words.size == moments.values.size and every i in 0..words.size {
-    denotes(words[i], ratio_of(moments.values[i]))
-      and has_digit_count(words[i], moments.digit_counts[i])
-  }
-}
-
 spec fn are_scanned(words: [List<u8>], numbers: [Literal]) -> Bool {
   words.size == numbers.size and are_moments(words) and every i in 0..words.size {
-    denotes(words[i], numbers[i].ratio()) and has_digit_count(words[i], numbers[i].digit_count())
+    denotes(words[i], numbers[i].ratio()) and has_form(words[i], numbers[i].form())
   }
 }
 

@@ -1,4 +1,10 @@
+import ./fraction { Fraction }
 import ./helpers { number, ratio }
+import ./literal { Form }
+
+fn values_in(input: Str) -> List<Fraction> { literal.values(Source(input).moments()) }
+
+fn forms_in(input: Str) -> List<Form> { Source(input).moments().map(moment => moment.form()) }
 
 // Each way that Unicode has to end a line.
 table LineEnd         | characters: Str {
@@ -44,27 +50,27 @@ fn written(lines: [Line]) -> Text {
 }
 
 test "just the moments outside comments are read, however the lines end" (lines: List<Line>) {
-  expect parse_moments(written(lines)).values
+  expect values_in(written(lines))
     == lines.flat_map(line => line.moments.map(moment => ratio(moment, 1)))
 }
 
 test "a bad word is named by its line and its order, however the lines end" (lines: List<Line>) {
   order = lines.sum(line => line.moments.size)
   refusal = BadInput { line_number: lines.size + 1, order, fault: :bad_word("x", :not_a_number) }
-  expect parse_moments(written(lines) + "x") fails BadInput(refusal)
+  expect values_in(written(lines) + "x") fails BadInput(refusal)
 }
 
 test "a blank line is an empty cell, however the lines end" {
   (first, second) = (each(LineEnd.all).characters, each(LineEnd.all).characters)
   refusal = BadInput { line_number: 2, order: 1, fault: :empty_cell }
-  expect parse_moments("1{first} {second}2") fails BadInput(refusal)
+  expect values_in("1{first} {second}2") fails BadInput(refusal)
 }
 
 test "a row ends with its line, however that ends" {
   end = each(LineEnd.all).characters
-  expect parse_moments("# m0,m1{end}1, 2 # a,b{end},,{end}").values == [number("1"), number("2")]
+  expect values_in("# m0,m1{end}1, 2 # a,b{end},,{end}") == [number("1"), number("2")]
   refusal = BadInput { line_number: 2, order: 2, fault: :out_of_place }
-  expect parse_moments("1,2,{end}3") fails BadInput(refusal)
+  expect values_in("1,2,{end}3") fails BadInput(refusal)
 }
 
 // What words are made of. Any of them can stand on either side of a #.
@@ -98,13 +104,13 @@ test "each word outside a comment is read whole, or else the first bad one is na
       order = moments.size
       if first_empty_line is some(line_number) {
         refusal = BadInput { line_number, order, fault: :empty_cell }
-        expect parse_moments(input) fails BadInput(refusal)
+        expect values_in(input) fails BadInput(refusal)
         return
       }
 
       if word != "7".repeat(word.size) {
         refusal = BadInput { line_number: index + 1, order, fault: :bad_word(word, :not_a_number) }
-        expect parse_moments(input) fails BadInput(refusal)
+        expect values_in(input) fails BadInput(refusal)
         return
       }
 
@@ -112,7 +118,7 @@ test "each word outside a comment is read whole, or else the first bad one is na
     }
   }
 
-  expect parse_moments(input).values == moments
+  expect values_in(input) == moments
 }
 
 test "an exponent is judged by its size, however it's written" {
@@ -127,20 +133,21 @@ test "an exponent is judged by its size, however it's written" {
   start = each("0e", "-1.5E", "100.e", ".001e")
   word = "{start}{each("", "+", "-")}{"0".repeat(each(0, 30))}{size}"
   if is_allowed {
-    expect parse_moments("1 {word}").values == [number("1"), number(word)]
+    expect values_in("1 {word}") == [number("1"), number(word)]
   } else {
     refusal = BadInput { line_number: 1, order: 1, fault: :bad_word(word, :large_exponent) }
-    expect parse_moments("1 {word} x") fails BadInput(refusal)
+    expect values_in("1 {word} x") fails BadInput(refusal)
   }
 }
 
 test "a moment is a fraction just if it's written with a slash" {
-  expect parse_moments("1 1/1 # 2\n2.5 -6/3 1e3").digit_counts == [1, none, 2, none, 1]
+  expect forms_in("1 1/1 # 2\n2.5 -6/3 1e3")
+    == [:decimal(1), :fraction, :decimal(2), :fraction, :decimal(1)]
 }
 
 test "a decimal's digits run from the first that isn't 0 to the last before any exponent" {
-  expect parse_moments("0.0150 1.50e9 1 1200 -001.0 .05E+10 10. 0.00").digit_counts
-    == [3, 3, 1, 4, 2, 1, 2, 0]
+  expect forms_in("0.0150 1.50e9 1 1200 -001.0 .05E+10 10. 0.00")
+    == [3, 3, 1, 4, 2, 1, 2, 0].map(count => Form.decimal(count))
 }
 
 table Comma | characters: Str {
@@ -173,11 +180,10 @@ test "a row's moments each keep their cell's place, or the first bad cell is nam
     word = texts[order]
     fault: Fault = if word.is_empty() { :empty_cell } else { :bad_word(word, :not_a_number) }
     refusal = BadInput { line_number: 1, order, fault }
-    expect parse_moments(input) fails BadInput(refusal)
+    expect values_in(input) fails BadInput(refusal)
   } else {
-    expect parse_moments(input).values == texts.map(text => number(text))
-    expect parse_moments(input).digit_counts.map(count => count is none)
-      == texts.map(text => text.has('/'))
+    expect values_in(input) == texts.map(text => number(text))
+    expect forms_in(input).map(form => form is :fraction) == texts.map(text => text.has('/'))
   }
 }
 
@@ -244,7 +250,7 @@ fn Layout.refusal(self) -> Text? {
 }
 
 fn refusal_of(input: Str) -> Text? {
-  _ = parse_moments(input) catch e { return e.message() }
+  _ = values_in(input) catch e { return e.message() }
   none
 }
 
@@ -252,8 +258,8 @@ fn Layout.check(self) {
   input = @entries.map(((gap, word)) => spelled(gap) + word.characters).join("") + spelled(@ending)
   expect (input, refusal_of(input)) == (input, @refusal())
   if @refusal() is none {
-    expect parse_moments(input)
-      == parse_moments(@entries.map(((_, word)) => word.characters).join(" "))
+    spaced = @entries.map(((_, word)) => word.characters).join(" ")
+    expect values_in(input) == values_in(spaced) and forms_in(input) == forms_in(spaced)
   }
 }
 

@@ -4,8 +4,7 @@ import big { Integer }
 import system
 import ./fraction { Fraction }
 import ./notation {
-  DecimalNumber, Quotient, are_digits, denotes, has_digit_count, has_exponent_beyond, is_number,
-  signed,
+  DecimalNumber, Quotient, are_digits, denotes, has_exponent_beyond, has_form, is_number, signed,
 }
 import ./ratio { Ratio, ratio_of }
 
@@ -13,6 +12,9 @@ import ./ratio { Ratio, ratio_of }
 pub type Literal =
   | quotient(sign: Str, top: Str, bottom: Str)
   | decimal(sign: Str, whole: Str, places: Str, exponent: Int)
+
+// How a number is written. A decimal's count is of its significant digits.
+pub type Form = fraction | decimal(digit_count: Size)
 
 pub type Flaw = not_a_number | large_exponent
 
@@ -26,16 +28,16 @@ pub fn scan(text: Str, max_exponent: Size) -> Literal {
     every value: Ratio { denotes(text, value) == (value == result.ratio()) }
   }
 
-  claim if succeeds { has_digit_count(text, result.digit_count()) }
+  claim if succeeds { has_form(text, result.form()) }
 
   if text.has('/') { scan_quotient(text) } else { scan_decimal(text, max_exponent) }
 }
 
-// How many significant digits a decimal is written with. It's none for a fraction.
-pub fn Literal.digit_count(self) -> Size? {
-  :decimal(_, whole, places, _) = self else return none
+pub fn Literal.form(self) -> Form {
+  :decimal(_, whole, places, _) = self else return :fraction
   before_point = whole.trim_start_chars("0").size
-  if before_point > 0 { before_point + places.size } else { places.trim_start_chars("0").size }
+  after_point = if before_point > 0 { places.size } else { places.trim_start_chars("0").size }
+  :decimal(before_point + after_point)
 }
 
 pub fn Literal.value(self) -> Fraction {
@@ -49,6 +51,13 @@ pub fn Literal.value(self) -> Fraction {
     :decimal(sign, whole, places, exponent) =>
       fraction.scaled(integer(sign, "{whole}{places}"), 10, exponent - places.size)
   }
+}
+
+pub fn values(numbers: [Literal]) -> List<Fraction> {
+  claim result.size == numbers.size
+    and every i in 0..result.size { ratio_of(result[i]) == numbers[i].ratio() }
+
+  numbers.map(number => number.value())
 }
 
 pub spec fn Literal.ratio(self) -> Ratio {

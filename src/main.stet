@@ -3,7 +3,8 @@ import cli
 import io
 import system
 import ./fraction { Fraction }
-import ./input { Moments }
+import ./input { Source }
+import ./literal { Literal }
 import ./orthogonal
 import ./percent { Percent }
 import ./possible
@@ -47,21 +48,24 @@ table Outcome | exit_code: u8 {
 
 type Failure { outcome: Outcome, message: Text }
 
-fn read_moments(file: cli.FileOrDash?) -> Moments {
-  text = io.reader_or_stdin(file?.path()).read_all() catch e {
+fn read_source(file: cli.FileOrDash?) -> Source {
+  bytes = io.reader_or_stdin(file?.path()).read_all() catch e {
     fail Failure { outcome: :bad_input, message: "{e}" }
   }
 
-  input.parse_moments(text) catch e { fail Failure { outcome: :bad_input, message: e.message() } }
+  Source(bytes)
 }
 
 fn run(options: Options) {
-  moments = read_moments(options.file)
+  source = read_source(options.file)
+  written = source.moments() catch e { fail Failure { outcome: :bad_input, message: e.message() } }
   if options.rounded is some(digits) {
-    found = solve_rounded(moments, digits, options)
-    print_tables(found.solution, found.ranges, moments, options)
+    found = solve_rounded(written, digits, options)
+    moments = literal.values(written[..found.solution.errors.size])
+    print_tables(found.solution, found.ranges, found.short_decimals, moments, options)
   } else {
-    print_tables(solve_exact(moments.values, options), none, moments, options)
+    moments = literal.values(written)
+    print_tables(solve_exact(moments, options), none, [], moments, options)
   }
 }
 
@@ -73,31 +77,33 @@ fn solve_exact(moments: [Fraction], options: Options) -> Solution {
   }
 }
 
-fn solve_rounded(written: Moments, rounded: RoundedOption, options: Options) -> Ranged {
+fn solve_rounded(written: [Literal], rounded: RoundedOption, options: Options) -> Ranged {
   moments = possible.before_rounding(written, rounded)
   if options.points is some(points) {
     return ranged.solve(moments, points, options.digits, options.within) catch e {
-      fail Failure { outcome: :unsupported, message: reason(e, points, written, rounded) }
+      fail Failure { outcome: :unsupported, message: report.ranged_refusal(e, points) }
     }
   }
 
   choice = ranged.most_points(moments, options.digits, options.within) catch e {
-    fail Failure { outcome: :unsupported, message: reason(e, 1, written, rounded) }
+    fail Failure { outcome: :unsupported, message: report.ranged_refusal(e, 1) }
   }
 
   if choice.one_more is some(refusal) {
     points = choice.found.ranges.size
-    tell(report.fewer_points(points, reason(refusal, points + 1, written, rounded)))
+    tell(report.fewer_points(points, report.ranged_refusal(refusal, points + 1)))
   }
 
   take choice.found
 }
 
-fn reason(refusal: ranged.Refusal, points: Int, written: Moments, rounded: RoundedOption) -> Text {
-  report.ranged_refusal(refusal, points, written.short_decimals(points, rounded))
-}
-
-fn print_tables(found: Solution, ranges: List<Range>?, moments: Moments, options: Options) {
+fn print_tables(
+  found: Solution,
+  ranges: List<Range>?,
+  short: [Int],
+  moments: [Fraction],
+  options: Options,
+) {
   if found.rule.point_digits > options.digits {
     tell("two points would print alike, so the points have {found.rule.point_digits} digits")
   }
@@ -105,12 +111,11 @@ fn print_tables(found: Solution, ranges: List<Range>?, moments: Moments, options
   // This comes before the tables, so that a reader that leaves early, as `head` does, can't lose
   // it.
   if options.rounded is some(digits) {
-    short = moments.short_decimals(found.rule.nodes.size, digits)
     if not short.is_empty() { tell(report.short_decimals(short, digits)) }
   }
 
   style: report.ErrorStyle = if options.exact_errors { :exact } else { :short }
-  error_table = report.error_table(found.errors, moments.values, style)
+  error_table = report.error_table(found.errors, moments, style)
   io.with_stdout(add => add("{report.rule_table(found.rule, ranges)}\n{error_table}")) catch e {
     fail Failure { outcome: :output_lost, message: "the output is incomplete: {e}" }
   }

@@ -1,6 +1,7 @@
 // How numbers are written, and what they then stand for. Claims use this to say what a text means
 // without asking the code that reads it. None of it is in the built program.
 
+import ./literal { Form }
 import ./ratio { Ratio }
 
 // The text is a way to write this number.
@@ -22,11 +23,11 @@ pub spec fn has_exponent_beyond(text: [u8], limit: Int) -> Bool {
   }
 }
 
-// The text is a decimal that's written with this many significant digits, or for none, a fraction.
-pub spec fn has_digit_count(text: [u8], count: Int?) -> Bool {
+// The text is a fraction, or a decimal that's written with so many significant digits.
+pub spec fn has_form(text: [u8], form: Form) -> Bool {
   opaque
-  (count is none) == text.has('/') and every written: DecimalNumber {
-    if written.spells(text) { count == some(written.digit_count()) }
+  (form is :fraction) == text.has('/') and every written: DecimalNumber {
+    if written.spells(text) { form is :decimal(count) and count == written.digit_count() }
   }
 }
 

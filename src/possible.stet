@@ -4,7 +4,7 @@ import big { Integer }
 import ./conditions { has_positive_squares }
 import ./content { Common }
 import ./fraction { Fraction }
-import ./input { Moments }
+import ./literal { Literal }
 import ./markov
 import ./numeral { Digits }
 import ./orthogonal { Family, PointCount, Unsupported, meet_conditions }
@@ -18,6 +18,7 @@ pub type Moment {
   pub readonly written: Fraction,
   pub readonly low: Fraction,
   pub readonly high: Fraction,
+  pub readonly is_short: Bool,  // It's a decimal with fewer digits than it's said to be rounded to.
 }
   claim is_between(ratio_of(@written), ratio_of(@low), ratio_of(@high))
 
@@ -52,26 +53,22 @@ pub spec fn any_fails(moments: [Moment], order: Int) -> Bool {
   }
 }
 
-pub fn before_rounding(moments: Moments, digits: Digits) -> List<Moment> {
-  claim result.size == moments.values.size and every k in 0..result.size {
-    result[k].stands_for(moments.values[k], moments.digit_counts[k] is not none, digits)
-  }
+pub fn before_rounding(numbers: [Literal], digits: Digits) -> List<Moment> {
+  claim result.size == numbers.size
+    and every k in 0..result.size { result[k].stands_for(numbers[k], digits) }
 
-  List.filled_by(
-    moments.values.size,
-    k => widened(moments.values[k], moments.digit_counts[k] is not none, digits),
-  )
+  List.filled_by(numbers.size, k => widened(numbers[k], digits))
 }
 
 // A decimal may be off by half a unit in the last of this many significant digits.
-spec fn Moment.stands_for(self, written: Fraction, is_decimal: Bool, digits: Int) -> Bool {
+spec fn Moment.stands_for(self, number: Literal, digits: Int) -> Bool {
   opaque
-  value = ratio_of(written)
-  if not is_decimal or value.top == 0 {
-    return @written == written and @low == written and @high == written
-  }
+  value = number.ratio()
+  if ratio_of(@written) != value { return false }
+  if @is_short != (number.form() is :decimal(count) and count < digits) { return false }
+  if number.form() is :fraction or value.top == 0 { return @low == @written and @high == @written }
 
-  @written == written and any first: Int {
+  any first: Int {
     is_at_most(scaled(1, 10, first), magnitude(value))
       and is_less(magnitude(value), scaled(1, 10, first + 1))
       and ratio_of(@low) == minus(value, scaled(5, 10, first - digits))
@@ -79,16 +76,34 @@ spec fn Moment.stands_for(self, written: Fraction, is_decimal: Bool, digits: Int
   }
 }
 
-fn widened(written: Fraction, is_decimal: Bool, digits: Digits) -> Moment {
-  claim result.stands_for(written, is_decimal, digits)
+fn widened(number: Literal, digits: Digits) -> Moment {
+  claim result.stands_for(number, digits)
 
-  if not is_decimal or written.sign() == 0 {
-    return Moment { written, low: written, high: written }
+  written = number.value()
+  form = number.form()
+  is_short = form is :decimal(count) and count < digits
+  if form is :fraction or written.sign() == 0 {
+    return Moment { written, low: written, high: written, is_short }
   }
 
   half_unit = fraction.scaled(Integer.from_int(5), 10, numeral.leading_exponent(written) - digits)
   proof middle_is_between(ratio_of(written), ratio_of(half_unit))
-  Moment { written, low: written.sub(half_unit), high: written.add(half_unit) }
+  Moment { written, low: written.sub(half_unit), high: written.add(half_unit), is_short }
+}
+
+// Returns the orders of the short decimals that these points use.
+pub fn short_decimals(moments: [Moment], points: Int) -> List<Int> {
+  claim every order: Int {
+    result.has(order) == (0 <= order < min(2 * points, moments.size) and moments[order].is_short)
+  }
+
+  var orders = List<Int>()
+  for order, moment in moments {
+    if order / 2 >= points { break }
+    if moment.is_short { orders.push(order) }
+  }
+
+  orders
 }
 
 // For sizes above 0, every point rises with each moment of odd order, and falls with each of even

@@ -1,5 +1,9 @@
 import ./helpers { number, numbers, ratio }
-import ./input
+import ./input { Source }
+
+fn moments_in(text: Str, digits: Digits) -> List<Moment> {
+  before_rounding(Source(text).moments(), digits)
+}
 
 fn are_equal(found: [Fraction], expected: Str) -> Bool {
   values = numbers(expected)
@@ -19,7 +23,7 @@ test "a decimal may be off by half a unit in the given digit, however it's writt
     ("1", 1000, "0.{"9".repeat(999)}5 1.{"0".repeat(999)}5"),
   )
 
-  moment = before_rounding(input.parse_moments(word), digits)[0]
+  moment = moments_in(word, digits)[0]
   expect moment.written == number(word) and are_equal([moment.low, moment.high], ends)
 }
 
@@ -27,19 +31,19 @@ test "a value is still possible after it's rounded" (top: i32, bottom: u16, extr
   digits = Int(extra_digits) % 8 + 1
   for value in [ratio(top, Int(bottom) + 1), number("9.99999999{bottom}e{top % 50}")] {
     word = numeral.rounded(value, digits, each(Round.half_even, Round.half_up)).text
-    moment = before_rounding(input.parse_moments(word), digits)[0]
+    moment = moments_in(word, digits)[0]
     expect moment.low.compare(value) <= 0 and value.compare(moment.high) <= 0
   }
 }
 
 test "a fraction is exact, and so is 0" {
   word = each("1/1", "-7/3", "0", "0.00e5")
-  moment = before_rounding(input.parse_moments(word), 2)[0]
+  moment = moments_in(word, 2)[0]
   expect are_equal([moment.low, moment.high], "{word} {word}")
 }
 
 test "the extreme sets are alternately high and low" {
-  moments = before_rounding(input.parse_moments("1 2 7/1 30"), 2)
+  moments = moments_in("1 2 7/1 30", 2)
   expect are_equal(picked(moments, :least), "1.05 1.95 7 29.5")
   expect are_equal(picked(moments, :most), "0.95 2.05 7 30.5")
   expect are_equal(picked(moments, :written), "1 2 7 30")

@@ -7,8 +7,9 @@ import ./range { Range, are_between }
 import ./ratio { ratio_of }
 import ./solution { Solution }
 
-// The solution is for the moments as they're written.
-pub data Ranged { solution: Solution, ranges: List<Range> }
+// The solution is for the moments as they're written. `short_decimals` is the orders of those whose
+// missing digits the ranges take to be zeros.
+pub data Ranged { solution: Solution, ranges: List<Range>, short_decimals: List<Int> }
   where ranges.size == solution.rule.nodes.size
 
 pub type Refusal =
@@ -17,7 +18,7 @@ pub type Refusal =
   | too_wide(WidePoint)
 
 // A point whose range isn't within the limit. `rank` is how many points are below it.
-pub data WidePoint { rank: Size, range: Range, limit: Percent }
+pub data WidePoint { rank: Size, range: Range, limit: Percent, short_decimals: List<Int> }
 
 // `one_more` is why there isn't another point, if there are moments for one.
 pub data Choice { found: Ranged, one_more: Refusal? }
@@ -90,10 +91,11 @@ pub fn solve(moments: [Moment], points: PointCount, digits: Digits, within: Perc
   }
 
   ranges = range.between(lowest, highest, found.rule.point_digits)
-  ranged = Ranged { solution: found, ranges }
+  short_decimals = possible.short_decimals(moments, points)
+  ranged = Ranged { solution: found, ranges, short_decimals }
   prove ranged.is_for(moments, points, digits)
   if within is some(limit) and ranged.first_wide_point(limit) is some(rank) {
-    fail Refusal.too_wide(WidePoint { rank, range: ranged.ranges[rank], limit })
+    fail Refusal.too_wide(WidePoint { rank, range: ranged.ranges[rank], limit, short_decimals })
   }
 
   ranged

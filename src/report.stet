@@ -87,8 +87,7 @@ pub fn refusal(unsupported: Unsupported, points: Int) -> Text {
   too_few(order, points, condition)
 }
 
-// `short` is the orders of the decimals that the points use, and that have too few digits.
-pub fn ranged_refusal(refused: Refusal, points: Int, short: [Int]) -> Text {
+pub fn ranged_refusal(refused: Refusal, points: Int) -> Text {
   match refused {
     :unsupported(unsupported) => refusal(unsupported, points)
     :in_doubt(order) => too_few(
@@ -98,10 +97,10 @@ pub fn ranged_refusal(refused: Refusal, points: Int, short: [Int]) -> Text {
     )
     :too_wide(wide) => "point {wide.rank + 1} of {points} isn't within {wide.limit.typed}%: "
       + "it may be from {wide.range.least.text} to {wide.range.most.text}"
-      + if short.is_empty() {
+      + if wide.short_decimals.is_empty() {
         ""
       } else {
-        " (taking the missing digits of {names(short)} to be zeros)"
+        " (taking the missing digits of {names(wide.short_decimals)} to be zeros)"
       }
   }
 }
