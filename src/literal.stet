@@ -53,7 +53,8 @@ pub fn Literal.value(self) -> Fraction {
   }
 }
 
-pub fn values(numbers: [Literal]) -> List<Fraction> {
+// This takes the list, so that a long one is freed before its values are used.
+pub fn values(take numbers: List<Literal>) -> List<Fraction> {
   claim result.size == numbers.size
     and every i in 0..result.size { ratio_of(result[i]) == numbers[i].ratio() }
 

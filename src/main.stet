@@ -9,7 +9,7 @@ import ./orthogonal
 import ./percent { Percent }
 import ./possible
 import ./range { Range }
-import ./ranged { Ranged }
+import ./ranged { Choice }
 import ./report
 import ./solution { Solution }
 
@@ -48,6 +48,9 @@ table Outcome | exit_code: u8 {
 
 type Failure { outcome: Outcome, message: Text }
 
+// All that a run prints. The notes are for standard error, and the rest is for the tables.
+type Answer { notes: List<Text>, solution: Solution, moments: List<Fraction>, ranges: List<Range>? }
+
 fn read_source(file: cli.FileOrDash?) -> Source {
   bytes = io.reader_or_stdin(file?.path()).read_all() catch e {
     fail Failure { outcome: :bad_input, message: "{e}" }
@@ -59,64 +62,51 @@ fn read_source(file: cli.FileOrDash?) -> Source {
 fn run(options: Options) {
   source = read_source(options.file)
   written = source.moments() catch e { fail Failure { outcome: :bad_input, message: e.message() } }
-  if options.rounded is some(digits) {
-    found = solve_rounded(written, digits, options)
-    moments = literal.values(written[..found.solution.errors.size])
-    print_tables(found.solution, found.ranges, found.short_decimals, moments, options)
-  } else {
-    moments = literal.values(written)
-    print_tables(solve_exact(moments, options), none, [], moments, options)
+  answer = match options.rounded {
+    none => solve_exact(written, options)
+    some(rounded) => solve_rounded(written, rounded, options)
   }
+
+  // The notes come first, so that a reader that leaves early, as `head` does, can't lose them.
+  for note in answer.notes { tell(note) }
+  print_tables(answer, if options.exact_errors { :exact } else { :short })
 }
 
-fn solve_exact(moments: [Fraction], options: Options) -> Solution {
+fn solve_exact(take written: List<Literal>, options: Options) -> Answer {
+  moments = literal.values(written)
   points = options.points else max(moments.size / 2, 1)
   support: orthogonal.Support = if options.positive { :positive } else { :anywhere }
-  solution.solve(moments, points, support, options.digits) catch e {
+  found = solution.solve(moments, points, support, options.digits) catch e {
     fail Failure { outcome: :unsupported, message: report.refusal(e, points) }
   }
+
+  Answer { notes: report.notes(found.rule, options.digits), solution: found, moments, ranges: none }
 }
 
-fn solve_rounded(written: [Literal], rounded: RoundedOption, options: Options) -> Ranged {
+fn solve_rounded(written: [Literal], rounded: RoundedOption, options: Options) -> Answer {
   moments = possible.before_rounding(written, rounded)
-  if options.points is some(points) {
-    return ranged.solve(moments, points, options.digits, options.within) catch e {
-      fail Failure { outcome: :unsupported, message: report.ranged_refusal(e, points) }
-    }
+  choice = choose_points(moments, options) catch e {
+    fail Failure { outcome: :unsupported, message: report.ranged_refusal(e, options.points else 1) }
   }
 
-  choice = ranged.most_points(moments, options.digits, options.within) catch e {
-    fail Failure { outcome: :unsupported, message: report.ranged_refusal(e, 1) }
+  Answer {
+    notes: report.ranged_notes(choice, options.digits, rounded),
+    moments: possible.picked(moments[..choice.found.solution.errors.size], :written),
+    solution: take choice.found.solution,
+    ranges: take choice.found.ranges,
   }
-
-  if choice.one_more is some(refusal) {
-    points = choice.found.ranges.size
-    tell(report.fewer_points(points, report.ranged_refusal(refusal, points + 1)))
-  }
-
-  take choice.found
 }
 
-fn print_tables(
-  found: Solution,
-  ranges: List<Range>?,
-  short: [Int],
-  moments: [Fraction],
-  options: Options,
-) {
-  if found.rule.point_digits > options.digits {
-    tell("two points would print alike, so the points have {found.rule.point_digits} digits")
-  }
+// Without --points, a refusal is the one for 1 point.
+fn choose_points(moments: [possible.Moment], options: Options) -> Choice {
+  points = options.points else return ranged.most_points(moments, options.digits, options.within)
+  Choice { found: ranged.solve(moments, points, options.digits, options.within), one_more: none }
+}
 
-  // This comes before the tables, so that a reader that leaves early, as `head` does, can't lose
-  // it.
-  if options.rounded is some(digits) {
-    if not short.is_empty() { tell(report.short_decimals(short, digits)) }
-  }
-
-  style: report.ErrorStyle = if options.exact_errors { :exact } else { :short }
-  error_table = report.error_table(found.errors, moments, style)
-  io.with_stdout(add => add("{report.rule_table(found.rule, ranges)}\n{error_table}")) catch e {
+fn print_tables(answer: Answer, style: report.ErrorStyle) {
+  rule_table = report.rule_table(answer.solution.rule, answer.ranges)
+  error_table = report.error_table(answer.solution.errors, answer.moments, style)
+  io.with_stdout(add => add("{rule_table}\n{error_table}")) catch e {
     fail Failure { outcome: :output_lost, message: "the output is incomplete: {e}" }
   }
 }

@@ -1,4 +1,4 @@
-// Words the results: the rule, its errors, and why there's no rule.
+// Words the results: the rule, its errors, the notes on it, and why there's no rule.
 import parallel
 import unicode
 import ./fraction { Fraction }
@@ -6,7 +6,7 @@ import ./notation { denotes }
 import ./numeral
 import ./orthogonal { Unsupported }
 import ./range { Range }
-import ./ranged { Refusal }
+import ./ranged { Choice, Refusal }
 import ./ratio { Ratio, is_at_most, is_equal, magnitude, ratio_of }
 import ./rule { Rule }
 import ./significant { is_rounded }
@@ -84,13 +84,13 @@ pub fn refusal(unsupported: Unsupported, points: Int) -> Text {
       "{quantity(order)} must be positive, but m{order} is about {short_text(amount)} too small"
   }
 
-  too_few(order, points, condition)
+  too_few_points(order, points, condition)
 }
 
 pub fn ranged_refusal(refused: Refusal, points: Int) -> Text {
   match refused {
     :unsupported(unsupported) => refusal(unsupported, points)
-    :in_doubt(order) => too_few(
+    :in_doubt(order) => too_few_points(
       order,
       points,
       "{quantity(order)} must be positive, but rounding leaves that in doubt",
@@ -105,18 +105,37 @@ pub fn ranged_refusal(refused: Refusal, points: Int) -> Text {
   }
 }
 
-pub fn fewer_points(points: Int, reason: Str) -> Text {
-  "using {points.with_noun("point", "points")}, since {reason}"
+// What to say beside a rule, whose points were asked for with this many digits.
+pub fn notes(rule: Rule, digits: Int) -> List<Text> {
+  if rule.point_digits <= digits { return [] }
+  ["two points would print alike, so the points have {rule.point_digits} digits"]
 }
 
-pub fn short_decimals(orders: [Int], digits: Int) -> Text {
-  "written with fewer than {digits} digits: {names(orders)} "
+// The same, for moments that are rounded to `rounded` digits.
+pub fn ranged_notes(choice: Choice, digits: Int, rounded: Int) -> List<Text> {
+  found = choice.found
+  var said = List<Text>()
+  if choice.one_more is some(refused) { said.push(fewer_points(found.ranges.size, refused)) }
+  said.append(notes(found.solution.rule, digits))
+  if not found.short_decimals.is_empty() {
+    said.push(too_few_digits(found.short_decimals, rounded))
+  }
+
+  said
+}
+
+fn fewer_points(points: Int, one_more: Refusal) -> Text {
+  "using {points.with_noun("point", "points")}, since {ranged_refusal(one_more, points + 1)}"
+}
+
+fn too_few_digits(orders: [Int], rounded: Int) -> Text {
+  "written with fewer than {rounded} digits: {names(orders)} "
     + "(the ranges take the missing digits to be zeros)"
 }
 
 fn names(orders: [Int]) -> Text { orders.map(order => "m{order}").join(" ") }
 
-fn too_few(order: Size, points: Int, condition: Str) -> Text {
+fn too_few_points(order: Size, points: Int, condition: Str) -> Text {
   asked = points.with_noun("point", "points")
   "the moments support only {order / 2} of {asked}: {condition}"
 }
