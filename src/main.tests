@@ -24,6 +24,13 @@ fn failure(exit_code: u8, message: Str) -> CommandResult {
   CommandResult { exit_code, stderr: "quadrature: {message}\n" }
 }
 
+const comment_hint = "(only a # on its own begins a comment)"
+
+fn short_note(digits: Int, names: Str) -> Text {
+  "quadrature: written with fewer than {digits} digits: {names} "
+    + "(the ranges take the missing digits to be zeros)\n"
+}
+
 test "prints the rule and its errors, from a file or standard input" with scenarios {
   printed = CommandResult { stdout: uniform_rule }
   with_tool(() => {
@@ -71,10 +78,9 @@ test "a word with a # in it is refused, even among the moments that aren't used"
     ("", "1 {"1".repeat(40)}#", "line 1: m1", "{"1".repeat(40)}..."),
   )
 
-  hint = "(only a # on its own begins a comment)"
   with_tool(() => {
     expect run_command(arguments, input: moments)
-      == failure(2, "{place} isn't a decimal or a fraction: {word} {hint}")
+      == failure(2, "{place} isn't a decimal or a fraction: {word} {comment_hint}")
   })
 }
 
@@ -132,12 +138,14 @@ test "an exponent may be at its limit, and a printed one may be beyond it" with 
   })
 }
 
-test "more than a million digits is a bad option, as 0 is" with scenarios {
+test "--digits is from 1 to 1000000" with scenarios {
   with_tool(() => {
-    for digits in [1_000_001, 0] {
+    for digits in [0, 1_000_001, 1_000_000_001] {
       expect run_command("--digits {digits}", input: "1 2\n")
         == failure(2, "--digits must be 1 to 1000000 (see --help)")
     }
+
+    expect run_command("uniform -d x") == failure(2, "--digits has to be an integer (see --help)")
 
     // The limit itself is allowed, so the moments are looked at.
     expect run_command("--digits 1000000", input: "")
@@ -261,16 +269,24 @@ test "names the first condition that fails" with scenarios {
   })
 }
 
-test "refuses bad input and bad options" with scenarios {
+test "a bad word is named by its line and its order, and a long one is cut short" with scenarios {
   with_tool(() => {
     expect run_command("", input: "1\n#\n2 1;5")
       == failure(2, "line 3: m2 isn't a decimal or a fraction: 1;5")
     expect run_command("", input: "x".repeat(41))
       == failure(2, "line 1: m0 isn't a decimal or a fraction: {"x".repeat(40)}...")
+  })
+}
+
+test "a file that can't be read is bad input" with scenarios {
+  with_tool(() => {
     expect run_command("x") == failure(2, "\"x\": no such file or folder")
-    for arguments in ["-n 0", "-d 0", "-d 1000000001", "-d x"] {
-      expect run_command("uniform {arguments}").exit_code == 2
-    }
+  })
+}
+
+test "--points is at least 1" with scenarios {
+  with_tool(() => {
+    expect run_command("uniform -n 0") == failure(2, "--points must be at least 1 (see --help)")
   })
 }
 
@@ -610,12 +626,11 @@ test "a row that can't support its points is refused as any list is" with scenar
 }
 
 test "a bad word in a row is named alone" with scenarios {
-  hint = "(only a # on its own begins a comment)"
   (moments, place, ending) = each(
     ("1,1,NaN,6", "line 1: m2", "NaN"),
-    ("# inlet, cell 12\n1,1,2,#N/A,24,120\n", "line 2: m3", "#N/A {hint}"),
+    ("# inlet, cell 12\n1,1,2,#N/A,24,120\n", "line 2: m3", "#N/A {comment_hint}"),
     ("1,x,#N/A", "line 1: m1", "x"),
-    ("1,1,#,6", "line 1: m2", "# {hint}"),
+    ("1,1,#,6", "line 1: m2", "# {comment_hint}"),
     ("1;1;2;6\n", "line 1: m0", "1;1;2;6"),
     ("\"1\",\"1\"", "line 1: m0", "\"1\""),
     ("m0,m1\n1,1\n", "line 1: m0", "m0"),
@@ -707,11 +722,6 @@ test "other blank lines and tabs move nothing, and are ignored" with scenarios {
   with_tool(() => {
     expect run_command("-d 2", input: moments) == CommandResult { stdout: uniform_rule }
   })
-}
-
-fn short_note(digits: Int, names: Str) -> Text {
-  "quadrature: written with fewer than {digits} digits: {names} "
-    + "(the ranges take the missing digits to be zeros)\n"
 }
 
 test "--rounded names the decimals that are written with too few digits" with scenarios {
