@@ -1,4 +1,4 @@
-// These tests run the real main on a simulated machine.
+// These tests run the real main on a simulated machine. They're grouped by the rule they check.
 import server/scenarios { CommandResult, run_command, start_command, write_file }
 
 const uniform = "# uniform on 0 to 1\n1 1/2\n1/3 0.25  # m2 and m3\n"
@@ -31,6 +31,8 @@ fn short_note(digits: Int, names: Str) -> Text {
     + "(the ranges take the missing digits to be zeros)\n"
 }
 
+// ---- The rule and its errors ----
+
 test "prints the rule and its errors, from a file or standard input" with scenarios {
   printed = CommandResult { stdout: uniform_rule }
   with_tool(() => {
@@ -60,99 +62,6 @@ test "without --digits, points and weights have 15 digits" with scenarios {
   })
 }
 
-test "a comment ends with its line, even if lines end in CR alone" with scenarios {
-  with_tool(() => {
-    expect run_command("-d 2", input: "1 1/2  # m0 and m1\r1/3 1/4\r")
-      == CommandResult { stdout: uniform_rule }
-  })
-}
-
-test "a word with a # in it is refused, even among the moments that aren't used" with scenarios {
-  (arguments, moments, place, word) = each(
-    ("-d 6", "1\n1\n2\n#N/A\n24\n120\n", "line 4: m3", "#N/A"),
-    ("", "1 1 2 1.#INF\n", "line 1: m3", "1.#INF"),
-    ("-n 1", "1 1 2 6 #note\n", "line 1: m4", "#note"),
-    ("", "1 1 2 6# m3\n", "line 1: m3", "6#"),
-    ("", "########\n1 1\n", "line 1: m0", "########"),
-    ("", "1 1 #\u{a0}note\n", "line 1: m2", "#\u{a0}note"),
-    ("", "1 {"1".repeat(40)}#", "line 1: m1", "{"1".repeat(40)}..."),
-  )
-
-  with_tool(() => {
-    expect run_command(arguments, input: moments)
-      == failure(2, "{place} isn't a decimal or a fraction: {word} {comment_hint}")
-  })
-}
-
-test "a # on its own begins a comment, which may hold anything" with scenarios {
-  moments = "# m3 was #N/A, then 1e999999999\n#\n1 1\t#\tm0 and m1\r\n2 6 #"
-  stdout = """
-    point     weight    bracket-low  bracket-high
-    0.585786  0.853553  0.585786     0.585787
-    3.41421   0.146447  3.41421      3.41422
-
-    moment  error     relative-error
-    m0      0         0
-    m1      2.10e-7   2.10e-7
-    m2      4.20e-7   2.10e-7
-    m3      -3.17e-6  -5.27e-7
-
-    """
-
-  with_tool(() => {
-    expect run_command("-d 6", input: moments) == CommandResult { stdout }
-  })
-}
-
-test "an exponent over its limit is refused, even if the moment is 0 or isn't used" with scenarios {
-  (moments, place, word) = each(
-    ("1 2 1e100001", "line 1: m2", "1e100001"),
-    ("1\n-.5E-0100001", "line 2: m1", "-.5E-0100001"),
-    ("1 2 1e999999999", "line 1: m2", "1e999999999"),
-    ("1 0e2147483647", "line 1: m1", "0e2147483647"),
-    ("10e2147483647 0", "line 1: m0", "10e2147483647"),
-    ("1 2 0e999999999 #N/A\n", "line 1: m2", "0e999999999"),
-    ("1 1e-9223372036854775808", "line 1: m1", "1e-9223372036854775808"),
-    ("1 1e+{"9".repeat(50)}", "line 1: m1", "1e+{"9".repeat(37)}..."),
-  )
-
-  with_tool(() => {
-    expect run_command("", input: moments)
-      == failure(2, "{place} has an exponent outside -100000 to 100000: {word}")
-  })
-}
-
-test "an exponent may be at its limit, and a printed one may be beyond it" with scenarios {
-  stdout = """
-    point        weight        bracket-low  bracket-high
-    1.00e200000  1.00e-100000  1.00e200000  1.00e200000
-
-    moment  error  relative-error
-    m0      0      0
-    m1      0      0
-
-    """
-
-  with_tool(() => {
-    expect run_command("-d 3", input: "1e-100000 1e+0100000\n") == CommandResult { stdout }
-  })
-}
-
-test "--digits is from 1 to 1000000" with scenarios {
-  with_tool(() => {
-    for digits in [0, 1_000_001, 1_000_000_001] {
-      expect run_command("--digits {digits}", input: "1 2\n")
-        == failure(2, "--digits must be 1 to 1000000 (see --help)")
-    }
-
-    expect run_command("uniform -d x") == failure(2, "--digits has to be an integer (see --help)")
-
-    // The limit itself is allowed, so the moments are looked at.
-    expect run_command("--digits 1000000", input: "")
-      == failure(1, "the moments support only 0 of 1 point: m0 is missing")
-  })
-}
-
 test "moments beyond those that the points need are ignored" with scenarios {
   printed = CommandResult { stdout: uniform_rule }
   with_tool(() => {
@@ -161,16 +70,25 @@ test "moments beyond those that the points need are ignored" with scenarios {
   })
 }
 
-test "prints exact errors when asked" with scenarios {
-  with_tool(() => {
-    expect run_command("uniform -d 2 --exact-errors").stdout
-      .ends_with("m1      0         0\nm2      23/30000  23/10000\nm3      23/20000  23/5000\n")
-  })
-}
+test "a weight that's exactly halfway rounds to the even digit" with scenarios {
+  stdout = """
+    point  weight  bracket-low  bracket-high
+    -1.4   0.12    -1.5         -1.4
+    0      0.75    0            0
+    1.4    0.12    1.4          1.5
 
-test "a moment of 0 has no relative error" with scenarios {
+    moment  error    relative-error
+    m0      -0.0100  -0.0100
+    m1      0        -
+    m2      -0.0296  -0.0592
+    m3      0        -
+    m4      -0.0781  -0.0781
+    m5      0        -
+
+    """
+
   with_tool(() => {
-    expect run_command("-d 1", input: "1 0").stdout.ends_with("m1      0      -\n")
+    expect run_command("-d 2", input: "1 0 0.5 0 1 0\n") == CommandResult { stdout }
   })
 }
 
@@ -213,27 +131,28 @@ test "brackets that would touch get more digits, with no note" with scenarios {
   })
 }
 
-test "a weight that's exactly halfway rounds to the even digit" with scenarios {
-  stdout = """
-    point  weight  bracket-low  bracket-high
-    -1.4   0.12    -1.5         -1.4
-    0      0.75    0            0
-    1.4    0.12    1.4          1.5
-
-    moment  error    relative-error
-    m0      -0.0100  -0.0100
-    m1      0        -
-    m2      -0.0296  -0.0592
-    m3      0        -
-    m4      -0.0781  -0.0781
-    m5      0        -
-
-    """
-
+test "prints exact errors when asked" with scenarios {
   with_tool(() => {
-    expect run_command("-d 2", input: "1 0 0.5 0 1 0\n") == CommandResult { stdout }
+    expect run_command("uniform -d 2 --exact-errors").stdout
+      .ends_with("m1      0         0\nm2      23/30000  23/10000\nm3      23/20000  23/5000\n")
   })
 }
+
+test "a moment of 0 has no relative error" with scenarios {
+  with_tool(() => {
+    expect run_command("-d 1", input: "1 0").stdout.ends_with("m1      0      -\n")
+  })
+}
+
+test "a reader that goes away ends the tool with 141" with scenarios {
+  with_tool(() => {
+    process = start_command("uniform")
+    process.close_output()
+    expect process.wait_for_exit(1m) == 141
+  })
+}
+
+// ---- Moments that can't support their points ----
 
 test "names the first condition that fails" with scenarios {
   (arguments, moments, message) = each(
@@ -269,6 +188,71 @@ test "names the first condition that fails" with scenarios {
   })
 }
 
+test "a row that can't support its points is refused as any list is" with scenarios {
+  reason = "the variance must be positive, but m2 is about 2.50e-11 too small"
+  with_tool(() => {
+    expect run_command("", input: "1,2.5e-5,6e-10,2e-14\n")
+      == failure(1, "the moments support only 1 of 2 points: {reason}")
+  })
+}
+
+// ---- Bad options ----
+
+test "--points is at least 1" with scenarios {
+  with_tool(() => {
+    expect run_command("uniform -n 0") == failure(2, "--points must be at least 1 (see --help)")
+  })
+}
+
+test "--digits is from 1 to 1000000" with scenarios {
+  with_tool(() => {
+    for digits in [0, 1_000_001, 1_000_000_001] {
+      expect run_command("--digits {digits}", input: "1 2\n")
+        == failure(2, "--digits must be 1 to 1000000 (see --help)")
+    }
+
+    expect run_command("uniform -d x") == failure(2, "--digits has to be an integer (see --help)")
+
+    // The limit itself is allowed, so the moments are looked at.
+    expect run_command("--digits 1000000", input: "")
+      == failure(1, "the moments support only 0 of 1 point: m0 is missing")
+  })
+}
+
+test "--rounded is from 1 to 1000" with scenarios {
+  with_tool(() => {
+    for digits in [0, -1, 1001] {
+      expect run_command("uniform --rounded {digits}")
+        == failure(2, "--rounded must be 1 to 1000 (see --help)")
+    }
+
+    expect run_command("uniform --rounded 2.5")
+      == failure(2, "--rounded has to be an integer (see --help)")
+    for digits in [1, 1000] {
+      expect run_command("uniform -n 1 --rounded {digits}").exit_code == 0
+    }
+  })
+}
+
+test "a bad --within, or one without --rounded, is a bad option" with scenarios {
+  with_tool(() => {
+    expect run_command("--within 5", input: "1 1 2 6\n")
+      == failure(2, "--within needs --rounded (see --help)")
+    for typed in ["0", "-5", "5%", "1e2"] {
+      expect run_command("uniform --rounded 7 --within {typed}")
+        == failure(2, "--within must be a percentage above 0, such as 5 or 0.25 (see --help)")
+    }
+  })
+}
+
+// ---- Bad files, words and exponents ----
+
+test "a file that can't be read is bad input" with scenarios {
+  with_tool(() => {
+    expect run_command("x") == failure(2, "\"x\": no such file or folder")
+  })
+}
+
 test "a bad word is named by its line and its order, and a long one is cut short" with scenarios {
   with_tool(() => {
     expect run_command("", input: "1\n#\n2 1;5")
@@ -278,25 +262,235 @@ test "a bad word is named by its line and its order, and a long one is cut short
   })
 }
 
-test "a file that can't be read is bad input" with scenarios {
+test "a bad word in a row is named alone" with scenarios {
+  (moments, place, ending) = each(
+    ("1,1,NaN,6", "line 1: m2", "NaN"),
+    ("# inlet, cell 12\n1,1,2,#N/A,24,120\n", "line 2: m3", "#N/A {comment_hint}"),
+    ("1,x,#N/A", "line 1: m1", "x"),
+    ("1,1,#,6", "line 1: m2", "# {comment_hint}"),
+    ("1;1;2;6\n", "line 1: m0", "1;1;2;6"),
+    ("\"1\",\"1\"", "line 1: m0", "\"1\""),
+    ("m0,m1\n1,1\n", "line 1: m0", "m0"),
+  )
+
   with_tool(() => {
-    expect run_command("x") == failure(2, "\"x\": no such file or folder")
+    expect run_command("", input: moments)
+      == failure(2, "{place} isn't a decimal or a fraction: {ending}")
   })
 }
 
-test "--points is at least 1" with scenarios {
+test "an exponent over its limit is refused, even if the moment is 0 or isn't used" with scenarios {
+  (moments, place, word) = each(
+    ("1 2 1e100001", "line 1: m2", "1e100001"),
+    ("1\n-.5E-0100001", "line 2: m1", "-.5E-0100001"),
+    ("1 2 1e999999999", "line 1: m2", "1e999999999"),
+    ("1 0e2147483647", "line 1: m1", "0e2147483647"),
+    ("10e2147483647 0", "line 1: m0", "10e2147483647"),
+    ("1 2 0e999999999 #N/A\n", "line 1: m2", "0e999999999"),
+    ("1 1e-9223372036854775808", "line 1: m1", "1e-9223372036854775808"),
+    ("1 1e+{"9".repeat(50)}", "line 1: m1", "1e+{"9".repeat(37)}..."),
+  )
+
   with_tool(() => {
-    expect run_command("uniform -n 0") == failure(2, "--points must be at least 1 (see --help)")
+    expect run_command("", input: moments)
+      == failure(2, "{place} has an exponent outside -100000 to 100000: {word}")
   })
 }
 
-test "a reader that goes away ends the tool with 141" with scenarios {
+test "an exponent may be at its limit, and a printed one may be beyond it" with scenarios {
+  stdout = """
+    point        weight        bracket-low  bracket-high
+    1.00e200000  1.00e-100000  1.00e200000  1.00e200000
+
+    moment  error  relative-error
+    m0      0      0
+    m1      0      0
+
+    """
+
   with_tool(() => {
-    process = start_command("uniform")
-    process.close_output()
-    expect process.wait_for_exit(1m) == 141
+    expect run_command("-d 3", input: "1e-100000 1e+0100000\n") == CommandResult { stdout }
   })
 }
+
+// ---- Comments ----
+
+test "a # on its own begins a comment, which may hold anything" with scenarios {
+  moments = "# m3 was #N/A, then 1e999999999\n#\n1 1\t#\tm0 and m1\r\n2 6 #"
+  stdout = """
+    point     weight    bracket-low  bracket-high
+    0.585786  0.853553  0.585786     0.585787
+    3.41421   0.146447  3.41421      3.41422
+
+    moment  error     relative-error
+    m0      0         0
+    m1      2.10e-7   2.10e-7
+    m2      4.20e-7   2.10e-7
+    m3      -3.17e-6  -5.27e-7
+
+    """
+
+  with_tool(() => {
+    expect run_command("-d 6", input: moments) == CommandResult { stdout }
+  })
+}
+
+test "a comment ends with its line, even if lines end in CR alone" with scenarios {
+  with_tool(() => {
+    expect run_command("-d 2", input: "1 1/2  # m0 and m1\r1/3 1/4\r")
+      == CommandResult { stdout: uniform_rule }
+  })
+}
+
+test "a word with a # in it is refused, even among the moments that aren't used" with scenarios {
+  (arguments, moments, place, word) = each(
+    ("-d 6", "1\n1\n2\n#N/A\n24\n120\n", "line 4: m3", "#N/A"),
+    ("", "1 1 2 1.#INF\n", "line 1: m3", "1.#INF"),
+    ("-n 1", "1 1 2 6 #note\n", "line 1: m4", "#note"),
+    ("", "1 1 2 6# m3\n", "line 1: m3", "6#"),
+    ("", "########\n1 1\n", "line 1: m0", "########"),
+    ("", "1 1 #\u{a0}note\n", "line 1: m2", "#\u{a0}note"),
+    ("", "1 {"1".repeat(40)}#", "line 1: m1", "{"1".repeat(40)}..."),
+  )
+
+  with_tool(() => {
+    expect run_command(arguments, input: moments)
+      == failure(2, "{place} isn't a decimal or a fraction: {word} {comment_hint}")
+  })
+}
+
+// ---- Rows ----
+
+test "commas separate moments, as white space does" with scenarios {
+  stdout = """
+    point     weight     bracket-low  bracket-high
+    0.415775  0.711093   0.415774     0.415775
+    2.29428   0.278518   2.29428      2.29429
+    6.28995   0.0103893  6.28994      6.28995
+
+    moment  error     relative-error
+    m0      3.00e-7   3.00e-7
+    m1      1.15e-6   1.15e-6
+    m2      3.57e-6   1.79e-6
+    m3      1.87e-5   3.12e-6
+    m4      0.000122  5.07e-6
+    m5      0.000832  6.93e-6
+
+    """
+
+  with_tool(() => {
+    for separator in [",", ", ", " , ", "\t,\t", " "] {
+      moments = ["1", "1", "2", "6", "24", "120"].join(separator)
+      expect run_command("-d 6", input: "{moments}\n") == CommandResult { stdout }
+    }
+  })
+}
+
+test "a row may have signs, fractions and a comment with a comma" with scenarios {
+  stdout = """
+    point     weight  bracket-low  bracket-high
+    -0.78868  1.0000  -0.78868     -0.78867
+    -0.21132  1.0000  -0.21133     -0.21132
+
+    moment  error     relative-error
+    m0      0         0
+    m1      0         0
+    m2      5.62e-6   8.43e-6
+    m3      -8.43e-6  -1.69e-5
+
+    """
+
+  with_tool(() => {
+    expect run_command("-d 5", input: "2, -1 , 2/3,\t-1/2 # m0 to m3, from run 7\n")
+      == CommandResult { stdout }
+  })
+}
+
+test "input with a comma is refused unless it's one row, with a moment in each cell"
+    with scenarios {
+  (arguments, moments, place) = each(
+    ("--rounded 3 -d 4", "1,25E+09\n2,51E+04\n5,09E-01\n1,04E-05\n", "line 2: m2"),
+    ("--positive", "1,1,2,6\n30,300,6000,180000\n", "line 2: m4"),
+    ("--positive -n 2", "# two cells\r\n1,1,2,6\r\n30,300,6000,180000\r\n", "line 3: m4"),
+    ("-d 4", "1,1,\n6,24,120\n", "line 2: m2"),
+    ("-d 4", "1,1,#\n6,24,120\n", "line 2: m2"),
+    ("-d 4", "1,20,800,48 000\n", "line 1: m4"),
+    ("", "1 1 2 6,\n", "line 1: m1"),
+    ("", "1\n1\n2\n6\n,,,\n", "line 2: m1"),
+  )
+
+  rule = "input with commas must be one row, with a comma between each two moments"
+  with_tool(() => {
+    expect run_command(arguments, input: moments) == failure(2, "{place} is out of place: {rule}")
+  })
+}
+
+// ---- Empty cells ----
+
+test "an empty cell is refused, since skipping it would move the later moments" with scenarios {
+  (moments, place) = each(
+    ("1,,2,6,24\n", "line 1: m1"),
+    (",1,2,6,24\n", "line 1: m0"),
+    ("1,1,2,6, ,,720\n", "line 1: m4"),
+    ("1,1\n,6\n", "line 2: m2"),
+    ("1,1,, # no m2\n\n6\n", "line 1: m2"),
+    ("1,,x\n", "line 1: m1"),
+    ("1,1 2,6,,120\n", "line 1: m4"),  // It's named ahead of m2, which is out of place.
+  )
+
+  with_tool(() => {
+    expect run_command("-n 1", input: moments) == failure(2, "{place} is an empty cell")
+  })
+}
+
+test "a blank line or two tabs between words is an empty cell" with scenarios {
+  (moments, place) = each(
+    ("1\n1\n\n6\n24\n120\n", "line 3: m2"),
+    ("1\t1\t\t6\t24\t120\n", "line 1: m2"),
+    ("1\r\n \t\r\n\r\n# m2\r\n2\r\n", "line 2: m1"),
+    ("1 \t \t 2", "line 1: m1"),
+    ("1,1\t\t6", "line 1: m2"),
+    ("1,1\n\n6", "line 2: m2"),
+    ("1\n\n2 1;5", "line 2: m1"),
+    ("1\t\t#N/A", "line 1: m1"),
+    ("1\t\t#,2", "line 1: m1"),
+  )
+
+  with_tool(() => {
+    expect run_command("-d 4", input: moments) == failure(2, "{place} is an empty cell")
+  })
+}
+
+test "empty cells after the last moment move nothing, and are ignored" with scenarios {
+  ending = each(",", ",,,\r\n,,,,,,\r\n", ", ,# run 7,,x\n")
+  with_tool(() => {
+    expect run_command("-d 2", input: "# uniform,,,\n1,1/2,1/3,1/4{ending}")
+      == CommandResult { stdout: uniform_rule }
+    expect run_command("", input: ending)
+      == failure(1, "the moments support only 0 of 1 point: m0 is missing")
+  })
+}
+
+test "a padded row may have a byte order mark, and lines that end in CR alone" with scenarios {
+  with_tool(() => {
+    expect run_command("-d 2", input: "\u{feff}# uniform\r1,1/2,1/3,1/4,,\r,,,,,\r")
+      == CommandResult { stdout: uniform_rule }
+  })
+}
+
+test "other blank lines and tabs move nothing, and are ignored" with scenarios {
+  moments = each(
+    "\n \n# uniform\n\n1\n1/2\n#\n1/3\n1/4\n\n# the end\n\t\n",
+    "\t\t1\t1/2\t\t\n\t\t1/3 \t 1/4\t\t# m2\t\tm3",
+    "\n1\t\t,\t\t1/2,1/3,1/4\n\n,,,\n",
+  )
+
+  with_tool(() => {
+    expect run_command("-d 2", input: moments) == CommandResult { stdout: uniform_rule }
+  })
+}
+
+// ---- Ranges, with --rounded ----
 
 // A narrow spray's moments, rounded to 7 digits.
 const spray = """
@@ -351,6 +545,17 @@ test "with --rounded, a fraction is exact and unused moments aren't judged" with
   })
 }
 
+test "a range has as many digits as the printed points" with scenarios {
+  with_tool(() => {
+    ran = run_command("--rounded 9 -n 2 -d 1", input: "2 23 265 3059")
+    expect ran.stdout.lines()[1..3].map(line => line.words().list()[4..].join(" "))
+      == ["10 12", "11 13"]
+    expect ran.stderr
+      == "quadrature: two points would print alike, so the points have 2 digits\n"
+        + short_note(9, "m0 m1 m2 m3")
+  })
+}
+
 test "with --rounded, names the first condition that any possible set fails" with scenarios {
   doubt = "must be positive, but rounding leaves that in doubt"
   (moments, message) = each(
@@ -377,31 +582,7 @@ test "a condition in doubt is named before a later one that's in doubt too" with
   })
 }
 
-test "a range has as many digits as the printed points" with scenarios {
-  with_tool(() => {
-    ran = run_command("--rounded 9 -n 2 -d 1", input: "2 23 265 3059")
-    expect ran.stdout.lines()[1..3].map(line => line.words().list()[4..].join(" "))
-      == ["10 12", "11 13"]
-    expect ran.stderr
-      == "quadrature: two points would print alike, so the points have 2 digits\n"
-        + short_note(9, "m0 m1 m2 m3")
-  })
-}
-
-test "--rounded is from 1 to 1000" with scenarios {
-  with_tool(() => {
-    for digits in [0, -1, 1001] {
-      expect run_command("uniform --rounded {digits}")
-        == failure(2, "--rounded must be 1 to 1000 (see --help)")
-    }
-
-    expect run_command("uniform --rounded 2.5")
-      == failure(2, "--rounded has to be an integer (see --help)")
-    for digits in [1, 1000] {
-      expect run_command("uniform -n 1 --rounded {digits}").exit_code == 0
-    }
-  })
-}
+// ---- A limit on the ranges, with --within ----
 
 const spray_too_wide = "point 1 of 3 isn't within 1%: it may be from 1.718e-5 to 1.755e-5"
 
@@ -450,16 +631,7 @@ test "exactly the percentage is fine, and a refusal repeats it as it was typed" 
   })
 }
 
-test "a bad --within, or one without --rounded, is a bad option" with scenarios {
-  with_tool(() => {
-    expect run_command("--within 5", input: "1 1 2 6\n")
-      == failure(2, "--within needs --rounded (see --help)")
-    for typed in ["0", "-5", "5%", "1e2"] {
-      expect run_command("uniform --rounded 7 --within {typed}")
-        == failure(2, "--within must be a percentage above 0, such as 5 or 0.25 (see --help)")
-    }
-  })
-}
+// ---- How many points --rounded chooses ----
 
 test "without --points, --rounded uses as many as aren't in doubt, and says why" with scenarios {
   with_tool(() => {
@@ -572,157 +744,7 @@ test "the note on extra digits comes second, and only for the printed rule" with
   })
 }
 
-test "commas separate moments, as white space does" with scenarios {
-  stdout = """
-    point     weight     bracket-low  bracket-high
-    0.415775  0.711093   0.415774     0.415775
-    2.29428   0.278518   2.29428      2.29429
-    6.28995   0.0103893  6.28994      6.28995
-
-    moment  error     relative-error
-    m0      3.00e-7   3.00e-7
-    m1      1.15e-6   1.15e-6
-    m2      3.57e-6   1.79e-6
-    m3      1.87e-5   3.12e-6
-    m4      0.000122  5.07e-6
-    m5      0.000832  6.93e-6
-
-    """
-
-  with_tool(() => {
-    for separator in [",", ", ", " , ", "\t,\t", " "] {
-      moments = ["1", "1", "2", "6", "24", "120"].join(separator)
-      expect run_command("-d 6", input: "{moments}\n") == CommandResult { stdout }
-    }
-  })
-}
-
-test "a row may have signs, fractions and a comment with a comma" with scenarios {
-  stdout = """
-    point     weight  bracket-low  bracket-high
-    -0.78868  1.0000  -0.78868     -0.78867
-    -0.21132  1.0000  -0.21133     -0.21132
-
-    moment  error     relative-error
-    m0      0         0
-    m1      0         0
-    m2      5.62e-6   8.43e-6
-    m3      -8.43e-6  -1.69e-5
-
-    """
-
-  with_tool(() => {
-    expect run_command("-d 5", input: "2, -1 , 2/3,\t-1/2 # m0 to m3, from run 7\n")
-      == CommandResult { stdout }
-  })
-}
-
-test "a row that can't support its points is refused as any list is" with scenarios {
-  reason = "the variance must be positive, but m2 is about 2.50e-11 too small"
-  with_tool(() => {
-    expect run_command("", input: "1,2.5e-5,6e-10,2e-14\n")
-      == failure(1, "the moments support only 1 of 2 points: {reason}")
-  })
-}
-
-test "a bad word in a row is named alone" with scenarios {
-  (moments, place, ending) = each(
-    ("1,1,NaN,6", "line 1: m2", "NaN"),
-    ("# inlet, cell 12\n1,1,2,#N/A,24,120\n", "line 2: m3", "#N/A {comment_hint}"),
-    ("1,x,#N/A", "line 1: m1", "x"),
-    ("1,1,#,6", "line 1: m2", "# {comment_hint}"),
-    ("1;1;2;6\n", "line 1: m0", "1;1;2;6"),
-    ("\"1\",\"1\"", "line 1: m0", "\"1\""),
-    ("m0,m1\n1,1\n", "line 1: m0", "m0"),
-  )
-
-  with_tool(() => {
-    expect run_command("", input: moments)
-      == failure(2, "{place} isn't a decimal or a fraction: {ending}")
-  })
-}
-
-test "an empty cell is refused, since skipping it would move the later moments" with scenarios {
-  (moments, place) = each(
-    ("1,,2,6,24\n", "line 1: m1"),
-    (",1,2,6,24\n", "line 1: m0"),
-    ("1,1,2,6, ,,720\n", "line 1: m4"),
-    ("1,1\n,6\n", "line 2: m2"),
-    ("1,1,, # no m2\n\n6\n", "line 1: m2"),
-    ("1,,x\n", "line 1: m1"),
-    ("1,1 2,6,,120\n", "line 1: m4"),  // It's named ahead of m2, which is out of place.
-  )
-
-  with_tool(() => {
-    expect run_command("-n 1", input: moments) == failure(2, "{place} is an empty cell")
-  })
-}
-
-test "empty cells after the last moment move nothing, and are ignored" with scenarios {
-  ending = each(",", ",,,\r\n,,,,,,\r\n", ", ,# run 7,,x\n")
-  with_tool(() => {
-    expect run_command("-d 2", input: "# uniform,,,\n1,1/2,1/3,1/4{ending}")
-      == CommandResult { stdout: uniform_rule }
-    expect run_command("", input: ending)
-      == failure(1, "the moments support only 0 of 1 point: m0 is missing")
-  })
-}
-
-test "a padded row may have a byte order mark, and lines that end in CR alone" with scenarios {
-  with_tool(() => {
-    expect run_command("-d 2", input: "\u{feff}# uniform\r1,1/2,1/3,1/4,,\r,,,,,\r")
-      == CommandResult { stdout: uniform_rule }
-  })
-}
-
-test "input with a comma is refused unless it's one row, with a moment in each cell"
-    with scenarios {
-  (arguments, moments, place) = each(
-    ("--rounded 3 -d 4", "1,25E+09\n2,51E+04\n5,09E-01\n1,04E-05\n", "line 2: m2"),
-    ("--positive", "1,1,2,6\n30,300,6000,180000\n", "line 2: m4"),
-    ("--positive -n 2", "# two cells\r\n1,1,2,6\r\n30,300,6000,180000\r\n", "line 3: m4"),
-    ("-d 4", "1,1,\n6,24,120\n", "line 2: m2"),
-    ("-d 4", "1,1,#\n6,24,120\n", "line 2: m2"),
-    ("-d 4", "1,20,800,48 000\n", "line 1: m4"),
-    ("", "1 1 2 6,\n", "line 1: m1"),
-    ("", "1\n1\n2\n6\n,,,\n", "line 2: m1"),
-  )
-
-  rule = "input with commas must be one row, with a comma between each two moments"
-  with_tool(() => {
-    expect run_command(arguments, input: moments) == failure(2, "{place} is out of place: {rule}")
-  })
-}
-
-test "a blank line or two tabs between words is an empty cell" with scenarios {
-  (moments, place) = each(
-    ("1\n1\n\n6\n24\n120\n", "line 3: m2"),
-    ("1\t1\t\t6\t24\t120\n", "line 1: m2"),
-    ("1\r\n \t\r\n\r\n# m2\r\n2\r\n", "line 2: m1"),
-    ("1 \t \t 2", "line 1: m1"),
-    ("1,1\t\t6", "line 1: m2"),
-    ("1,1\n\n6", "line 2: m2"),
-    ("1\n\n2 1;5", "line 2: m1"),
-    ("1\t\t#N/A", "line 1: m1"),
-    ("1\t\t#,2", "line 1: m1"),
-  )
-
-  with_tool(() => {
-    expect run_command("-d 4", input: moments) == failure(2, "{place} is an empty cell")
-  })
-}
-
-test "other blank lines and tabs move nothing, and are ignored" with scenarios {
-  moments = each(
-    "\n \n# uniform\n\n1\n1/2\n#\n1/3\n1/4\n\n# the end\n\t\n",
-    "\t\t1\t1/2\t\t\n\t\t1/3 \t 1/4\t\t# m2\t\tm3",
-    "\n1\t\t,\t\t1/2,1/3,1/4\n\n,,,\n",
-  )
-
-  with_tool(() => {
-    expect run_command("-d 2", input: moments) == CommandResult { stdout: uniform_rule }
-  })
-}
+// ---- Short decimals ----
 
 test "--rounded names the decimals that are written with too few digits" with scenarios {
   stdout = """
