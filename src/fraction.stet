@@ -69,10 +69,8 @@ pub fn Fraction.over(self, divisor: Fraction) -> Fraction {
 }
 
 pub fn Fraction.midpoint(self, other: Fraction) -> Fraction {
-  Fraction {
-    numerator: @numerator.mul(other.denominator).add(other.numerator.mul(@denominator)),
-    denominator: @denominator.mul(other.denominator).shl(1),
-  }
+  Fraction { numerator, denominator } = @add(other)
+  Fraction { numerator, denominator: denominator.shl(1) }
 }
 
 // Returns -1, 0 or 1, as this is less than, equal to or greater than `other`.

@@ -21,13 +21,13 @@ pub fn uniform_moments(count: Size) -> List<Fraction> {
 pub fn moments_of(atoms: [(Fraction, Fraction)], count: Size) -> List<Fraction> {
   var terms = atoms.map(atom => atom.1), moments = List<Fraction>()
   for _ in 0..count {
-    var negated_sum = ratio(0, 1)
+    var sum = ratio(0, 1)
     for i, atom in atoms {
-      negated_sum = negated_sum.sub(terms[i])
+      sum = sum.add(terms[i])
       terms[i] = terms[i].mul(atom.0)
     }
 
-    moments.push(ratio(0, 1).sub(negated_sum))
+    moments.push(sum)
   }
 
   moments

@@ -3,9 +3,7 @@ import ./helpers { integers, ratio }
 // Horner's rule in exact fractions.
 fn plain_value(coefficients: [Integer], x: Fraction) -> Fraction {
   var sum = ratio(0, 1)
-  for coefficient in reverse coefficients {
-    sum = sum.mul(x).sub(fraction.whole(coefficient.neg()))
-  }
+  for coefficient in reverse coefficients { sum = sum.mul(x).add(fraction.whole(coefficient)) }
 
   sum
 }

@@ -30,7 +30,7 @@ test "separates roots that are on the grid, far apart or very close" {
 test "separates any points" (gaps: List<(u8, i8)>, start: i16) {
   var points: List<Fraction> = [ratio(start, 16)]
   for (size, exponent) in gaps.first_items(5) {
-    points.push(points[points.size - 1].sub(number("-{Int(size) + 1}e{exponent / 4}")))
+    points.push(points[points.size - 1].add(number("{Int(size) + 1}e{exponent / 4}")))
   }
 
   expect_isolates(points)

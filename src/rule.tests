@@ -42,7 +42,7 @@ test "the rule for a distribution of n points is those points and weights, round
   var atoms = List<(Fraction, Fraction)>(), point = ratio(start, if in_thirds { 3 } else { 8 })
   for atom in [first] + others.first_items(5) {
     atoms.push((point, number("{Int(atom.weight) + 1}5e{atom.weight_exponent}")))
-    point = point.sub(number("-{Int(atom.gap) + 1}e{atom.gap_exponent / 8}"))
+    point = point.add(number("{Int(atom.gap) + 1}e{atom.gap_exponent / 8}"))
   }
 
   digits = Int(extra_digits) % 20 + 1
