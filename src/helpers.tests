@@ -1,6 +1,7 @@
 // Short ways for tests to write numbers.
 import big { Integer }
 import ./fraction { Fraction }
+import ./interval { Interval }
 
 pub fn ratio(numerator: Int, denominator: Int) -> Fraction {
   Fraction { numerator: Integer.from_int(numerator), denominator: Integer.from_int(denominator) }
@@ -11,6 +12,10 @@ pub fn number(text: Str) -> Fraction { fraction.parse(text) else panic("not a nu
 pub fn integers(values: [Int]) -> List<Integer> { values.map(value => Integer.from_int(value)) }
 
 pub fn numbers(text: Str) -> List<Fraction> { text.words().map(word => number(word)) }
+
+pub fn interval_of(low: Int, high: Int, exponent: Int = 0) -> Interval {
+  Interval { low: Integer.from_int(low), high: Integer.from_int(high), exponent }
+}
 
 // The first moments of the uniform distribution on 0 to 1.
 pub fn uniform_moments(count: Size) -> List<Fraction> {
@@ -31,4 +36,9 @@ pub fn moments_of(atoms: [(Fraction, Fraction)], count: Size) -> List<Fraction> 
   }
 
   moments
+}
+
+// The moments whose rule has a weight of 1 at each of these points.
+pub fn moments_at(points: [Fraction]) -> List<Fraction> {
+  moments_of(points.map(point => (point, ratio(1, 1))), 2 * points.size)
 }

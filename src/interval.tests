@@ -1,4 +1,4 @@
-import ./helpers { integers, ratio }
+import ./helpers { integers, interval_of, ratio }
 
 // Horner's rule in exact fractions.
 fn plain_value(coefficients: [Integer], x: Fraction) -> Fraction {
@@ -16,7 +16,7 @@ test "an enclosure has the exact value at each end of x, and in between" (
   precision: u8,
 ) {
   coefficients = integers(lower_terms.first_items(12).map(term => Int(term)) + [1])
-  x = Interval { low: Integer.from_int(low), high: Integer.from_int(Int(low) + width), exponent }
+  x = interval_of(low, Int(low) + width, exponent)
   bounds = enclose(coefficients, x, precision)
   for quarters in 0..=4 {
     inside = Integer.from_int(4 * Int(low) + quarters * width)
@@ -27,7 +27,7 @@ test "an enclosure has the exact value at each end of x, and in between" (
 
 test "the enclosure holds where every term is as large and as steep as it can be" {
   coefficients = integers(List.filled(40, each(255, -255)))
-  x = Interval { low: Integer.from_int(65_534), high: Integer.from_int(65_535), exponent: -16 }
+  x = interval_of(65_534, 65_535, -16)
   bounds = enclose(coefficients, x, each(0, 7, 16, 100))
   value = plain_value(coefficients, each(x.lower(), x.upper()))
   expect bounds.lower().compare(value) <= 0 and value.compare(bounds.upper()) <= 0

@@ -1,10 +1,9 @@
-import ./helpers { moments_of, number, numbers, ratio, uniform_moments }
+import ./helpers { moments_at, number, numbers, ratio, uniform_moments }
 import ./polynomial
 
 // The roots for a distribution of n points are those points.
 fn expect_isolates(points: [Fraction]) {
-  moments = moments_of(points.map(point => (point, ratio(1, 1))), 2 * points.size)
-  intervals = isolate(orthogonal.derive(moments, points.size).steps)
+  intervals = isolate(orthogonal.derive(moments_at(points), points.size).steps)
   expect intervals.size == points.size
   for i, bounds in intervals {
     expect bounds.lower().compare(points[i]) < 0 and points[i].compare(bounds.upper()) < 0

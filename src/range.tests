@@ -1,10 +1,9 @@
-import big { Integer }
-import ./helpers { moments_of, numbers, ratio }
+import ./helpers { interval_of, moments_at, numbers }
 import ./orthogonal
 
 fn family_at(points: Str) -> Family {
-  atoms = numbers(points).map(point => (point, ratio(1, 1)))
-  orthogonal.derive(moments_of(atoms, 2 * atoms.size), atoms.size)
+  moments = moments_at(numbers(points))
+  orthogonal.derive(moments, moments.size / 2)
 }
 
 fn shown(ranges: [Range]) -> Text {
@@ -26,10 +25,6 @@ test "a range is rounded outward, and an end that's exact isn't moved" {
 test "an irrational point is rounded outward too" {
   laguerre = orthogonal.derive(numbers("1 1 2 6"), 2)
   expect shown(between(laguerre, laguerre, 5)) == "0.58578..0.58579, 3.4142..3.4143"
-}
-
-fn interval_of(low: Int, high: Int, exponent: Int) -> Interval {
-  Interval { low: Integer.from_int(low), high: Integer.from_int(high), exponent }
 }
 
 test "the check lets intervals touch, but not overlap or change places" {

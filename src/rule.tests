@@ -1,13 +1,10 @@
-import ./helpers { integers, moments_of, number, numbers, ratio }
+import ./helpers { integers, moments_at, moments_of, number, numbers, ratio }
 
 fn rule_for(moments: [Fraction], digits: Digits) -> Rule {
   gaussian(orthogonal.derive(moments, moments.size / 2), digits)
 }
 
-fn rule_at(points: Str, digits: Digits) -> Rule {
-  atoms = numbers(points).map(point => (point, ratio(1, 1)))
-  rule_for(moments_of(atoms, 2 * atoms.size), digits)
-}
+fn rule_at(points: Str, digits: Digits) -> Rule { rule_for(moments_at(numbers(points)), digits) }
 
 fn brackets(rule: Rule) -> Text {
   rule.nodes.map(node => "{node.point.text} in {node.low.text}..{node.high.text}").join(", ")
