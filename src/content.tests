@@ -1,7 +1,12 @@
-import ./helpers { integers, ratio }
+import ./helpers { fraction_of, integers }
 
 test "the common denominator is the least one" {
-  common = over_common_denominator([ratio(1, 4), ratio(-5, 6), ratio(0, 1), ratio(7, 10)])
+  common = over_common_denominator([
+    fraction_of(1, 4),
+    fraction_of(-5, 6),
+    fraction_of(0, 1),
+    fraction_of(7, 10),
+  ])
   expect common.numerators == integers([15, -50, 0, 42])
   expect common.denominator == Integer.from_int(60)
 }

@@ -1,4 +1,4 @@
-import ./helpers { number, ratio }
+import ./helpers { fraction_of, number }
 
 test "reads decimals and fractions exactly" {
   (text, numerator, denominator) = each(
@@ -14,7 +14,7 @@ test "reads decimals and fractions exactly" {
     ("-00.050e02", -5, 1),
   )
 
-  expect number(text).compare(ratio(numerator, denominator)) == 0
+  expect number(text).compare(fraction_of(numerator, denominator)) == 0
 }
 
 test "refuses anything else" {
@@ -55,7 +55,7 @@ test "a number may be of any length" {
 }
 
 test "compares by value" (a: i16, b: u8, c: i16, d: u8) {
-  expect ratio(a, Int(b) + 1).compare(ratio(c, Int(d) + 1))
+  expect fraction_of(a, Int(b) + 1).compare(fraction_of(c, Int(d) + 1))
     == (Int(a) * (Int(d) + 1) - Int(c) * (Int(b) + 1)).sign()
 }
 

@@ -3,7 +3,7 @@ import big { Integer }
 import ./fraction { Fraction }
 import ./interval { Interval }
 
-pub fn ratio(numerator: Int, denominator: Int) -> Fraction {
+pub fn fraction_of(numerator: Int, denominator: Int) -> Fraction {
   Fraction { numerator: Integer.from_int(numerator), denominator: Integer.from_int(denominator) }
 }
 
@@ -19,14 +19,14 @@ pub fn interval_of(low: Int, high: Int, exponent: Int = 0) -> Interval {
 
 // The first moments of the uniform distribution on 0 to 1.
 pub fn uniform_moments(count: Size) -> List<Fraction> {
-  List.filled_by(count, order => ratio(1, order + 1))
+  List.filled_by(count, order => fraction_of(1, order + 1))
 }
 
 // The moments of a distribution that has these weights at these points.
 pub fn moments_of(atoms: [(Fraction, Fraction)], count: Size) -> List<Fraction> {
   var terms = atoms.map(atom => atom.1), moments = List<Fraction>()
   for _ in 0..count {
-    var sum = ratio(0, 1)
+    var sum = fraction_of(0, 1)
     for i, atom in atoms {
       sum = sum.add(terms[i])
       terms[i] = terms[i].mul(atom.0)
@@ -40,5 +40,5 @@ pub fn moments_of(atoms: [(Fraction, Fraction)], count: Size) -> List<Fraction> 
 
 // The moments whose rule has a weight of 1 at each of these points.
 pub fn moments_at(points: [Fraction]) -> List<Fraction> {
-  moments_of(points.map(point => (point, ratio(1, 1))), 2 * points.size)
+  moments_of(points.map(point => (point, fraction_of(1, 1))), 2 * points.size)
 }

@@ -1,5 +1,5 @@
 import ./fraction { Fraction }
-import ./helpers { number, ratio }
+import ./helpers { fraction_of, number }
 import ./literal { Form }
 
 fn values_in(input: Str) -> List<Fraction> { literal.values(Source(input).moments()) }
@@ -51,7 +51,7 @@ fn written(lines: [Line]) -> Text {
 
 test "just the moments outside comments are read, however the lines end" (lines: List<Line>) {
   expect values_in(written(lines))
-    == lines.flat_map(line => line.moments.map(moment => ratio(moment, 1)))
+    == lines.flat_map(line => line.moments.map(moment => fraction_of(moment, 1)))
 }
 
 test "a bad word is named by its line and its order, however the lines end" (lines: List<Line>) {

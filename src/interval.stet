@@ -4,7 +4,7 @@ import big { Integer, power }
 import ./fraction { Fraction }
 import ./polynomial { value_at }
 import ./ratio {
-  Ratio, is_at_most, is_between, is_equal, is_within, minus, plus, scaled, times, whole,
+  Ratio, is_at_most, is_between, is_equal, is_bounded_by, minus, plus, scaled, times, whole,
 }
 
 part proofs/interval
@@ -77,7 +77,7 @@ pub fn Interval.mul(self, other: Interval) -> Interval {
 pub fn Interval.length(self) -> Int { max(bit_length(@low), bit_length(@high)) }
 
 // Returns true if the width is at most 2^-bits times the size of every number in the interval.
-pub fn Interval.is_within(self, bits: Int) -> Bool {
+pub fn Interval.is_accurate_to(self, bits: Int) -> Bool {
   claim if result and bits > 0 { @is_narrow(power(2, bits)) }
 
   if @is_exact() { return true }

@@ -1,8 +1,8 @@
-import ./helpers { integers, interval_of, ratio }
+import ./helpers { fraction_of, integers, interval_of }
 
 // Horner's rule in exact fractions.
 fn plain_value(coefficients: [Integer], x: Fraction) -> Fraction {
-  var sum = ratio(0, 1)
+  var sum = fraction_of(0, 1)
   for coefficient in reverse coefficients { sum = sum.mul(x).add(fraction.whole(coefficient)) }
 
   sum
@@ -38,5 +38,5 @@ test "more precision gets past cancellation" {
   quartic = integers([1, -4, 6, -4, 1])
   x = exactly(Integer.from_int((1 << 40) + 1), -40)
   expect enclose(quartic, x, 100).has_zero()
-  expect enclose(quartic, x, 250).is_within(64)
+  expect enclose(quartic, x, 250).is_accurate_to(64)
 }

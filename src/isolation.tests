@@ -1,4 +1,4 @@
-import ./helpers { moments_at, number, numbers, ratio, uniform_moments }
+import ./helpers { fraction_of, moments_at, number, numbers, uniform_moments }
 import ./polynomial
 
 // The roots for a distribution of n points are those points.
@@ -27,7 +27,7 @@ test "separates roots that are on the grid, far apart or very close" {
 }
 
 test "separates any points" (gaps: List<(u8, i8)>, start: i16) {
-  var points: List<Fraction> = [ratio(start, 16)]
+  var points: List<Fraction> = [fraction_of(start, 16)]
   for (size, exponent) in gaps.first_items(5) {
     points.push(points[points.size - 1].add(number("{Int(size) + 1}e{exponent / 4}")))
   }

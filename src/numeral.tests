@@ -1,4 +1,4 @@
-import ./helpers { number, ratio }
+import ./helpers { fraction_of, number }
 
 test "rounds to nearest, and keeps the zeros that are significant" {
   (exact, digits, text) = each(
@@ -27,7 +27,7 @@ test "floor and ceiling are on each side of a number, and the nearest is one of 
   exponent: i8,
   extra_digits: u8,
 ) {
-  exact = ratio(numerator, Int(denominator) + 1).mul(number("1e{exponent}"))
+  exact = fraction_of(numerator, Int(denominator) + 1).mul(number("1e{exponent}"))
   digits = Int(extra_digits) + 1
   floor = rounded(exact, digits, :floor)
   ceiling = rounded(exact, digits, :ceiling)

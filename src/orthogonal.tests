@@ -1,4 +1,4 @@
-import ./helpers { integers, moments_of, number, numbers, ratio, uniform_moments }
+import ./helpers { fraction_of, integers, moments_of, number, numbers, uniform_moments }
 
 test "gives the polynomials of Legendre, Hermite and Laguerre" {
   expect derive(uniform_moments(8), 4).last == integers([1, -20, 90, -140, 70])
@@ -9,8 +9,8 @@ test "gives the polynomials of Legendre, Hermite and Laguerre" {
 test "gives Laguerre's recurrence" {
   steps = derive(numbers("1 1 2 6 24 120 720 5040"), 4).steps
   for k in 0..4 {
-    expect steps[k].center.compare(ratio(2 * k + 1, 1)) == 0
-    expect steps[k].coupling.compare(ratio(k * k, 1)) == 0
+    expect steps[k].center.compare(fraction_of(2 * k + 1, 1)) == 0
+    expect steps[k].coupling.compare(fraction_of(k * k, 1)) == 0
   }
 }
 
@@ -36,7 +36,8 @@ test "names the first moment that fails, even if later ones are missing" {
 
 test "a distribution of k points supports k, and no more" (weights: List<u8>) {
   count = min(weights.size, 8)
-  atoms = List.filled_by(count, i => (ratio(i * i - 5, 7), ratio(Int(weights[i]) + 1, 3)))
+  atoms =
+    List.filled_by(count, i => (fraction_of(i * i - 5, 7), fraction_of(Int(weights[i]) + 1, 3)))
   moments = moments_of(atoms, 2 * count + 2)
   if count > 0 { expect refusal(moments, count) is none }
   expect is_short(moments, count + 1, 2 * count, "0")
@@ -59,7 +60,8 @@ test "refuses just where a Hankel determinant first isn't positive" (changes: [i
   moments = List.filled_by(8, order => normal[order] + changes[order] % (order + 3))
   first_bad =
     [1, 2, 3, 4].find_where(size => hankel_minor(moments, List.filled_by(size, i => i)) <= 0)
-  expect refusal(moments.map(moment => ratio(moment, 1)), 4)?.order == first_bad.map(k => 2 * k)
+  expect refusal(moments.map(moment => fraction_of(moment, 1)), 4)?.order
+    == first_bad.map(k => 2 * k)
 }
 
 test "for positive points, the determinants that start at m1 count too" (changes: [i8; 6]) {
@@ -69,10 +71,10 @@ test "for positive points, the determinants that start at m1 count too" (changes
     hankel_minor(moments, List.filled_by(order / 2 + 1, i => i + order % 2)) <= 0
   })
 
-  expect refusal(moments.map(moment => ratio(moment, 1)), 3, :positive)?.order == first_bad
+  expect refusal(moments.map(moment => fraction_of(moment, 1)), 3, :positive)?.order == first_bad
 }
 
 test "positive points are refused just when the smallest isn't positive" (smallest: i8) {
-  atoms = [0, 3, 50, 51].map(gap => (ratio(Int(smallest) + gap, 7), ratio(gap + 1, 3)))
+  atoms = [0, 3, 50, 51].map(gap => (fraction_of(Int(smallest) + gap, 7), fraction_of(gap + 1, 3)))
   expect (refusal(moments_of(atoms, 8), 4, :positive) is none) == (smallest > 0)
 }

@@ -1,4 +1,4 @@
-import ./helpers { number, numbers, ratio }
+import ./helpers { fraction_of, number, numbers }
 import ./input { Source }
 
 fn moments_in(text: Str, digits: Digits) -> List<Moment> {
@@ -29,7 +29,7 @@ test "a decimal may be off by half a unit in the given digit, however it's writt
 
 test "a value is still possible after it's rounded" (top: i32, bottom: u16, extra_digits: u8) {
   digits = Int(extra_digits) % 8 + 1
-  for value in [ratio(top, Int(bottom) + 1), number("9.99999999{bottom}e{top % 50}")] {
+  for value in [fraction_of(top, Int(bottom) + 1), number("9.99999999{bottom}e{top % 50}")] {
     word = numeral.rounded(value, digits, each(Round.half_even, Round.half_up)).text
     moment = moments_in(word, digits)[0]
     expect moment.low.compare(value) <= 0 and value.compare(moment.high) <= 0

@@ -43,7 +43,7 @@ pub spec fn magnitude(x: Ratio) -> Ratio {
 }
 
 // x is no further from 0 than `limit`.
-pub spec fn is_within(x: Ratio, limit: Ratio) -> Bool {
+pub spec fn is_bounded_by(x: Ratio, limit: Ratio) -> Bool {
   -limit.top * x.bottom <= x.top * limit.bottom <= limit.top * x.bottom
 }
 
@@ -103,14 +103,14 @@ pub proof fn scaling_keeps_order(a: Ratio, b: Ratio, factor: Ratio) {
   claim is_at_most(times(a, factor), times(b, factor)) == is_at_most(a, b)
 }
 
-pub proof fn sum_is_within(a: Ratio, a_limit: Ratio, b: Ratio, b_limit: Ratio) {
-  require is_within(a, a_limit), is_within(b, b_limit)
-  claim is_within(plus(a, b), plus(a_limit, b_limit))
+pub proof fn sum_is_bounded(a: Ratio, a_limit: Ratio, b: Ratio, b_limit: Ratio) {
+  require is_bounded_by(a, a_limit), is_bounded_by(b, b_limit)
+  claim is_bounded_by(plus(a, b), plus(a_limit, b_limit))
 }
 
-pub proof fn product_is_within(a: Ratio, a_limit: Ratio, b: Ratio, b_limit: Ratio) {
-  require is_within(a, a_limit), is_within(b, b_limit)
-  claim is_within(times(a, b), times(a_limit, b_limit))
+pub proof fn product_is_bounded(a: Ratio, a_limit: Ratio, b: Ratio, b_limit: Ratio) {
+  require is_bounded_by(a, a_limit), is_bounded_by(b, b_limit)
+  claim is_bounded_by(times(a, b), times(a_limit, b_limit))
 
   product_grows(
     magnitude(a).top * a_limit.bottom,
@@ -120,9 +120,9 @@ pub proof fn product_is_within(a: Ratio, a_limit: Ratio, b: Ratio, b_limit: Rati
   )
 }
 
-pub proof fn is_within_more(x: Ratio, limit: Ratio, same_x: Ratio, larger: Ratio) {
-  require is_within(x, limit), is_equal(x, same_x), is_at_most(limit, larger)
-  claim is_within(same_x, larger)
+pub proof fn is_bounded_by_more(x: Ratio, limit: Ratio, same_x: Ratio, larger: Ratio) {
+  require is_bounded_by(x, limit), is_equal(x, same_x), is_at_most(limit, larger)
+  claim is_bounded_by(same_x, larger)
 }
 
 pub proof fn sums_are_equal(a: Ratio, same_a: Ratio, b: Ratio, same_b: Ratio) {

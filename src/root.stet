@@ -103,7 +103,7 @@ pub fn Root.new(coefficients: [Integer], bounds: Interval, rank: Size) -> Root {
 pub fn Root.narrow(edit self, bits: Size) {
   claim if bits > 0 { @bounds.is_narrow(power(2, bits)) }
 
-  while not @bounds.is_within(bits) {
+  while not @bounds.is_accurate_to(bits) {
     missing = if @bounds.has_zero() { @jump } else { bits - @bounds.accuracy() + least_jump }
     spec before = @bounds
     @step(min(@jump, missing))
@@ -265,7 +265,7 @@ fn value_on_grid(
     value = interval.enclose(coefficients, x, x.length() + bits + spare_bits)
     proof ratio.signs_are_ordered(value.least(), value_at(coefficients, x.least()))
     proof ratio.signs_are_ordered(value_at(coefficients, x.least()), value.greatest())
-    if value.is_within(bits) { return value }
+    if value.is_accurate_to(bits) { return value }
     if value.has_zero() and polynomial.sign_at(coefficients, x.lower()) == 0 {
       return interval.exactly(Integer.from_int(0), 0)
     }

@@ -1,4 +1,4 @@
-import ./helpers { integers, interval_of, number, ratio }
+import ./helpers { fraction_of, integers, interval_of, number }
 
 fn printed(edit root: Root, digits: Digits, rounding: Round) -> Text {
   numeral.rounded(root.stand_in(digits), digits, rounding).text
@@ -23,7 +23,7 @@ test "a rational root rounds as its fraction does, at 0 and at a tie too" (
   product = integers([100_000 * Int(numerator), -100_000 * denominator - numerator, denominator])
   var root = Root(product, interval_of(-40_000, 99_999), 0)
   expect printed(edit root, digits, rounding)
-    == numeral.rounded(ratio(numerator, denominator), digits, rounding).text
+    == numeral.rounded(fraction_of(numerator, denominator), digits, rounding).text
 }
 
 test "a root that's tiny, or a hair from a tie, is rounded correctly" {

@@ -1,4 +1,4 @@
-import ./helpers { integers, moments_at, moments_of, number, numbers, ratio }
+import ./helpers { fraction_of, integers, moments_at, moments_of, number, numbers }
 
 fn rule_for(moments: [Fraction], digits: Digits) -> Rule {
   gaussian(orthogonal.derive(moments, moments.size / 2), digits)
@@ -36,7 +36,8 @@ test "the rule for a distribution of n points is those points and weights, round
   in_thirds: Bool,
   extra_digits: u8,
 ) {
-  var atoms = List<(Fraction, Fraction)>(), point = ratio(start, if in_thirds { 3 } else { 8 })
+  var atoms = List<(Fraction, Fraction)>()
+  var point = fraction_of(start, if in_thirds { 3 } else { 8 })
   for atom in [first] + others.first_items(5) {
     atoms.push((point, number("{Int(atom.weight) + 1}5e{atom.weight_exponent}")))
     point = point.add(number("{Int(atom.gap) + 1}e{atom.gap_exponent / 8}"))

@@ -114,7 +114,7 @@ fn enclose_divisor(family: Family, edit root: Root, wanted: Size, edit precision
     divisor = enclose(family.previous, root.bounds, precision)
       .mul(enclose(family.slope, root.bounds, precision))
 
-    if divisor.is_within(wanted) {
+    if divisor.is_accurate_to(wanted) {
       if not is_positive(divisor.low) { panic("a weight isn't positive") }
       return divisor
     }

@@ -29,8 +29,8 @@ spec fn exact_sum(coefficients: [Integer], j: Int, grid: Grid, y: Ratio) -> Rati
 }
 
 spec fn is_near(sum: Int, exact: Ratio, steps: Int, grid: Grid) -> Bool {
-  is_within(exact, whole(steps * power(2, grid.precision)))
-    and is_within(minus(exact, whole(sum)), grid.error_after(steps))
+  is_bounded_by(exact, whole(steps * power(2, grid.precision)))
+    and is_bounded_by(minus(exact, whole(sum)), grid.error_after(steps))
 }
 
 spec fn tracks(sum: Int, coefficients: [Integer], j: Int, grid: Grid) -> Bool {
@@ -45,7 +45,7 @@ spec fn tracks(sum: Int, coefficients: [Integer], j: Int, grid: Grid) -> Bool {
 proof fn term_is_small(n: Int, length: Int, shift: Int, precision: Int) {
   require length >= 0, precision >= 0, -power(2, length) < n < power(2, length)
   require n == 0 or length + shift <= precision
-  claim is_within(scaled(n, 2, shift), whole(power(2, precision)))
+  claim is_bounded_by(scaled(n, 2, shift), whole(power(2, precision)))
 
   if n != 0 and shift < 0 {
     big.exponents_add(2, precision, -shift)
@@ -64,7 +64,7 @@ proof fn step_keeps_track(
   require grid.is_valid(), 0 <= j < coefficients.size, tracks(sum, coefficients, j + 1, grid)
   require is_floor(carried, grid.fraction(sum * grid.low))
   require is_floor(added, grid.term(coefficients[j], j))
-  require is_within(grid.term(coefficients[j], j), whole(power(2, grid.precision)))
+  require is_bounded_by(grid.term(coefficients[j], j), whole(power(2, grid.precision)))
   claim tracks(carried + added, coefficients, j, grid)
 
   prove every y: Ratio {
@@ -97,35 +97,35 @@ proof fn step_stays_near(
 ) {
   require grid.is_valid(), grid.has(y), steps >= 0, is_near(sum, exact, steps, grid)
   require is_floor(carried, grid.fraction(sum * grid.low)), is_floor(added, term)
-  require is_within(term, whole(power(2, grid.precision)))
+  require is_bounded_by(term, whole(power(2, grid.precision)))
   claim is_near(carried + added, plus(term, times(y, exact)), steps + 1, grid)
 
   next = plus(term, times(y, exact))
   largest = power(2, grid.precision)
   one = whole(1)
   ratio.is_between_wider(y, grid.fraction(grid.low), grid.fraction(grid.high), whole(-1), one)
-  ratio.sum_is_within(term, whole(largest), times(y, exact), whole(steps * largest))
+  ratio.sum_is_bounded(term, whole(largest), times(y, exact), whole(steps * largest))
 
   // Each step adds at most one largest term.
-  prove is_within(next, whole((steps + 1) * largest))
+  prove is_bounded_by(next, whole((steps + 1) * largest))
 
   // The new error has two roundings, the distance of y from its lower end, and the old error.
   start = grid.fraction(grid.low)
   width = grid.fraction(grid.high - grid.low)
   first = minus(term, whole(added))
   second = minus(grid.fraction(sum * grid.low), whole(carried))
-  ratio.sum_is_within(first, one, second, one)
+  ratio.sum_is_bounded(first, one, second, one)
   drift = times(minus(y, start), exact)
   drift_limit = times(width, whole(steps * largest))
-  distance_is_within_width(y, grid.low, grid.high, power(2, grid.length))
-  ratio.product_is_within(minus(y, start), width, exact, whole(steps * largest))
+  distance_is_bounded_by_width(y, grid.low, grid.high, power(2, grid.length))
+  ratio.product_is_bounded(minus(y, start), width, exact, whole(steps * largest))
   inherited = times(start, minus(exact, whole(sum)))
-  ratio.product_is_within(start, one, minus(exact, whole(sum)), grid.error_after(steps))
+  ratio.product_is_bounded(start, one, minus(exact, whole(sum)), grid.error_after(steps))
   error = plus(plus(first, second), plus(drift, inherited))
   limit = plus(whole(2), plus(drift_limit, grid.error_after(steps)))
   error_has_four_parts(sum, carried, added, exact, term, y, start)
   error_grows_slowly(steps, grid.high - grid.low, largest, power(2, grid.length))
-  ratio.is_within_more(
+  ratio.is_bounded_by_more(
     error,
     limit,
     minus(next, whole(carried + added)),
@@ -133,9 +133,9 @@ proof fn step_stays_near(
   )
 }
 
-proof fn distance_is_within_width(y: Ratio, low: Int, high: Int, bottom: Int) {
+proof fn distance_is_bounded_by_width(y: Ratio, low: Int, high: Int, bottom: Int) {
   require bottom > 0, is_between(y, Ratio { top: low, bottom }, Ratio { top: high, bottom })
-  claim is_within(minus(y, Ratio { top: low, bottom }), Ratio { top: high - low, bottom })
+  claim is_bounded_by(minus(y, Ratio { top: low, bottom }), Ratio { top: high - low, bottom })
 }
 
 proof fn error_has_four_parts(
@@ -294,7 +294,7 @@ proof fn sum_is_near_value(sum: Int, radius: Int, coefficients: [Integer], grid:
   in_units = times(value_at(coefficients, x), scaled(1, 2, -grid.unit))
   sum_is_value(coefficients, 0, grid, x)
   ratio.differences_are_equal(exact, in_units, whole(sum))
-  ratio.is_within_more(
+  ratio.is_bounded_by_more(
     minus(exact, whole(sum)),
     grid.error_after(coefficients.size),
     minus(in_units, whole(sum)),
