@@ -22,10 +22,7 @@ proof fn lone_words_are_separated(text: [u8], is_after_comma: Bool) {
 
   (cell, after) = text.cut(',')
   prove text.parts(',')[0] == cell
-  if after is some(rest) {
-    prove text.parts(',') == [cell] + rest.parts(',')
-    lone_words_are_separated(rest, true)
-  }
+  if after is some(rest) { lone_words_are_separated(rest, true) }
 }
 
 proof fn space_joins_words(left: [u8], right: [u8]) {
