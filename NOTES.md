@@ -14,8 +14,6 @@
 11. I never get a range that rests on digits I didn't write without being told which moments lack them. That includes a range that a refusal by `--within` quotes, also as the reason for fewer points.
 
 ## Other rules
-- The list begins with m0, the total weight. That's 1 for plain averages, and may be any positive number, such as droplets per cubic meter. A list that begins with m1 usually isn't refused, and gives the rule for another distribution.
-- Only `--positive`, or `--rounded`, which implies it, refuses a point at 0 or below. Without them, `1 1 2 3` gives a point at -0.618, with no warning.
 - If two points would print alike, all the points get more digits.
 - Trailing zeros are printed, as they're significant. Zero is `0`. A number gets an exponent if it's below 0.0001, or would need zeros that aren't significant.
 - A bracket is one unit of the last digit wide, or has equal ends if the point is exact. If two brackets would touch, they all get more digits, and each still reaches to its printed point.
@@ -23,10 +21,10 @@
 - The relative error is the error over the moment's absolute value, and is `-` for a moment of 0.
 - A line ends at LF, CR LF, CR alone, or any of Unicode's other line ends: vertical tab, form feed, U+0085, U+2028 and U+2029.
 - White space within a line is a space or a tab. A no-break space is part of a word, even beside a `#`.
-- Of the empty cells that are refused, the first is named, even if its moment isn't used.
+- An empty cell is refused even if its moment isn't used. The first one is named.
 - Two tabs are an empty cell even with spaces between them. Any two line ends in a row make a blank line, so a column whose lines end in CR CR LF is refused.
 - A comment may come straight after a comma, as in `1,1,# note`. A `#` is a bad word if a comma comes straight after it, or if it's alone between two commas, with or without white space.
-- A comma counts wherever it is outside a comment, so `1 1 2 6,` is refused, and so is a column with a line of commas after it. A moment that's out of place is named with its own line.
+- A comma after the last moment still makes the input a row, so `1 1 2 6,` is refused, and so is a column with a line of commas after it. A moment that's out of place is named with its own line.
 - A word is only blamed for its exponent if it's otherwise a decimal. So `1.2.3e999999` isn't a decimal or a fraction, and `1e999999#` gets the hint about comments.
 - A message repeats at most 40 bytes of a bad word. It ends with the hint about comments just when the word has a `#`, even in the part that's left out.
 - Moments beyond the first 2n only have to be numbers, with exponents within the limit. They aren't otherwise checked or reported on, so `1 1 2 6 -5` gives two points, with no warning.
