@@ -20,6 +20,7 @@
 - Extra digits, for points or brackets, are the first of 1, 2, 4, 8, ... that's enough. Weights never get any. Extra digits in the points are announced on standard error, and the exit code is still 0.
 - The relative error is the error over the moment's absolute value, and is `-` for a moment of 0.
 - A line ends at LF, CR LF, CR alone, or any of Unicode's other line ends: vertical tab, form feed, U+0085, U+2028 and U+2029.
+- A byte order mark at the start of the input is ignored.
 - White space within a line is a space or a tab. A no-break space is part of a word, even beside a `#`.
 - An empty cell is refused even if its moment isn't used. The first one is named.
 - Two tabs are an empty cell even with spaces between them. Any two line ends in a row make a blank line, so a column whose lines end in CR CR LF is refused.

@@ -151,7 +151,7 @@ The proofs cover every run that finishes. None says that a run does finish, or t
 - **Moments are only refused for a true reason.** Without `--rounded`, n points are refused just when one of the first 2n moments is missing or fails its condition. The first such moment is found, with exactly how much too small it is.
 - **Every digit of a point or a weight is right.** Each is the exact Gaussian value, rounded to nearest with ties to even. Weights have the digits that you asked for, and points have at least that many. With `--positive`, every point is above 0, both exact and printed.
 - **The errors are those of the printed digits.** Each is worked out exactly. It prints as that fraction, or else is rounded away from 0 to three digits, so it's never understated.
-- **With `--rounded`, every possible set supports the points that you get.** If some set doesn't, the first condition that any set fails is found, and rounding is only blamed if the moments as written meet it. The points and weights are those of the moments as written.
+- **With `--rounded`, every possible set supports the points that you get.** Those sets let each decimal be off by just half a unit in its Nth digit, and a fraction or a 0 not at all. If some set doesn't, the first condition that any set fails is found, and rounding is only blamed if the moments as written meet it. The points and weights are those of the moments as written.
 - **Each range runs between the points of two possible sets,** rounded outward. Those are the sets whose moments are alternately high and low. That no other set goes further is left to the textbook, as below.
 - **`--within` refuses just the points that miss it,** and finds the lowest of them. Without `--points`, every larger count would be refused, and the reason that's kept is the one for one more point.
 - **The list of short decimals is right.** For any count of points, it has just the decimals that they use and that have too few digits.
